@@ -1,0 +1,30 @@
+// Reads what players type.
+
+pub const max_name_size = 16
+
+pub type Command = say(Text) | quit
+
+// A line that isn't a command, with advice for whoever typed it.
+pub data Misheard { advice: Text }
+
+// Everyone sees a name, so it's kept to characters that can't pass for anything else.
+pub fn parse_name(line: [u8]) -> Text? {
+  name = (try line.utf8()).trim()
+  is_plain = name.bytes.all(byte => byte.is_letter() or byte.is_digit())
+  if is_plain and 1 <= name.size <= max_name_size { name.lower_ascii() } else { none }
+}
+
+pub fn parse(line: [u8]) -> Command {
+  text = line.utf8() else fail Misheard { advice: "Send plain UTF-8 text." }
+
+  // With a control character, a message could pass for someone else's, or drive their terminal.
+  if text.char_list().any(char => char.is_unsafe_to_print()) {
+    fail Misheard { advice: "Send plain UTF-8 text." }
+  }
+
+  match text.lower_ascii().words().list() {
+    ["say", _, ..] => :say(text.trim()["say".size..].trim())
+    ["quit"] => :quit
+    else => fail Misheard { advice: "Say again? Type help for the commands." }
+  }
+}

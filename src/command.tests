@@ -1,0 +1,14 @@
+expect parse_name(" Ann2 ") == "ann2"
+expect parse_name(each("", "ann lee", "<bo>", "é", "abcdefghijklmnopq")) is none
+
+expect parse(" SAY  Hello,  Éva ") == :say("Hello,  Éva")
+
+expect parse(each("say", "dance", "say a\rb", "say \u{1b}[2J", "say \u{202e}a")) fails Misheard {
+  ..,
+}
+
+expect parse([0xff]) fails Misheard { .. }
+
+test "any line is a command or gets advice" (line: List<u8>) {
+  _ = parse(line) catch misheard { expect misheard.advice != "" }
+}

@@ -1,0 +1,85 @@
+// These tests run the real main on a simulated network and clock.
+import tasks
+import server/scenarios { checkpoint, close, send_sigterm, wait, write_bytes }
+
+fn with_server(scenario: fn()) {
+  scenarios.run(main, settings: ["--listen", "127.0.0.1:8090"], scenario)
+}
+
+// Sends text on the named connection, which stays open, and returns what arrives within a second.
+fn send(connection: Str, text: Str) -> Text {
+  write_bytes(connection, text, 1s).bytes().utf8_lossy()
+}
+
+fn receive(connection: Str) -> Text { send(connection, "") }
+
+// Signs each player on, over a connection of the same name, and reads what they've been sent.
+fn sign_on(names: [Str]) {
+  for name in names {
+    expect send(name, "{name}\n").contains("{name} joins the crew.")
+  }
+
+  for name in names { _ = receive(name) }
+}
+
+test "players hear each other, and hear who leaves" with scenarios {
+  with_server(() => {
+    sign_on(["ann", "bo"])
+    expect send("ann", "say Ready?\r\n") == "<ann> Ready?\n"
+    expect receive("bo") == "<ann> Ready?\n"
+
+    reply = write_bytes("bo", "quit\n", 1s)
+    expect reply.bytes() == "Safe home.\n" and reply.is_closed()
+    expect receive("ann").contains("bo leaves the crew.")
+  })
+}
+
+test "a name is free again once its connection drops" with scenarios {
+  with_server(() => {
+    sign_on(["ann"])
+    expect send("other", "ANN\n").ends_with("That name is taken. Try another.\n")
+    close("ann")
+    wait(1s)
+    expect send("other", "ann\n").contains("ann joins the crew.")
+  })
+}
+
+test "only one of the players who ask for a name at once gets it" with scenarios {
+  with_server(() => {
+    replies = simulate(only: [], () => tasks.map_index(3, i => send("client-{i}", "ann\n")))
+    expect replies.count(reply => reply.contains("ann joins")) == 1
+    expect replies.count(reply => reply.contains("taken")) == 2
+  })
+}
+
+test "a bad name ends the connection, but a player's slip doesn't" with scenarios {
+  with_server(() => {
+    expect write_bytes("stranger", "EHLO there\n", 1s).is_closed()
+
+    sign_on(["ann"])
+    expect send("ann", "\ndance\n") == "Say again? Type help for the commands.\n"
+    expect send("ann", "say {"a".repeat(600)}\nsay hi\n") == "That line is too long.\n<ann> hi\n"
+  })
+}
+
+test "a flood of lines is slowed, and none is lost" with scenarios {
+  with_server(() => {
+    sign_on(["ann"])
+    since = checkpoint()
+    var heard = send("ann", "say hi\n".repeat(70))
+    while heard.count("\n") < 70 { heard += receive("ann") }
+    expect heard == "<ann> hi\n".repeat(70)
+    expect checkpoint().at - since.at >= 3000
+  })
+}
+
+test "a shutdown says goodbye, and doesn't wait for an idle player" with scenarios {
+  with_server(() => {
+    sign_on(["ann"])
+    since = checkpoint()
+    send_sigterm()
+    expect since.exit_codes() == [0]
+    expect checkpoint().at - since.at < 1000
+    expect receive("ann") == "The server is shutting down.\n"
+  })
+}

@@ -1,0 +1,97 @@
+// Handles one connection: it asks for a name, and then passes commands in and the outbox out.
+import net
+import rate_limit { Bucket, BucketLimit }
+import shared_state
+import tasks
+import server/listener { Connection }
+import ./command
+import ./room { Shared }
+
+const max_line_size = 512
+const max_players = 100
+
+// Nobody types this fast. It keeps a script from filling the other players' outboxes.
+const typing_pace = BucketLimit { n: 10, per: 1s, burst: 40 }
+
+pub const options: listener.Options = listener.Options {
+  max_connections: max_players,
+  files_per_connection: 0,
+  memory_per_connection: 4 * room.max_outbox_size,
+  shutdown_timeout: 4s,
+  // A change that tells everyone something copies every outbox.
+  limits: tasks.Limits { cpu: :per_slice(10s), memory: 4 * max_players * room.max_outbox_size },
+}
+
+// However the connection ends, even in a panic, its Member is dropped, and the player leaves.
+unique type Member { name: Text } cleanup leave(name)
+
+fn leave(name: Str) {
+  shared_state.change(Shared, (state, tx) => state.leave(edit tx, name))
+}
+
+pub fn handle_connection(edit connection: Connection) {
+  member = sign_on(edit connection) else return
+  connection.idle_timeout = 1h  // A player may only watch, but can't keep a seat forever.
+  var bucket = Bucket.full(typing_pace, Clock.monotonic())
+  loop {
+    outbox = shared_state.change(Shared, (state, _) => state.take_outbox(member.name))
+    connection.send(outbox.text)
+    if outbox.is_last { return }
+
+    line = next_line(edit connection, member.name) else continue
+    while bucket.try_take(typing_pace, Clock.monotonic()) is :wait(delay) {
+      connection.flush()
+      if tasks.sleep(delay) is not :woke { return }
+    }
+
+    if not line.trim().is_empty() { answer(edit connection, member.name, line) }
+  }
+}
+
+// A line that isn't a name ends the connection, since the client may speak some other protocol.
+fn sign_on(edit connection: Connection) -> Member? {
+  connection.send("THE HELICOPTER LINE CREW\nWhat's your name?\n")
+  loop {
+    connection.mark_idle()
+    name = command.parse_name(connection.read_line(max_line_size)) else {
+      connection.send("A name is 1 to {command.max_name_size} letters or digits. Call again.\n")
+      return none
+    }
+
+    if shared_state.change(Shared, (state, tx) => state.join(edit tx, name)) {
+      return Member { name }
+    }
+
+    connection.send("That name is taken. Try another.\n")
+  }
+}
+
+// Returns none if there's something to send first.
+fn next_line(edit connection: Connection, name: Str) -> List<u8>? {
+  connection.mark_idle()
+  connection.read_line_or(
+    max_line_size,
+    room.output_added_for(name),
+    () => shared_state.read(Shared, state => state.has_output(name)),
+  ) catch :too_long {
+    connection.skip_line()
+    connection.send("That line is too long.\n")
+    none
+  }
+}
+
+fn answer(edit connection: Connection, name: Str, line: [u8]) {
+  request = command.parse(line) catch misheard { return connection.send("{misheard.advice}\n") }
+  shared_state.change(Shared, (state, tx) => state.run(edit tx, name, request))
+}
+
+// The listener calls this whenever a connection ends, unless handle_connection returned normally.
+pub fn send_goodbye(socket: net.Conn, reason: listener.EndReason) {
+  match reason {
+    :full => _ = Net.write(socket, "The crew is full. Call again later.\n")
+    :draining => _ = Net.write(socket, "The server is shutting down.\n")
+    :idle => _ = Net.write(socket, "You've been quiet too long. Call again.\n")
+    :too_long => _ = Net.write(socket, "That line is too long.\n")
+    :stopped(_) | :closed | :aborted => {}
+  }
+}
