@@ -56,6 +56,9 @@ pub table Span | from: Place | to: Place  | terrain: Terrain | resistance: Int |
   kp           | :kelpie     | :port      | :coast           | 2               | 1100
 }
 
+pub const place_count = Place.all.size
+pub const span_count = Span.all.size
+
 pub fn Span.code(self) -> Text { @name.upper_ascii() }
 
 pub fn Span.touches(self, place: Place) -> Bool { @from == place or @to == place }
