@@ -1,0 +1,129 @@
+// One day on the grid, from early afternoon to night: its spans, its weather and its score.
+import random { Rng }
+import ./day { Forecast, Level, Minute, Wind }
+import ./island { Place, Span }
+import ./line { Fault, Line }
+import ./power { Power }
+
+const damaging_knots = 35
+
+// Lines for the radio, which everyone hears.
+pub type News = List<Text>
+
+pub type Shift {
+  pub readonly level: Level,
+  pub readonly minute: Minute = 0,
+  pub readonly forecast: Forecast,
+  pub readonly lines: List<Line>,
+  rng: Rng,
+  wanted_kw_minutes: Int = 0,
+  lost_kw_minutes: Int = 0,
+}
+
+// Last night's gale has left a few spans badly worn, and more of them at each level.
+pub fn Shift.new(seed: Int, level: Level) -> Shift {
+  var rng = random.new(seed)
+  forecast = Forecast(edit rng, level)
+  battered = rng.sample(Span.all.filter(is_feeder), 2)
+    + rng.sample(Span.all.filter(span => not is_feeder(span)), 2 * level)
+  var lines = List<Line>()
+  for span in Span.all {
+    is_battered = battered.has(span)
+    wear = if is_battered { 55 + rng.below(25) } else { rng.below(20) }
+    salt = if is_battered { 50 + rng.below(40) } else { rng.below(30) }
+    lines.push(Line(span, wear, salt))
+  }
+
+  Shift { level, forecast, lines, rng }
+}
+
+fn is_feeder(span: Span) -> Bool { span.from.is_generator or span.to.is_generator }
+
+pub fn Shift.line(self, span: Span) -> edit Line { @lines[Int(span)] }
+
+pub fn Shift.wind(self) -> Wind { @forecast.wind(@minute) }
+
+pub fn Shift.is_over(self) -> Bool { @minute == day.last_minute }
+
+pub fn Shift.live_spans(self) -> Set<Span> {
+  claim every span: Span { result.has(span) == @line(span).is_on }
+
+  Set.of(Span.all.filter(span => @line(span).is_on))
+}
+
+// This is worked out afresh each time, so it can't lag behind a switch.
+pub fn Shift.power(self) -> Power { power.solve(@live_spans(), day.demand(@minute)) }
+
+// The share of the demand so far that was met, in thousandths. Only a perfect shift scores 1,000.
+pub fn Shift.score(self) -> Int {
+  if @wanted_kw_minutes == 0 { return 1000 }
+  (@wanted_kw_minutes - @lost_kw_minutes) * 1000 / @wanted_kw_minutes
+}
+
+pub fn Shift.score_text(self) -> Text { "{@score() / 10}.{@score() % 10}%" }
+
+pub fn Shift.pass_minute(edit self, edit news: News) {
+  require not @is_over()
+
+  flowing = @power()
+  for at, kw in day.demand(@minute) {
+    @wanted_kw_minutes += kw
+    if not flowing.lit.has(Place.all[at]) { @lost_kw_minutes += kw }
+  }
+
+  minute = @minute
+  for span in Span.all {
+    knots = @wind().knots_at(span)
+    report_fault(edit news, span, @line(span).carry(flowing.load_kw(span)))
+    report_fault(edit news, span, @line(span).weather(minute, knots))
+    if @rng.below(3000) < knots - damaging_knots and not @line(span).is_snapped {
+      fault = @line(span).damage(15 + @rng.below(20))
+      news.push("Flying debris hits {span.code()}. It's now {@line(span).wear}% worn.")
+      report_fault(edit news, span, fault)
+    }
+  }
+
+  @minute += 1
+}
+
+fn report_fault(edit news: News, span: Span, fault: Fault?) {
+  match fault {
+    some(:tripped) => news.push("{span.code()} has overheated and TRIPPED off.")
+    some(:snapped) => news.push("{span.code()} has SNAPPED.")
+    none => {}
+  }
+}
+
+// What the crew is told about as soon as it changes.
+pub type Alarms { dark: List<Place>, overloaded: List<Span> }
+
+pub fn Shift.alarms(self) -> Alarms {
+  flowing = @power()
+  Alarms {
+    dark: Place.all.filter(place => not flowing.lit.has(place)),
+    overloaded: Span.all.filter(span => flowing.load_kw(span) > @line(span).limit_kw()),
+  }
+}
+
+pub fn Shift.report_changes(self, edit news: News, before: Alarms) {
+  now = @alarms()
+  darkened = now.dark.filter(place => not before.dark.has(place))
+  relit = before.dark.filter(place => not now.dark.has(place))
+  if not darkened.is_empty() { news.push("The lights go OUT in {titles(darkened)}.") }
+  if not relit.is_empty() { news.push("The lights are back in {titles(relit)}.") }
+
+  flowing = @power()
+  for span in Span.all {
+    state = @line(span)
+    load_kw = flowing.load_kw(span)
+    if before.overloaded.has(span) {
+      if state.is_on and not now.overloaded.has(span) { news.push("{span.code()} is cooling.") }
+    } else if state.minutes_to_trip(load_kw) is some(minutes) {
+      news.push(
+        "{span.code()} is OVERLOADED at {state.load_percent(load_kw)}%, and trips in about {minutes} min."
+      )
+    }
+  }
+}
+
+pub fn titles(places: [Place]) -> Text { places.map(place => place.title).join(", ") }
