@@ -1,8 +1,10 @@
 // Reads what players type.
+import ./game { Order }
+import ./island { Span }
 
 pub const max_name_size = 16
 
-pub type Command = say(Text) | quit
+pub type Command = order(Order) | say(Text) | quit
 
 // A line that isn't a command, with advice for whoever typed it.
 pub data Misheard { advice: Text }
@@ -22,9 +24,27 @@ pub fn parse(line: [u8]) -> Command {
     fail Misheard { advice: "Send plain UTF-8 text." }
   }
 
-  match text.lower_ascii().words().list() {
+  lowered = text.lower_ascii()
+  words = lowered.words().list()
+  match words {
     ["say", _, ..] => :say(text.trim()["say".size..].trim())
     ["quit"] => :quit
+    else => :order(parse_order(words))
+  }
+}
+
+fn parse_order(words: [Str]) -> Order {
+  match words {
+    ["role", "watcher"] => :take_post(:watcher)
+    ["role", "dispatcher"] => :take_post(:dispatcher)
+    ["start"] => :start
+    ["on", span] => :switch_on(parse_span(span))
+    ["off", span] => :switch_off(parse_span(span))
     else => fail Misheard { advice: "Say again? Type help for the commands." }
   }
+}
+
+fn parse_span(word: Str) -> Span {
+  island.find_span(word)
+    else fail Misheard { advice: "No such span. Name one by its ends' initials, such as KP." }
 }

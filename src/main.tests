@@ -3,7 +3,7 @@ import tasks
 import server/scenarios { checkpoint, close, send_sigterm, wait, write_bytes }
 
 fn with_server(scenario: fn()) {
-  scenarios.run(main, settings: ["--listen", "127.0.0.1:8090"], scenario)
+  scenarios.run(main, settings: ["--listen", "127.0.0.1:8090", "--seed", "1"], scenario)
 }
 
 // Sends text on the named connection, which stays open, and returns what arrives within a second.
@@ -81,5 +81,26 @@ test "a shutdown says goodbye, and doesn't wait for an idle player" with scenari
     expect since.exit_codes() == [0]
     expect checkpoint().at - since.at < 1000
     expect receive("ann") == "The server is shutting down.\n"
+  })
+}
+
+test "only one of the players who go for the desk at once gets it" with scenarios {
+  with_server(() => {
+    names = ["ann", "bo", "cy"]
+    sign_on(names)
+    replies = simulate(only: [], () => tasks.map(names, name => send(name, "role dispatcher\n")))
+    expect replies.count(reply => reply.contains("has that seat")) == 2
+    expect replies.all(reply => reply.count("is now the dispatcher") == 1)
+  })
+}
+
+test "the clock runs by itself, and everyone hears the news" with scenarios {
+  with_server(() => {
+    sign_on(["di", "val"])
+    _ = send("di", "role dispatcher\nstart\noff kl\noff kp\n")
+    expect receive("val").contains("] The lights go OUT in Kelpie.\n")
+    expect send("val", "on kp\n") == "No: you're only watching, so take a role first.\n"
+    wait(2m)
+    expect receive("val").starts_with("[15:00] Wind ")
   })
 }

@@ -3,6 +3,9 @@
 import shared_state { SharedState, Table, Tx, Visitor }
 import tasks
 import ./command { Command }
+import ./day
+import ./game { Game }
+import ./shift { News }
 
 pub const max_outbox_size = 64 << 10  // A client that falls further behind is disconnected.
 const output_added = tasks.Notify.new()
@@ -12,11 +15,13 @@ pub data Outbox { text: Text = "", is_last: Bool = false }
 
 pub shared port Shared = SharedState<Room>
 
-pub type Room { outboxes: Table<Text, Outbox> = Table() }
+pub type Room { game: Game, outboxes: Table<Text, Outbox> = Table() }
 
 fn Room.visit_tables(edit self, edit visitor: Visitor) { @outboxes.visit(edit visitor) }
 
-pub fn new() -> SharedState<Room> { shared_state.new(Room {}, Room.visit_tables) }
+pub fn new(seed: Int) -> SharedState<Room> {
+  shared_state.new(Room { game: Game(seed) }, Room.visit_tables)
+}
 
 pub fn output_added_for(name: Str) -> tasks.Notify { output_added.derive_from_text(name) }
 
@@ -38,21 +43,34 @@ fn Room.tell_everyone(edit self, edit tx: Tx, text: Str) {
   for name in @outboxes.keys() { @tell(edit tx, name, text) }
 }
 
+// Changes the game, and reads its news out on the radio.
+fn Room.play<E>(edit self, edit tx: Tx, change: fn(edit Game, edit News) fails E) {
+  var news = News()
+  change(edit @game, edit news)
+  time = if @game.is_running { day.clock(@game.shift.minute) } else { "--:--" }
+  for line in news { @tell_everyone(edit tx, "[{time}] {line}") }
+}
+
+pub fn Room.pass_minute(edit self, edit tx: Tx) {
+  @play(edit tx, (state, news) => state.pass_minute(edit news))
+}
+
 // Returns false if the name is taken.
 pub fn Room.join(edit self, edit tx: Tx, name: Str) -> Bool {
   if @outboxes.has(name) { return false }
   @outboxes.put(name, Outbox {})
-  @tell_everyone(edit tx, "{name} joins the crew.")
+  @play(edit tx, (state, news) => state.join(edit news, name))
   true
 }
 
 pub fn Room.leave(edit self, edit tx: Tx, name: Str) {
   @outboxes.remove(name)
-  @tell_everyone(edit tx, "{name} leaves the crew.")
+  @play(edit tx, (state, news) => state.leave(edit news, name))
 }
 
 pub fn Room.run(edit self, edit tx: Tx, name: Str, request: Command) {
   match request {
+    :order(order) => @play(edit tx, (state, news) => state.obey(edit news, name, order))
     :say(message) => @tell_everyone(edit tx, "<{name}> {message}")
     :quit => {
       @tell(edit tx, name, "Safe home.")

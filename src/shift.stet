@@ -62,6 +62,12 @@ pub fn Shift.score(self) -> Int {
 
 pub fn Shift.score_text(self) -> Text { "{@score() / 10}.{@score() % 10}%" }
 
+pub fn Shift.bulletin(self) -> Text {
+  wind = @wind()
+  "Wind {wind.knots} kt from the {wind.from.name}. Demand {day.demand_percent(@minute)}% of peak. "
+    + "Met so far: {@score_text()}."
+}
+
 pub fn Shift.pass_minute(edit self, edit news: News) {
   require not @is_over()
 

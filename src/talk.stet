@@ -82,7 +82,9 @@ fn next_line(edit connection: Connection, name: Str) -> List<u8>? {
 
 fn answer(edit connection: Connection, name: Str, line: [u8]) {
   request = command.parse(line) catch misheard { return connection.send("{misheard.advice}\n") }
-  shared_state.change(Shared, (state, tx) => state.run(edit tx, name, request))
+  shared_state.change(Shared, (state, tx) => state.run(edit tx, name, request)) catch refusal {
+    connection.send("No: {refusal.reason()}.\n")
+  }
 }
 
 // The listener calls this whenever a connection ends, unless handle_connection returned normally.

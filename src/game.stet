@@ -1,0 +1,125 @@
+// The crew, what each of them may do, and the run of days. Nothing here uses a port.
+import random { Rng }
+import ./day
+import ./island { Span }
+import ./refusal { Refusal }
+import ./shift { News, Shift }
+
+pub const target_percent = 95  // A shift that meets this much of the demand is won.
+
+pub type Post = watcher | dispatcher
+
+pub type Order = take_post(Post) | start | switch_on(Span) | switch_off(Span)
+
+pub type Game {
+  pub readonly shift: Shift,
+  pub readonly day_number: Int = 1,
+  pub readonly is_running: Bool = false,
+  pub readonly crew: Map<Text, Post> = Map(),
+  rng: Rng,
+}
+
+pub fn Game.new(seed: Int) -> Game { Game { shift: Shift(seed, 1), rng: random.stream(seed, 1) } }
+
+pub fn Game.join(edit self, edit news: News, name: Str) {
+  @crew[name] = :watcher
+  news.push("{name} joins the crew.")
+}
+
+pub fn Game.leave(edit self, edit news: News, name: Str) {
+  @crew.retain((other, _) => other != name)
+  news.push("{name} leaves the crew.")
+}
+
+pub fn Game.post(self, name: Str) -> Post { @crew.get(name) else panic("a player has joined") }
+
+pub fn Game.holders(self, post: Post) -> List<Text> {
+  @crew.keys().filter(name => @crew.get(name) == post)
+}
+
+pub fn Game.obey(edit self, edit news: News, name: Str, order: Order) {
+  before = @shift.alarms()
+  match order {
+    :take_post(post) => @take_post(edit news, name, post)
+    :start => @start(edit news, name)
+    :switch_on(span) => {
+      @check_may_switch(name)
+      @shift.line(span).switch_on()
+      news.push("{name} switches {span.code()} ON.")
+    }
+    :switch_off(span) => {
+      @check_may_switch(name)
+      @shift.line(span).switch_off()
+      news.push("{name} switches {span.code()} OFF.")
+    }
+  }
+
+  @shift.report_changes(edit news, before)
+}
+
+fn Game.take_post(edit self, edit news: News, name: Str, post: Post) {
+  if post is :dispatcher and @holders(post).first() is some(holder) {
+    fail Refusal.seat_taken(holder)
+  }
+
+  @crew[name] = post
+  news.push(match post {
+    :watcher => "{name} is now just watching."
+    :dispatcher => "{name} is now the dispatcher."
+  })
+}
+
+fn Game.start(edit self, edit news: News, name: Str) {
+  if @post(name) is :watcher { fail Refusal.only_watching }
+  if @is_running { fail Refusal.already_started }
+  @is_running = true
+  news.push("{name} starts day {@day_number}. Meet {target_percent}% of the demand until 22:00.")
+}
+
+fn Game.check_on_duty(self, name: Str) {
+  if @post(name) is :watcher { fail Refusal.only_watching }
+  if not @is_running { fail Refusal.not_started }
+}
+
+fn Game.check_may_switch(self, name: Str) {
+  @check_on_duty(name)
+  @check_may_act_as(name, :dispatcher)
+}
+
+// A seat's work is for whoever holds it. While it's empty, others may cover.
+fn Game.check_may_act_as(self, name: Str, seat: Post) {
+  if @post(name) == seat { return }
+  for holder, post in @crew {
+    if post == seat { fail Refusal.not_your_job(holder) }
+  }
+}
+
+// The clock waits for the shift to be started, and stops while nobody is connected.
+pub fn Game.pass_minute(edit self, edit news: News) {
+  if not @is_running or @crew.size == 0 { return }
+  if @shift.is_over() { return @end_day(edit news) }
+
+  before = @shift.alarms()
+  @shift.pass_minute(edit news)
+  @shift.report_changes(edit news, before)
+  if @shift.minute % 60 == 0 { news.push(@shift.bulletin()) }
+}
+
+fn Game.end_day(edit self, edit news: News) {
+  is_won = @shift.score() >= 10 * target_percent
+  verdict = if is_won {
+    "The island thanks you: you WIN."
+  } else {
+    "Too many suppers went cold: you LOSE."
+  }
+
+  news.push("Day {@day_number} is over, with {@shift.score_text()} of the demand met. {verdict}")
+
+  level = if is_won { min(@shift.level + 1, day.hardest_level) } else { @shift.level }
+  @shift = Shift(@rng.below(Int.max_value()), level)
+  @day_number += 1
+  @is_running = false
+  news.push(
+    "Everyone goes home, and a gale blows all night. Check the board, then start day {@day_number}."
+  )
+}

@@ -1,0 +1,56 @@
+fn Game.order(edit self, name: Str, order: Order) -> News {
+  var news = News()
+  @obey(edit news, name, order)
+  news
+}
+
+fn Game.pass(edit self, minutes: Int) -> News {
+  var news = News()
+  for _ in 0..minutes { @pass_minute(edit news) }
+  news
+}
+
+fn game_with(crew: [(Str, Post)], seed: Int = 1) -> Game {
+  var game = Game(seed), news = News()
+  for (name, post) in crew {
+    game.join(edit news, name)
+    game.obey(edit news, name, :take_post(post))
+  }
+
+  game
+}
+
+fn started_with(crew: [(Str, Post)], seed: Int = 1) -> Game {
+  var game = game_with(crew, seed)
+  _ = game.order(crew[0].0, :start)
+  game
+}
+
+test "only the dispatcher switches, and there's only one" {
+  var game = started_with([("di", :dispatcher), ("val", :watcher)])
+  expect game.order("val", :switch_off(:kp)) fails :only_watching
+  expect game.order("val", :take_post(:dispatcher)) fails :seat_taken("di")
+  expect game.order("di", :switch_off(:kl)) == ["di switches KL OFF."]
+  expect game.order("di", :switch_off(:kp))
+    == ["di switches KP OFF.", "The lights go OUT in Kelpie."]
+  expect game.order("di", :switch_on(:kp))
+    == ["di switches KP ON.", "The lights are back in Kelpie."]
+}
+
+test "the clock runs only once it's started, and while somebody is there" {
+  var game = game_with([("di", :dispatcher)]), news = game.pass(5)
+  expect game.order("di", :switch_off(:kp)) fails :not_started
+  _ = game.order("di", :start)
+  expect game.order("di", :start) fails :already_started
+  _ = game.pass(3)
+  game.leave(edit news, "di")
+  _ = game.pass(5)
+  expect game.shift.minute == 3
+}
+
+test "a crew that does nothing loses, and gets another day at that level" {
+  var game = started_with([("di", :dispatcher)])
+  expect game.pass(day.last_minute + 1).any(line => line.ends_with("you LOSE."))
+  expect game.day_number == 2 and game.shift.level == 1 and game.shift.minute == 0
+  expect not game.is_running
+}
