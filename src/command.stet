@@ -1,10 +1,11 @@
 // Reads what players type.
+import ./board { View }
 import ./game { Order }
 import ./island { Span }
 
 pub const max_name_size = 16
 
-pub type Command = order(Order) | say(Text) | quit
+pub type Command = order(Order) | look(View) | say(Text) | quit
 
 // A line that isn't a command, with advice for whoever typed it.
 pub data Misheard { advice: Text }
@@ -28,6 +29,11 @@ pub fn parse(line: [u8]) -> Command {
   words = lowered.words().list()
   match words {
     ["say", _, ..] => :say(text.trim()["say".size..].trim())
+    ["help"] => :look(:help)
+    ["board"] => :look(:board)
+    ["spans"] => :look(:spans)
+    ["forecast"] => :look(:forecast)
+    ["whatif", _, ..] => :look(:what_if(words[1..].map(parse_span)))
     ["quit"] => :quit
     else => :order(parse_order(words))
   }

@@ -2,6 +2,7 @@
 // so a slow client delays nobody else.
 import shared_state { SharedState, Table, Tx, Visitor }
 import tasks
+import ./board
 import ./command { Command }
 import ./day
 import ./game { Game }
@@ -60,6 +61,8 @@ pub fn Room.join(edit self, edit tx: Tx, name: Str) -> Bool {
   if @outboxes.has(name) { return false }
   @outboxes.put(name, Outbox {})
   @play(edit tx, (state, news) => state.join(edit news, name))
+  @tell(edit tx, name, board.show(@game, :board))
+  @tell(edit tx, name, "You're watching for now. Type help to see how to take a role and play.")
   true
 }
 
@@ -71,6 +74,7 @@ pub fn Room.leave(edit self, edit tx: Tx, name: Str) {
 pub fn Room.run(edit self, edit tx: Tx, name: Str, request: Command) {
   match request {
     :order(order) => @play(edit tx, (state, news) => state.obey(edit news, name, order))
+    :look(view) => @tell(edit tx, name, board.show(@game, view))
     :say(message) => @tell_everyone(edit tx, "<{name}> {message}")
     :quit => {
       @tell(edit tx, name, "Safe home.")

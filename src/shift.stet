@@ -101,7 +101,7 @@ fn report_fault(edit news: News, span: Span, fault: Fault?) {
 }
 
 // What the crew is told about as soon as it changes.
-pub type Alarms { dark: List<Place>, overloaded: List<Span> }
+pub data Alarms { dark: List<Place>, overloaded: List<Span> }
 
 pub fn Shift.alarms(self) -> Alarms {
   flowing = @power()

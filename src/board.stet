@@ -1,0 +1,110 @@
+// What players can look at. Everyone sees the same, and looking changes nothing.
+import unicode
+import ./chart
+import ./day { Minute }
+import ./game { Game }
+import ./island { Place, Span }
+import ./line { Line }
+import ./power
+import ./shift { Shift, titles }
+
+pub type View = help | board | spans | forecast | what_if(List<Span>)
+
+const help_text: [u8] = embed "help.txt"
+
+pub fn show(state: Game, view: View) -> Text {
+  match view {
+    :help => help_text.trim_end().utf8_lossy()
+    :board => overview(state)
+    :spans => span_table(state.shift)
+    :forecast => forecast(state.shift)
+    :what_if(spans) => what_if(state.shift, spans)
+  }
+}
+
+fn overview(state: Game) -> Text {
+  today = state.shift
+  time = if state.is_running { day.clock(today.minute) } else { "waiting to start" }
+  dark = today.alarms().dark
+  worst = today.lines.sorted_by(each => -each.wear)
+  [
+    "SKERROW, day {state.day_number}, level {today.level}, {time}",
+    today.bulletin(),
+    chart.draw(today),
+    chart.legend,
+    if dark.is_empty() { "Every village has light." } else { "DARK: {titles(dark)}." },
+    "Most worn: {worst.first_items(6).map(each => "{each.span.code()} {each.wear}%").join(", ")}.",
+  ].join("\n")
+}
+
+fn span_table(today: Shift) -> Text {
+  flowing = today.power()
+  at_peak = power.solve(today.live_spans(), day.demand(day.peak_minute))
+  var rows: List<List<Text>> = [
+    ["span", "lies on", "wind", "wear", "salt", "kW", "limit", "load", "peak", "heat", "state"],
+  ]
+  for each in today.lines {
+    load_kw = flowing.load_kw(each.span)
+    rows.push([
+      each.span.code(),
+      each.span.terrain.name,
+      "{today.wind().knots_at(each.span)}",
+      "{each.wear}%",
+      "{each.salt}%",
+      "{load_kw}",
+      "{each.limit_kw()}",
+      "{each.load_percent(load_kw)}%",
+      "{each.load_percent(at_peak.load_kw(each.span))}%",
+      "{each.heat}%",
+      span_state(each, load_kw),
+    ])
+  }
+
+  unicode.format_table(rows, [unicode.Align.left, :left] + List.filled(8, unicode.Align.right))
+    .trim_end()
+}
+
+fn span_state(state: Line, load_kw: Int) -> Text {
+  if state.workers.size > 0 { return "locked out" }
+  if state.is_snapped { return "SNAPPED" }
+  if not state.is_on { return "off" }
+  if state.minutes_to_trip(load_kw) is some(minutes) { "TRIPS in {minutes}" } else { "on" }
+}
+
+fn forecast(today: Shift) -> Text {
+  var times: List<Text> = ["time"]
+  var winds: List<Text> = ["wind, kt"]
+  var demands: List<Text> = ["demand"]
+  for minute in 0..=day.last_minute by 60 {
+    times.push(day.clock(minute))
+    winds.push("{today.forecast.wind(minute).knots}")
+    demands.push("{day.demand_percent(minute)}%")
+  }
+
+  alignments = [unicode.Align.left] + List.filled(day.hours + 1, unicode.Align.right)
+  unicode.format_table([times, winds, demands], alignments)
+    + "That's on the coast, from the {today.forecast.from.name}. Ridges get more, and valleys less."
+}
+
+// Tries the grid with each of these spans switched the other way.
+fn what_if(today: Shift, spans: [Span]) -> Text {
+  live = Set.of(Span.all.filter(span => today.line(span).is_on != spans.has(span)))
+  changes = Set.of(spans).map(span => "{span.code()} {if live.has(span) { "on" } else { "off" }}")
+  var text = "With {changes.join(", ")}, at the present wear:\n{outlook(today, live, today.minute)}"
+  if today.minute < day.peak_minute { text += "\n{outlook(today, live, day.peak_minute)}" }
+  text
+}
+
+fn outlook(today: Shift, live: Set<Span>, minute: Minute) -> Text {
+  flowing = power.solve(live, day.demand(minute))
+  dark = Place.all.filter(place => not flowing.lit.has(place))
+  loads = today.lines
+    .map(each => (each.span, each.load_percent(flowing.load_kw(each.span))))
+    .sorted_by(((_, percent)) => -percent)
+  overloads = loads.count(((_, percent)) => percent > 100)
+  busiest =
+    loads.first_items(max(overloads, 1)).map(((span, percent)) => "{span.code()} {percent}%")
+  verdict = if overloads == 0 { "no overload, busiest" } else { "OVERLOADED" }
+  "  {day.clock(minute)}  {verdict} {busiest.join(", ")}"
+    + if dark.is_empty() { "" } else { "; DARK: {titles(dark)}" }
+}
