@@ -11,6 +11,8 @@ pub type Refusal =
   | locked_out(workers: List<Text>)
   | snapped
   | span_is_live
+  | no_fuel(minutes: Int)
+  | already_there
 
 pub fn Refusal.reason(self) -> Text {
   match self {
@@ -24,5 +26,7 @@ pub fn Refusal.reason(self) -> Text {
     :locked_out(workers) => "that span is locked out, with {workers.join(" and ")} attached"
     :snapped => "that span has snapped, and has to be mended first"
     :span_is_live => "that span is live, so have it switched off first"
+    :no_fuel(minutes) => "the tank is dry, and the fuel truck is {minutes} min away"
+    :already_there => "you're already there"
   }
 }

@@ -1,0 +1,59 @@
+const calm = Wind { knots: 0, from: :west }
+
+fn Helicopter.pass_until(edit self, wanted: Report, wind: Wind) -> Int {
+  for minutes in 1..200 {
+    if @pass_minute(wind).has(wanted) { return minutes }
+  }
+
+  panic("it never reported {wanted}")
+}
+
+// Lantern is 12 km east of the Port.
+expect Helicopter().minutes_to(:place(:lantern), calm) == 6
+expect Helicopter().minutes_to(:place(:lantern), Wind { knots: 40, from: :west }) == 4
+expect Helicopter().minutes_to(:place(:lantern), Wind { knots: 40, from: :east }) == 15
+
+test "a full tank reaches any span in any wind, when it said it would" (span: Span, wind: Wind) {
+  var craft = Helicopter()
+  craft.fly(:span(span), wind)
+  promised = craft.minutes_to(:span(span), wind)
+  expect craft.pass_until(:arrived, wind) == promised
+  expect craft.status == :hovering(span) and craft.fuel == tank_liters - 5 * promised
+  expect craft.fly(:span(span), wind) fails :already_there
+}
+
+test "a pilot who turns back at the fuel warning gets home" {
+  span = each(Span.all)
+  wind = Wind { knots: each(0..=50), from: each(day.Quarter.all) }
+  var craft = Helicopter()
+  craft.fly(:span(span), wind)
+  _ = craft.pass_until(:low_fuel, wind)
+  craft.fly(:place(:port), wind)
+  _ = craft.pass_until(:refueled, wind)
+  expect craft.status == :landed(:port) and craft.fuel == tank_liters
+}
+
+test "one who doesn't is forced down, and waits for the truck" {
+  var craft = Helicopter()
+  craft.fly(:span(:kp), calm)
+  expect craft.pass_until(:arrived, calm) == 2
+  expect craft.pass_until(:forced_down, Wind { knots: 20, from: :west }) == 49
+  expect craft.fly(:place(:port), calm) fails :no_fuel(40)
+  expect craft.pass_until(:refueled, calm) == 40
+  craft.fly(:place(:port), calm)
+}
+
+test "waiting in a village neither costs fuel nor adds any" {
+  var craft = Helicopter()
+  craft.fly(:place(:kelpie), calm)
+  for _ in 0..20 { _ = craft.pass_minute(calm) }
+  expect craft.describe(calm) == "on the ground at Kelpie, with 485 L"
+}
+
+test "rounding along the way doesn't make a flight late" {
+  gale = Wind { knots: 49, from: :north }
+  var craft = Helicopter()
+  craft.fly(:span(:hi), gale)
+  expect craft.describe(gale) == "flying to HI, 8 min away, with 500 L"
+  expect craft.pass_until(:arrived, gale) == 8
+}
