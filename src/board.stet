@@ -2,20 +2,22 @@
 import unicode
 import ./chart
 import ./day { Minute }
-import ./game { Game }
+import ./game { Game, Post }
+import ./helicopter { Craft }
 import ./island { Place, Span }
 import ./line { Line }
 import ./power
 import ./shift { Shift, titles }
 
-pub type View = help | board | spans | forecast | what_if(List<Span>)
+pub type View = help | board | crew | spans | forecast | what_if(List<Span>)
 
 const help_text: [u8] = embed "help.txt"
 
 pub fn show(state: Game, view: View) -> Text {
   match view {
     :help => help_text.trim_end().utf8_lossy()
-    :board => overview(state)
+    :board => "{overview(state)}\n{roster(state)}"
+    :crew => roster(state)
     :spans => span_table(state.shift)
     :forecast => forecast(state.shift)
     :what_if(spans) => what_if(state.shift, spans)
@@ -35,6 +37,22 @@ fn overview(state: Game) -> Text {
     if dark.is_empty() { "Every village has light." } else { "DARK: {titles(dark)}." },
     "Most worn: {worst.first_items(6).map(each => "{each.span.code()} {each.wear}%").join(", ")}.",
   ].join("\n")
+}
+
+fn roster(state: Game) -> Text {
+  var rows: List<Text> = [
+    "Dispatcher: {names_at(state, :dispatcher)}. Watching: {names_at(state, :watcher)}.",
+  ]
+  for craft in Craft.all {
+    rows.push("{state.describe(craft)} Pilot: {names_at(state, :pilot(craft))}.")
+  }
+
+  rows.join("\n")
+}
+
+fn names_at(state: Game, post: Post) -> Text {
+  names = state.holders(post)
+  if names.is_empty() { "nobody" } else { names.join(", ") }
 }
 
 fn span_table(today: Shift) -> Text {

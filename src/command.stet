@@ -1,6 +1,7 @@
 // Reads what players type.
 import ./board { View }
 import ./game { Order }
+import ./helicopter { Craft, Destination }
 import ./island { Span }
 
 pub const max_name_size = 16
@@ -31,6 +32,7 @@ pub fn parse(line: [u8]) -> Command {
     ["say", _, ..] => :say(text.trim()["say".size..].trim())
     ["help"] => :look(:help)
     ["board"] => :look(:board)
+    ["crew"] => :look(:crew)
     ["spans"] => :look(:spans)
     ["forecast"] => :look(:forecast)
     ["whatif", _, ..] => :look(:what_if(words[1..].map(parse_span)))
@@ -43,9 +45,12 @@ fn parse_order(words: [Str]) -> Order {
   match words {
     ["role", "watcher"] => :take_post(:watcher)
     ["role", "dispatcher"] => :take_post(:dispatcher)
+    ["role", "pilot"] => :take_post(:pilot(:kestrel))
+    ["role", "pilot", craft] => :take_post(:pilot(parse_craft(craft)))
     ["start"] => :start
     ["on", span] => :switch_on(parse_span(span))
     ["off", span] => :switch_off(parse_span(span))
+    ["fly", destination] => :fly(parse_destination(destination))
     else => fail Misheard { advice: "Say again? Type help for the commands." }
   }
 }
@@ -53,4 +58,16 @@ fn parse_order(words: [Str]) -> Order {
 fn parse_span(word: Str) -> Span {
   island.find_span(word)
     else fail Misheard { advice: "No such span. Name one by its ends' initials, such as KP." }
+}
+
+fn parse_craft(word: Str) -> Craft {
+  Craft.from_name(word)
+    else fail Misheard { advice: "The helicopters are Kestrel, Osprey and Petrel." }
+}
+
+// A span comes first, so "hi" is the span and not the start of Highcairn.
+fn parse_destination(word: Str) -> Destination {
+  if island.find_span(word) is some(span) { return :span(span) }
+  if island.find_place(word) is some(place) { return :place(place) }
+  fail Misheard { advice: "Fly to a span, such as KP, or to a place, such as Port." }
 }

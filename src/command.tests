@@ -9,6 +9,10 @@ expect parse(each("say", "dance", "say a\rb", "say \u{1b}[2J", "say \u{202e}a"))
 
 expect parse(each("off KP", "OFF pk")) == :order(:switch_off(:kp))
 expect parse(each("off", "off az", "on kp kl")) fails Misheard { .. }
+expect parse("role pilot Osprey") == :order(:take_post(:pilot(:osprey)))
+expect parse("fly hi") == :order(:fly(:span(:hi)))
+expect parse(each("fly h", "fly Highcairn")) == :order(:fly(:place(:highcairn)))
+expect parse(each("fly", "fly away", "role pilot dodo")) fails Misheard { .. }
 expect parse([0xff]) fails Misheard { .. }
 
 test "any line is a command or gets advice" (line: List<u8>) {

@@ -1,25 +1,29 @@
 // The crew, what each of them may do, and the run of days. Nothing here uses a port.
 import random { Rng }
 import ./day
+import ./helicopter { Craft, Destination, Helicopter }
 import ./island { Span }
 import ./refusal { Refusal }
 import ./shift { News, Shift }
 
 pub const target_percent = 95  // A shift that meets this much of the demand is won.
 
-pub type Post = watcher | dispatcher
+pub type Post = watcher | dispatcher | pilot(Craft)
 
-pub type Order = take_post(Post) | start | switch_on(Span) | switch_off(Span)
+pub type Order = take_post(Post) | start | switch_on(Span) | switch_off(Span) | fly(Destination)
 
 pub type Game {
   pub readonly shift: Shift,
   pub readonly day_number: Int = 1,
   pub readonly is_running: Bool = false,
   pub readonly crew: Map<Text, Post> = Map(),
+  pub readonly fleet: List<Helicopter> = parked_fleet(),
   rng: Rng,
 }
 
 pub fn Game.new(seed: Int) -> Game { Game { shift: Shift(seed, 1), rng: random.stream(seed, 1) } }
+
+fn parked_fleet() -> List<Helicopter> { Craft.all.map(_ => Helicopter()) }
 
 pub fn Game.join(edit self, edit news: News, name: Str) {
   @crew[name] = :watcher
@@ -37,6 +41,12 @@ pub fn Game.holders(self, post: Post) -> List<Text> {
   @crew.keys().filter(name => @crew.get(name) == post)
 }
 
+fn Game.helicopter(self, craft: Craft) -> edit Helicopter { @fleet[Int(craft)] }
+
+pub fn Game.describe(self, craft: Craft) -> Text {
+  "{craft.title} is {@helicopter(craft).describe(@shift.wind())}."
+}
+
 pub fn Game.obey(edit self, edit news: News, name: Str, order: Order) {
   before = @shift.alarms()
   match order {
@@ -52,13 +62,14 @@ pub fn Game.obey(edit self, edit news: News, name: Str, order: Order) {
       @shift.line(span).switch_off()
       news.push("{name} switches {span.code()} OFF.")
     }
+    :fly(destination) => @fly(edit news, @craft_flown_by(name), destination)
   }
 
   @shift.report_changes(edit news, before)
 }
 
 fn Game.take_post(edit self, edit news: News, name: Str, post: Post) {
-  if post is :dispatcher and @holders(post).first() is some(holder) {
+  if post is :dispatcher | :pilot(_) and @holders(post).first() is some(holder) {
     fail Refusal.seat_taken(holder)
   }
 
@@ -66,6 +77,7 @@ fn Game.take_post(edit self, edit news: News, name: Str, post: Post) {
   news.push(match post {
     :watcher => "{name} is now just watching."
     :dispatcher => "{name} is now the dispatcher."
+    :pilot(craft) => "{name} is now the pilot of {craft.title}."
   })
 }
 
@@ -94,6 +106,39 @@ fn Game.check_may_act_as(self, name: Str, seat: Post) {
   }
 }
 
+fn Game.craft_flown_by(self, name: Str) -> Craft {
+  @check_on_duty(name)
+  :pilot(craft) = @post(name) else fail Refusal.not_aircrew
+  craft
+}
+
+fn Game.fly(edit self, edit news: News, craft: Craft, destination: Destination) {
+  wind = @shift.wind()
+  @helicopter(craft).fly(destination, wind)
+  news.push(@describe(craft))
+}
+
+fn Game.is_abandoned(self, craft: Craft) -> Bool {
+  @helicopter(craft).status is :hovering(_) and @holders(:pilot(craft)).is_empty()
+}
+
+fn Game.move_fleet(edit self, edit news: News) {
+  wind = @shift.wind()
+  for craft in Craft.all {
+    if @is_abandoned(craft) {
+      @fly(edit news, craft, :place(:port)) catch _ { panic("a hovering helicopter can leave") }
+    }
+
+    for report in @helicopter(craft).pass_minute(wind) {
+      news.push(match report {
+        :arrived | :refueled => @describe(craft)
+        :low_fuel => "{craft.title} is LOW ON FUEL, with just enough to reach the Port."
+        :forced_down => "{craft.title} has RUN DRY, and glides into a field. A truck will take {helicopter.truck_minutes} min."
+      })
+    }
+  }
+}
+
 // The clock waits for the shift to be started, and stops while nobody is connected.
 pub fn Game.pass_minute(edit self, edit news: News) {
   if not @is_running or @crew.size == 0 { return }
@@ -101,6 +146,7 @@ pub fn Game.pass_minute(edit self, edit news: News) {
 
   before = @shift.alarms()
   @shift.pass_minute(edit news)
+  @move_fleet(edit news)
   @shift.report_changes(edit news, before)
   if @shift.minute % 60 == 0 { news.push(@shift.bulletin()) }
 }
@@ -117,6 +163,7 @@ fn Game.end_day(edit self, edit news: News) {
 
   level = if is_won { min(@shift.level + 1, day.hardest_level) } else { @shift.level }
   @shift = Shift(@rng.below(Int.max_value()), level)
+  @fleet = parked_fleet()
   @day_number += 1
   @is_running = false
   news.push(

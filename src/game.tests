@@ -54,3 +54,20 @@ test "a crew that does nothing loses, and gets another day at that level" {
   expect game.day_number == 2 and game.shift.level == 1 and game.shift.minute == 0
   expect not game.is_running
 }
+
+test "a pilot covers the desk only while it's empty" {
+  var game = started_with([("di", :dispatcher), ("pia", :pilot(:kestrel))])
+  expect game.order("pia", :switch_off(:kl)) fails :not_your_job("di")
+  expect game.order("di", :fly(:span(:kl))) fails :not_aircrew
+  expect game.order("di", :take_post(:pilot(:kestrel))) fails :seat_taken("pia")
+  _ = game.order("di", :take_post(:pilot(:osprey)))
+  expect game.order("pia", :switch_off(:kl)) == ["pia switches KL OFF."]
+}
+
+test "a helicopter that its crew has left goes home" {
+  var game = started_with([("pia", :pilot(:osprey))])
+  expect game.order("pia", :fly(:span(:kp))) == ["Osprey is flying to KP, 2 min away, with 500 L."]
+  expect game.pass(2) == ["Osprey is hovering at KP in 14 kt, with 490 L."]
+  _ = game.order("pia", :take_post(:watcher))
+  expect game.pass(5).last() == "Osprey is on the ground at Port, with 500 L."
+}

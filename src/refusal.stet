@@ -11,6 +11,7 @@ pub type Refusal =
   | locked_out(workers: List<Text>)
   | snapped
   | span_is_live
+  | not_aircrew
   | no_fuel(minutes: Int)
   | already_there
 
@@ -26,6 +27,7 @@ pub fn Refusal.reason(self) -> Text {
     :locked_out(workers) => "that span is locked out, with {workers.join(" and ")} attached"
     :snapped => "that span has snapped, and has to be mended first"
     :span_is_live => "that span is live, so have it switched off first"
+    :not_aircrew => "you have no helicopter"
     :no_fuel(minutes) => "the tank is dry, and the fuel truck is {minutes} min away"
     :already_there => "you're already there"
   }
