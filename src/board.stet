@@ -45,6 +45,14 @@ fn roster(state: Game) -> Text {
   ]
   for craft in Craft.all {
     rows.push("{state.describe(craft)} Pilot: {names_at(state, :pilot(craft))}.")
+    aboard = state.holders(:worker(craft)).filter(name => state.span_of(name) is none)
+    if not aboard.is_empty() { rows.push("  Workers aboard: {aboard.join(", ")}.") }
+  }
+
+  for each in state.shift.lines {
+    if each.workers.size == 0 { continue }
+    jobs = each.workers.map((name, job) => "{name} is {job.name}").join(", ")
+    rows.push("On {each.span.code()}, with wear {each.wear}% and salt {each.salt}%: {jobs}.")
   }
 
   rows.join("\n")
@@ -102,6 +110,7 @@ fn forecast(today: Shift) -> Text {
   alignments = [unicode.Align.left] + List.filled(day.hours + 1, unicode.Align.right)
   unicode.format_table([times, winds, demands], alignments)
     + "That's on the coast, from the {today.forecast.from.name}. Ridges get more, and valleys less."
+    + "\nNobody gets on or off a span in over {game.max_winch_knots} kt."
 }
 
 // Tries the grid with each of these spans switched the other way.

@@ -47,10 +47,17 @@ fn parse_order(words: [Str]) -> Order {
     ["role", "dispatcher"] => :take_post(:dispatcher)
     ["role", "pilot"] => :take_post(:pilot(:kestrel))
     ["role", "pilot", craft] => :take_post(:pilot(parse_craft(craft)))
+    ["role", "worker"] => :take_post(:worker(:kestrel))
+    ["role", "worker", craft] => :take_post(:worker(parse_craft(craft)))
     ["start"] => :start
     ["on", span] => :switch_on(parse_span(span))
     ["off", span] => :switch_off(parse_span(span))
     ["fly", destination] => :fly(parse_destination(destination))
+    ["hoist"] => :hoist
+    ["attach"] => :work(:waiting)
+    ["mend"] => :work(:mending)
+    ["wash"] => :work(:washing)
+    ["detach"] => :detach
     else => fail Misheard { advice: "Say again? Type help for the commands." }
   }
 }

@@ -1,16 +1,27 @@
 // The crew, what each of them may do, and the run of days. Nothing here uses a port.
+part workers
+
 import random { Rng }
 import ./day
 import ./helicopter { Craft, Destination, Helicopter }
 import ./island { Span }
+import ./line { Job }
 import ./refusal { Refusal }
 import ./shift { News, Shift }
 
 pub const target_percent = 95  // A shift that meets this much of the demand is won.
 
-pub type Post = watcher | dispatcher | pilot(Craft)
+pub type Post = watcher | dispatcher | pilot(Craft) | worker(Craft)
 
-pub type Order = take_post(Post) | start | switch_on(Span) | switch_off(Span) | fly(Destination)
+pub type Order =
+  | take_post(Post)
+  | start
+  | switch_on(Span)
+  | switch_off(Span)
+  | fly(Destination)
+  | hoist
+  | work(Job)
+  | detach
 
 pub type Game {
   pub readonly shift: Shift,
@@ -31,6 +42,11 @@ pub fn Game.join(edit self, edit news: News, name: Str) {
 }
 
 pub fn Game.leave(edit self, edit news: News, name: Str) {
+  if @span_of(name) is some(span) {
+    news.push("{name} climbs down from {span.code()}.")
+    @release(edit news, name, span)
+  }
+
   @crew.retain((other, _) => other != name)
   news.push("{name} leaves the crew.")
 }
@@ -63,21 +79,37 @@ pub fn Game.obey(edit self, edit news: News, name: Str, order: Order) {
       news.push("{name} switches {span.code()} OFF.")
     }
     :fly(destination) => @fly(edit news, @craft_flown_by(name), destination)
+    :hoist => @hoist(edit news, @craft_flown_by(name))
+    :work(job) => @begin_job(edit news, name, job)
+    :detach => @detach(edit news, name)
   }
 
   @shift.report_changes(edit news, before)
 }
 
-fn Game.take_post(edit self, edit news: News, name: Str, post: Post) {
-  if post is :dispatcher | :pilot(_) and @holders(post).first() is some(holder) {
-    fail Refusal.seat_taken(holder)
+fn Game.check_may_take(self, name: Str, post: Post) {
+  if @span_of(name) is not none { fail Refusal.still_attached }
+  if @post(name) is :worker(craft) and @helicopter(craft).status is not :landed(:port) {
+    fail Refusal.not_at_port
   }
 
+  match post {
+    :watcher => {}
+    :dispatcher | :pilot(_) => if @holders(post).first() is some(holder) {
+      fail Refusal.seat_taken(holder)
+    }
+    :worker(craft) => if @helicopter(craft).is_airborne() { fail Refusal.in_the_air }
+  }
+}
+
+fn Game.take_post(edit self, edit news: News, name: Str, post: Post) {
+  @check_may_take(name, post)
   @crew[name] = post
   news.push(match post {
     :watcher => "{name} is now just watching."
     :dispatcher => "{name} is now the dispatcher."
     :pilot(craft) => "{name} is now the pilot of {craft.title}."
+    :worker(craft) => "{name} is now a worker aboard {craft.title}."
   })
 }
 
@@ -108,7 +140,12 @@ fn Game.check_may_act_as(self, name: Str, seat: Post) {
 
 fn Game.craft_flown_by(self, name: Str) -> Craft {
   @check_on_duty(name)
-  :pilot(craft) = @post(name) else fail Refusal.not_aircrew
+  craft = match @post(name) {
+    :pilot(own) | :worker(own) => own
+    :watcher | :dispatcher => fail Refusal.not_aircrew
+  }
+
+  @check_may_act_as(name, :pilot(craft))
   craft
 }
 
@@ -119,7 +156,9 @@ fn Game.fly(edit self, edit news: News, craft: Craft, destination: Destination) 
 }
 
 fn Game.is_abandoned(self, craft: Craft) -> Bool {
-  @helicopter(craft).status is :hovering(_) and @holders(:pilot(craft)).is_empty()
+  @helicopter(craft).status is :hovering(_)
+    and @holders(:pilot(craft)).is_empty()
+    and @holders(:worker(craft)).is_empty()
 }
 
 fn Game.move_fleet(edit self, edit news: News) {
@@ -147,6 +186,7 @@ pub fn Game.pass_minute(edit self, edit news: News) {
   before = @shift.alarms()
   @shift.pass_minute(edit news)
   @move_fleet(edit news)
+  @do_jobs(edit news)
   @shift.report_changes(edit news, before)
   if @shift.minute % 60 == 0 { news.push(@shift.bulletin()) }
 }

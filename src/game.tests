@@ -71,3 +71,76 @@ test "a helicopter that its crew has left goes home" {
   _ = game.order("pia", :take_post(:watcher))
   expect game.pass(5).last() == "Osprey is on the ground at Port, with 500 L."
 }
+
+// Wen is mending KP, and Kestrel is overhead.
+fn job_under_way() -> Game {
+  var game =
+    started_with([("di", :dispatcher), ("pia", :pilot(:kestrel)), ("wen", :worker(:kestrel))])
+  expect game.order("wen", :fly(:span(:kp))) fails :not_your_job("pia")
+  _ = game.order("pia", :fly(:span(:kp)))
+  expect game.order("wen", :work(:mending)) fails :not_hovering
+  _ = game.pass(2)
+  expect game.order("wen", :work(:mending)) fails :span_is_live
+  _ = game.order("di", :switch_off(:kp))
+  expect game.order("pia", :work(:mending)) fails :not_a_worker
+  _ = game.order("wen", :work(:mending))
+  game
+}
+
+test "a span is mended, and comes back on only when the worker is off it" {
+  var game = job_under_way()
+
+  // KP has 60% of wear, and gains one more from its salt. Meanwhile, a worn IL takes its load.
+  expect game.pass(16)
+    == ["IL is OVERLOADED at 101%, and trips in about 100 min.", "wen has finished mending KP."]
+  expect game.order("di", :switch_on(:kp)) fails :locked_out(["wen"])
+  (name, order) = each(("wen", Order.detach), ("pia", Order.hoist))
+  expect game.order(name, order)[0] == "wen is winched aboard Kestrel."
+  expect game.order("wen", :detach) fails :not_attached
+  expect game.order("pia", :hoist) fails :nobody_below
+  _ = game.order("di", :switch_on(:kp))
+  expect game.shift.line(:kp).limit_kw() == Span.kp.rating_kw
+}
+
+test "a worker who's left behind works on slowly, until another helicopter comes" {
+  var game = job_under_way(), news = game.order("pia", :fly(:place(:port)))
+  wear = game.shift.line(:kp).wear
+  _ = game.pass(5)
+  expect game.shift.line(:kp).wear == wear - 10
+  expect game.order("wen", :detach) fails :nobody_overhead
+  expect game.order("wen", :take_post(:watcher)) fails :still_attached
+
+  game.join(edit news, "oz")
+  _ = game.order("oz", :take_post(:pilot(:osprey)))
+  _ = game.order("oz", :fly(:span(:kp)))
+  _ = game.pass(2)
+  _ = game.order("wen", :detach)
+  expect game.post("wen") == :worker(:osprey)
+  expect game.order("wen", :take_post(:watcher)) fails :not_at_port
+  expect game.order("di", :take_post(:worker(:osprey))) fails :in_the_air
+}
+
+test "a storm strands a worker, and the span stays locked out" {
+  var game = job_under_way()
+  _ = game.order("pia", :fly(:place(:port)))
+  while game.shift.wind().knots <= 30 { _ = game.pass(1) }
+  _ = game.order("pia", :fly(:span(:kp)))
+  _ = game.pass(2)
+  expect game.order("wen", :detach) fails :too_windy(31, 30)
+  expect game.order("pia", :hoist) fails :too_windy(31, 30)
+  expect game.order("di", :switch_on(:kp)) fails :locked_out(["wen"])
+}
+
+test "a worker who leaves the game climbs down, and the span stays off" {
+  var game = job_under_way(), news = News()
+  game.leave(edit news, "wen")
+  expect news[0] == "wen climbs down from KP." and not game.shift.line(:kp).is_on
+  _ = game.order("di", :switch_on(:kp))
+}
+
+test "a worker who's on a span at nightfall starts the next day at the Port" {
+  var game = job_under_way()
+  _ = game.pass(day.last_minute)
+  expect game.day_number == 2 and game.span_of("wen") is none
+  expect game.helicopter(:kestrel).status == :landed(:port)
+}

@@ -6,7 +6,16 @@ Anyone      board | spans | forecast     the map, each span's state, the wind
             crew                         who is where, and the fuel
             role dispatcher | watcher
             role pilot [HELICOPTER]      Kestrel (the default), Osprey or Petrel
+            role worker [HELICOPTER]
             start | say TEXT | help | quit
 Dispatcher  off SPAN | on SPAN           its load moves to the other spans
 Pilot       fly SPAN                     hover there, which burns fuel fast
             fly PLACE                    land there; only the Port has fuel
+            hoist                        winch everyone off the span below
+Worker      attach | detach              by winch, in winds of up to 30 kt
+            mend                         attach, and remove wear
+            wash                         attach, and remove salt, which corrodes
+
+A job goes: fly KP, whatif KP, off KP, mend, wash, detach, on KP.
+Work is twice as fast with a helicopter overhead. With no dispatcher, any pilot
+or worker may switch. With no pilot, workers may fly. Alone, be a worker.

@@ -104,3 +104,34 @@ test "the clock runs by itself, and everyone hears the news" with scenarios {
     expect receive("val").starts_with("[15:00] Wind ")
   })
 }
+
+fn hover_at_dead_span() {
+  sign_on(["di", "wen"])
+  _ = send("di", "role dispatcher\nstart\noff kp\n")
+  _ = send("wen", "role worker\nfly kp\n")
+  wait(5s)
+  for name in ["di", "wen"] { expect receive(name).contains("Kestrel is hovering at KP") }
+}
+
+test "when a worker attaches just as the dispatcher switches on, one is refused" with scenarios {
+  with_server(() => {
+    hover_at_dead_span()
+    moves = each([("wen", "attach\n"), ("di", "on kp\n")], [("di", "on kp\n"), ("wen", "attach\n")])
+    heard = simulate(only: [], () => tasks.map(moves, ((name, text)) => send(name, text))).join("")
+    is_attached = heard.contains("wen is attached to KP")
+    expect heard.contains("locked out, with wen attached") == is_attached
+    expect heard.contains("di switches KP ON") != is_attached
+    expect heard.contains("that span is live") != is_attached
+  })
+}
+
+test "a dropped connection leaves no lockout behind" with scenarios {
+  with_server(() => {
+    hover_at_dead_span()
+    expect send("wen", "wash\ncrew\n").contains(": wen is washing.\n")
+    expect send("di", "on kp\n").contains("locked out")
+    close("wen")
+    wait(1s)
+    expect send("di", "on kp\n").contains("di switches KP ON.")
+  })
+}

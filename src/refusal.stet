@@ -14,6 +14,15 @@ pub type Refusal =
   | not_aircrew
   | no_fuel(minutes: Int)
   | already_there
+  | in_the_air
+  | not_at_port
+  | not_a_worker
+  | not_hovering
+  | too_windy(knots: Int, limit: Int)
+  | not_attached
+  | still_attached
+  | nobody_overhead
+  | nobody_below
 
 pub fn Refusal.reason(self) -> Text {
   match self {
@@ -30,5 +39,14 @@ pub fn Refusal.reason(self) -> Text {
     :not_aircrew => "you have no helicopter"
     :no_fuel(minutes) => "the tank is dry, and the fuel truck is {minutes} min away"
     :already_there => "you're already there"
+    :in_the_air => "that helicopter is in the air, so wait for it to land or name another"
+    :not_at_port => "a worker changes roles only on the ground at the Port"
+    :not_a_worker => "only a worker can do that"
+    :not_hovering => "your helicopter isn't hovering at a span"
+    :too_windy(knots, limit) => "the wind there is {knots} kt, and the winch's limit is {limit}"
+    :not_attached => "you aren't attached to a span"
+    :still_attached => "you're still attached to a span"
+    :nobody_overhead => "no helicopter is hovering here to pick you up"
+    :nobody_below => "nobody is attached to this span"
   }
 }

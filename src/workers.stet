@@ -1,0 +1,75 @@
+// How workers get onto a span and off it again, which is always by a helicopter's winch.
+part of game
+
+pub const max_winch_knots = 30
+
+pub fn Game.span_of(self, name: Str) -> Span? {
+  Span.all.first_where(span => @shift.line(span).workers.has(name))
+}
+
+fn Game.crafts_over(self, span: Span) -> List<Craft> {
+  Craft.all.filter(craft => @helicopter(craft).status == :hovering(span))
+}
+
+fn Game.check_wind(self, span: Span) {
+  knots = @shift.wind().knots_at(span)
+  if knots > max_winch_knots { fail Refusal.too_windy(knots, max_winch_knots) }
+}
+
+fn Game.span_under_winch(self, craft: Craft) -> Span {
+  :hovering(span) = @helicopter(craft).status else fail Refusal.not_hovering
+  @check_wind(span)
+  span
+}
+
+// Gives a worker a job, and first lowers them onto the span if they're still aboard.
+fn Game.begin_job(edit self, edit news: News, name: Str, job: Job) {
+  @check_on_duty(name)
+  :worker(craft) = @post(name) else fail Refusal.not_a_worker
+  span = @span_of(name) else @span_under_winch(craft)
+  @shift.line(span).attach(name, job)
+
+  state = @shift.line(span)
+  news.push(
+    "{name} is attached to {span.code()} and {job.name}. Wear {state.wear}%, salt {state.salt}%."
+  )
+}
+
+// Any helicopter can pick a worker up, and they then belong to its crew.
+fn Game.detach(edit self, edit news: News, name: Str) {
+  span = @span_of(name) else fail Refusal.not_attached
+  overhead = @crafts_over(span)
+  own = overhead.first_where(each => @post(name) == :worker(each))
+  craft = own else overhead.first() else fail Refusal.nobody_overhead
+  @check_wind(span)
+  @lift(edit news, name, span, craft)
+}
+
+// Lifts everyone off, so that a worker who has left their keyboard can't hold a span hostage.
+fn Game.hoist(edit self, edit news: News, craft: Craft) {
+  span = @span_under_winch(craft)
+  names = @shift.line(span).workers.keys()
+  if names.is_empty() { fail Refusal.nobody_below }
+  for name in names { @lift(edit news, name, span, craft) }
+}
+
+fn Game.lift(edit self, edit news: News, name: Str, span: Span, craft: Craft) {
+  @crew[name] = :worker(craft)
+  news.push("{name} is winched aboard {craft.title}.")
+  @release(edit news, name, span)
+}
+
+fn Game.release(edit self, edit news: News, name: Str, span: Span) {
+  @shift.line(span).detach(name)
+  if @shift.line(span).workers.size == 0 {
+    news.push("{span.code()} is clear of workers, and still off.")
+  }
+}
+
+fn Game.do_jobs(edit self, edit news: News) {
+  for span in Span.all {
+    has_help = not @crafts_over(span).is_empty()
+    finished = @shift.line(span).work(has_help)
+    for (name, job) in finished { news.push("{name} has finished {job.name} {span.code()}.") }
+  }
+}
