@@ -30,7 +30,13 @@ pub type Game {
   pub readonly crew: Map<Text, Post> = Map(),
   pub readonly fleet: List<Helicopter> = parked_fleet(),
   rng: Rng,
-}
+} where fleet.size == Craft.all.size
+  // There's only one dispatcher, and one pilot in each helicopter.
+  claim every name, post in @crew {
+    every other, other_post in @crew {
+      if other_post == post and post is :dispatcher | :pilot(_) { other == name }
+    }
+  }
 
 pub fn Game.new(seed: Int) -> Game { Game { shift: Shift(seed, 1), rng: random.stream(seed, 1) } }
 
@@ -63,7 +69,30 @@ pub fn Game.describe(self, craft: Craft) -> Text {
   "{craft.title} is {@helicopter(craft).describe(@shift.wind())}."
 }
 
+spec fn is_held_by_another(crew: Map<Text, Post>, name: Str, seat: Post) -> Bool {
+  crew.get(name) != seat and any _, post in crew { post == seat }
+}
+
 pub fn Game.obey(edit self, edit news: News, name: Str, order: Order) {
+  // Whoever gives it, no order leaves a span on if a worker was attached, or is now.
+  claim every at, state in @shift.lines {
+    if state.is_on {
+      state.workers.size == 0 and (old @shift).lines[at].workers.size == 0
+    }
+  }
+
+  // While somebody is the dispatcher, nobody else switches a span.
+  claim if is_held_by_another(old @crew, name, :dispatcher) {
+    every at, state in @shift.lines { state.is_on == (old @shift).lines[at].is_on }
+  }
+
+  // While a helicopter has a pilot, nobody else flies it.
+  claim every craft: Craft {
+    if is_held_by_another(old @crew, name, :pilot(craft)) {
+      @fleet[Int(craft)] == (old @fleet)[Int(craft)]
+    }
+  }
+
   before = @shift.alarms()
   match order {
     :take_post(post) => @take_post(edit news, name, post)
@@ -132,6 +161,8 @@ fn Game.check_may_switch(self, name: Str) {
 
 // A seat's work is for whoever holds it. While it's empty, others may cover.
 fn Game.check_may_act_as(self, name: Str, seat: Post) {
+  claim fails == is_held_by_another(@crew, name, seat)
+
   if @post(name) == seat { return }
   for holder, post in @crew {
     if post == seat { fail Refusal.not_your_job(holder) }

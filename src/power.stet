@@ -108,6 +108,7 @@ fn deliver(
 ) {
   proved require is_route(live, place, route), lit.has(place), spreads(live, lit)
   proved require is_idle_where_dead(flows, live, lit)
+  claim terminates
   claim is_idle_where_dead(flows, live, lit)
   claim every village: Place {
     if not village.is_generator {
@@ -118,6 +119,8 @@ fn deliver(
 
   first = route.first() else return
   add_flow(edit flows, first, if first.to == place { kw } else { -kw })
+
+  // allow(deep-input): a route visits each of the island's places at most once.
   deliver(edit flows, live, lit, first.other_end(place), route[1..], kw)
 }
 

@@ -18,7 +18,7 @@ pub type Shift {
   rng: Rng,
   wanted_kw_minutes: Int = 0,
   lost_kw_minutes: Int = 0,
-}
+} where lines.size == island.span_count
 
 // Last night's gale has left a few spans badly worn, and more of them at each level.
 pub fn Shift.new(seed: Int, level: Level) -> Shift {
