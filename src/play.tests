@@ -1,0 +1,152 @@
+// Whole days of play: by a crew that acts at random, and by one careful player.
+import random { Rng }
+import ./board
+import ./day
+import ./game { Game, Order, Post }
+import ./helicopter { Craft }
+import ./island { Place, Span }
+import ./line { Job }
+import ./power
+import ./shift { News }
+
+const names: List<Text> = ["ann", "bo", "cy", "di"]
+
+fn pick<T: Copy>(edit rng: Rng, items: [T]) -> T { items[rng.below(items.size)] }
+
+// Most orders are about a few spans, so that switching and working often collide.
+fn random_order(edit rng: Rng) -> Order {
+  span = if rng.below(10) == 0 { pick(edit rng, Span.all) } else { pick(edit rng, [Span.kp, :kl]) }
+  craft = pick(edit rng, Craft.all)
+  post = pick(edit rng, [Post.watcher, :dispatcher, :pilot(craft), :worker(craft)])
+  job = pick(edit rng, Job.all)
+  pick(edit rng, [
+    Order.start,
+    :take_post(post),
+    :switch_on(span),
+    :switch_off(span),
+    :fly(:span(span)),
+    :fly(:place(:port)),
+    :hoist,
+    :work(job),
+    :detach,
+  ])
+}
+
+fn expect_rules(state: Game) {
+  for name in names {
+    spans = state.shift.lines.filter(each => each.workers.has(name))
+    expect spans.size <= 1 and spans.all(each => not each.is_on)
+    expect spans.is_empty() or state.crew.get(name) is some(:worker(_))
+  }
+
+  flowing = state.shift.power()
+  var kept = [0; island.place_count]
+  for at, each in state.shift.lines {
+    expect each.is_on or flowing.flows[at] == 0
+    kept[Int(each.span.to)] += flowing.flows[at]
+    kept[Int(each.span.from)] -= flowing.flows[at]
+  }
+
+  for at, place in Place.all {
+    used = if flowing.lit.has(place) { Int(day.demand(state.shift.minute)[at]) } else { 0 }
+    expect if place.is_generator { kept[at] <= 0 } else { kept[at] == used }
+  }
+}
+
+test "the rules hold whatever a crew does" {
+  seed = each(0..4)
+  var rng = random.new(seed), state = Game(seed), news = News(), lockouts = 0
+  while state.day_number < 3 {
+    name = pick(edit rng, names)
+    match rng.below(100) {
+      _ if not state.crew.has(name) => state.join(edit news, name)
+      0 => state.leave(edit news, name)
+      1 => _ = board.show(state, pick(edit rng, [board.View.board, :spans, :what_if([:kp])]))
+      2..=20 => state.pass_minute(edit news)
+      else => {
+        before = copy state
+        state.obey(edit news, name, random_order(edit rng)) catch refusal {
+          if refusal is :locked_out(_) { lockouts += 1 }
+          expect state.shift.lines == before.shift.lines
+          expect state.fleet == before.fleet and state.crew == before.crew
+        }
+      }
+    }
+
+    expect_rules(state)
+  }
+
+  expect lockouts > 0
+}
+
+// The worn span that will be busiest at the peak, among those that can be worked on for a while.
+fn next_job(state: Game) -> Span? {
+  today = state.shift
+  later = min(today.minute + 35, day.last_minute)
+  at_peak = power.solve(Set.of(Span.all), day.demand(day.peak_minute))
+  workable = today.lines.filter(job => {
+    knots = max(today.wind().knots_at(job.span), today.forecast.wind(later).knots_at(job.span))
+    without = power.solve(today.live_spans().filter(span => span != job.span), day.demand(later))
+    job.wear >= 25
+      and knots <= 30
+      and today.lines.all(each => each.load_percent(without.load_kw(each.span)) <= 115)
+  })
+
+  workable.max_by(each => each.load_percent(at_peak.load_kw(each.span)))?.span
+}
+
+fn careful_order(state: Game) -> Order? {
+  if state.span_of("ann") is some(span) {
+    here = state.shift.line(span)
+    return if here.salt > 5 {
+      :work(:washing)
+    } else if here.wear > 2 {
+      :work(:mending)
+    } else {
+      :detach
+    }
+  }
+
+  craft = state.fleet[0]
+  if craft.status is :hovering(span) and state.shift.line(span).wear >= 25 and craft.fuel > 150 {
+    return if state.shift.line(span).is_on { :switch_off(span) } else { :work(:washing) }
+  }
+
+  if state.shift.lines.first_where(each => not each.is_on and not each.is_snapped) is some(idle) {
+    return :switch_on(idle.span)
+  }
+
+  match craft.status {
+    :landed(_) if craft.fuel == helicopter.tank_liters => :fly(:span(try next_job(state)))
+    :hovering(_) | :in_field => :fly(:place(:port))
+    else => none
+  }
+}
+
+// She gives an order every other minute, which is about as fast as a person types.
+fn play_a_day(edit state: Game) -> News {
+  var news = News()
+  state.obey(edit news, "ann", :start)
+  while state.is_running {
+    if careful_order(state) is some(order) {
+      state.obey(edit news, "ann", order) catch refusal { news.push(refusal.reason()) }
+    }
+
+    for _ in 0..2 { state.pass_minute(edit news) }
+  }
+
+  news
+}
+
+fn lone_worker(seed: Int) -> Game {
+  var state = Game(seed), news = News()
+  state.join(edit news, "ann")
+  state.obey(edit news, "ann", :take_post(:worker(:kestrel)))
+  state
+}
+
+test "one careful player can win the first day, and the next is harder" {
+  var state = lone_worker(each(1..=3))
+  expect play_a_day(edit state).any(line => line.ends_with("you WIN."))
+  expect state.shift.level == 2
+}
