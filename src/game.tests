@@ -92,7 +92,7 @@ test "a span is mended, and comes back on only when the worker is off it" {
 
   // KP has 60% of wear, and gains one more from its salt. Meanwhile, a worn IL takes its load.
   expect game.pass(16)
-    == ["IL is OVERLOADED at 101%, and trips in about 100 min.", "wen has finished mending KP."]
+    == ["IL is OVERLOADED. At 101% load, it trips in 100 min.", "wen has finished mending KP."]
   expect game.order("di", :switch_on(:kp)) fails :locked_out(["wen"])
   (name, order) = each(("wen", Order.detach), ("pia", Order.hoist))
   expect game.order(name, order)[0] == "wen is winched aboard Kestrel."

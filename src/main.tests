@@ -135,3 +135,17 @@ test "a dropped connection leaves no lockout behind" with scenarios {
     expect send("di", "on kp\n").contains("di switches KP ON.")
   })
 }
+
+test "a player who stops reading is dropped, and holds nobody up" with scenarios {
+  with_server(() => {
+    sign_on(["ann", "bo"])
+    message = "x".repeat(500)
+    for _ in 0..15 {
+      expect send("ann", "say {message}\n".repeat(20)) == "<ann> {message}\n".repeat(20)
+      wait(2s)
+    }
+
+    wait(2m)
+    expect receive("ann").contains("bo leaves the crew.")
+  })
+}

@@ -6,6 +6,7 @@ import ./line { Fault, Line }
 import ./power { Power }
 
 const damaging_knots = 35
+const glowing_heat = 60
 
 // Lines for the radio, which everyone hears.
 pub type News = List<Text>
@@ -101,13 +102,14 @@ fn report_fault(edit news: News, span: Span, fault: Fault?) {
 }
 
 // What the crew is told about as soon as it changes.
-pub data Alarms { dark: List<Place>, overloaded: List<Span> }
+pub data Alarms { dark: List<Place>, overloaded: List<Span>, glowing: List<Span> }
 
 pub fn Shift.alarms(self) -> Alarms {
   flowing = @power()
   Alarms {
     dark: Place.all.filter(place => not flowing.lit.has(place)),
     overloaded: Span.all.filter(span => flowing.load_kw(span) > @line(span).limit_kw()),
+    glowing: Span.all.filter(span => @line(span).heat >= glowing_heat),
   }
 }
 
@@ -122,12 +124,16 @@ pub fn Shift.report_changes(self, edit news: News, before: Alarms) {
   for span in Span.all {
     state = @line(span)
     load_kw = flowing.load_kw(span)
-    if before.overloaded.has(span) {
-      if state.is_on and not now.overloaded.has(span) { news.push("{span.code()} is cooling.") }
-    } else if state.minutes_to_trip(load_kw) is some(minutes) {
-      news.push(
-        "{span.code()} is OVERLOADED at {state.load_percent(load_kw)}%, and trips in about {minutes} min."
-      )
+    minutes = state.minutes_to_trip(load_kw) else {
+      if state.is_on and before.overloaded.has(span) { news.push("{span.code()} is cooling.") }
+      continue
+    }
+
+    warning = "At {state.load_percent(load_kw)}% load, it trips in {minutes} min."
+    if not before.overloaded.has(span) {
+      news.push("{span.code()} is OVERLOADED. {warning}")
+    } else if now.glowing.has(span) and not before.glowing.has(span) {
+      news.push("{span.code()} is GLOWING. {warning}")
     }
   }
 }

@@ -7,12 +7,12 @@ fn sound_shift(minute: Minute) -> Shift {
   }
 }
 
-expect sound_shift(day.peak_minute).alarms() == Alarms { dark: [], overloaded: [] }
+expect sound_shift(day.peak_minute).alarms() == Alarms { dark: [], overloaded: [], glowing: [] }
 
 test "in the afternoon, a sound grid can spare any one span" {
   var shift = sound_shift(0)
   shift.line(each(Span.all)).switch_off()
-  expect shift.alarms() == Alarms { dark: [], overloaded: [] }
+  expect shift.alarms() == Alarms { dark: [], overloaded: [], glowing: [] }
 }
 
 test "in the evening, a job overheats a span two valleys away" {
@@ -21,8 +21,8 @@ test "in the evening, a job overheats a span two valleys away" {
   shift.line(:kp).switch_off()
   shift.report_changes(edit news, before)
   expect news == [
-    "IL is OVERLOADED at 154%, and trips in about 10 min.",
-    "IT is OVERLOADED at 108%, and trips in about 50 min.",
+    "IL is OVERLOADED. At 154% load, it trips in 10 min.",
+    "IT is OVERLOADED. At 108% load, it trips in 50 min.",
   ]
 
   for _ in 0..10 { shift.pass_minute(edit news) }
@@ -39,5 +39,17 @@ test "the score is the share of demand that was met" {
 }
 
 test "every shift starts with no alarm" (seed: u32, level: Level) {
-  expect Shift(seed, level).alarms() == Alarms { dark: [], overloaded: [] }
+  expect Shift(seed, level).alarms() == Alarms { dark: [], overloaded: [], glowing: [] }
+}
+
+test "an overloaded span gets a second warning before it trips" {
+  var shift = sound_shift(day.peak_minute), news = News()
+  shift.line(:kp).switch_off()
+  for _ in 0..9 {
+    before = shift.alarms()
+    shift.pass_minute(edit news)
+    shift.report_changes(edit news, before)
+  }
+
+  expect news == ["IL is GLOWING. At 154% load, it trips in 4 min."]
 }
