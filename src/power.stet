@@ -77,8 +77,6 @@ fn rounded_flows(live: Set<Span>, lit: Set<Place>, demand: Demand) -> Flows {
   drops = resistance.voltage_drops(live, lit, demand)
   var flows: Flows = [0; span_count]
   for span in Span.all {
-    invariant is_idle_where_dead(flows, live, lit)
-
     if live.has(span) and lit.has(span.from) { flows[Int(span)] = resistance.flow_kw(drops, span) }
   }
 

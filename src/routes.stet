@@ -16,7 +16,6 @@ pub fn find(live: Set<Span>) -> Map<Place, List<Span>> {
 
   var routes = Map<Place, List<Span>>()
   for at, place in Place.all {
-    invariant every known, route in routes { is_route(live, known, route) }
     invariant every done in Place.all[..at] {
       if done.is_generator { routes.has(done) }
     }

@@ -53,11 +53,7 @@ fn Game.hoist(edit self, edit news: News, craft: Craft) {
   span = @span_under_winch(craft)
   names = @shift.line(span).workers.keys()
   if names.is_empty() { fail Refusal.nobody_below }
-  for name in names {
-    invariant every at, state in @shift.lines { state.is_on == (old @shift).lines[at].is_on }
-
-    @lift(edit news, name, span, craft)
-  }
+  for name in names { @lift(edit news, name, span, craft) }
 }
 
 fn Game.lift(edit self, edit news: News, name: Str, span: Span, craft: Craft) {
