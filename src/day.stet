@@ -27,7 +27,14 @@ fn between_hours(values: Hourly, minute: Minute) -> Int {
 
 pub fn demand_percent(minute: Minute) -> Int { between_hours(demand_percents, minute) }
 
+// What a place uses in this minute, if it has light.
+pub spec fn wanted_kw(place: Place, minute: Minute) -> Int {
+  place.peak_kw * demand_percent(minute) / 100
+}
+
 pub fn demand(minute: Minute) -> Demand {
+  claim every place: Place { result[Int(place)] == wanted_kw(place, minute) }
+
   var loads: Demand = [0; place_count]
   for at, place in Place.all {
     loads[at] = u16(place.peak_kw * demand_percent(minute) / 100)

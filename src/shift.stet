@@ -3,7 +3,8 @@ import random { Rng }
 import ./day { Forecast, Level, Minute, Wind }
 import ./island { Place, Span }
 import ./line { Fault, Line }
-import ./power { Power }
+import ./power { Power, net_arriving }
+import ./routes { is_route }
 
 const damaging_knots = 35
 const glowing_heat = 60
@@ -20,6 +21,8 @@ pub type Shift {
   wanted_kw_minutes: Int = 0,
   lost_kw_minutes: Int = 0,
 } where lines.size == island.span_count
+  // The views go by a line's `span`, and the rules go by its position, so the two have to agree.
+  claim every at, state in @lines { Int(state.span) == at }
 
 // Last night's gale has left a few spans badly worn, and more of them at each level.
 pub fn Shift.new(seed: Int, level: Level) -> Shift {
@@ -53,7 +56,29 @@ pub fn Shift.live_spans(self) -> Set<Span> {
 }
 
 // This is worked out afresh each time, so it can't lag behind a switch.
-pub fn Shift.power(self) -> Power { power.solve(@live_spans(), day.demand(@minute)) }
+pub fn Shift.power(self) -> Power {
+  // A place has light exactly when spans that are on right now connect it to a generator.
+  claim every place: Place { result.lit.has(place) == @is_connected(place) }
+
+  // At every village, the power arriving matches the power leaving and what it uses this minute.
+  claim every place: Place {
+    if not place.is_generator {
+      net_arriving(result.flows, place)
+        == if result.lit.has(place) { day.wanted_kw(place, @minute) } else { 0 }
+    }
+  }
+
+  // Nothing flows on a span that's off, or between dark villages.
+  claim every span: Span {
+    if not @line(span).is_on or not result.lit.has(span.from) { result.flows[Int(span)] == 0 }
+  }
+
+  power.solve(@live_spans(), day.demand(@minute))
+}
+
+pub spec fn Shift.is_connected(self, place: Place) -> Bool {
+  any path: List<Span> { is_route(@live_spans(), place, path) }
+}
 
 // The share of the demand so far that was met, in thousandths. Only a perfect shift scores 1,000.
 pub fn Shift.score(self) -> Int {
@@ -105,6 +130,9 @@ fn report_fault(edit news: News, span: Span, fault: Fault?) {
 pub data Alarms { dark: List<Place>, overloaded: List<Span>, glowing: List<Span> }
 
 pub fn Shift.alarms(self) -> Alarms {
+  // The board and the radio take their list of dark villages from here.
+  claim every place: Place { result.dark.has(place) == not @is_connected(place) }
+
   flowing = @power()
   Alarms {
     dark: Place.all.filter(place => not flowing.lit.has(place)),
