@@ -1,3 +1,4 @@
+import ./model
 import ./shift { News }
 
 fn game_without(spans: [Span]) -> Game {
@@ -9,14 +10,30 @@ fn game_without(spans: [Span]) -> Game {
   state
 }
 
-test "the board shows which villages have light" (off: List<Span>) {
-  state = game_without(off)
-  text = show(state, :board)
+fn spans_except(off: [Span]) -> List<Span> { Span.all.filter(span => not off.has(span)) }
+
+fn expect_board_shows_light(off: [Span]) {
+  text = show(game_without(off), :board)
+  lit = model.lit(spans_except(off))
   for village in Place.all.filter(place => not place.is_generator) {
-    is_lit = state.shift.power().lit.has(village)
-    expect text.contains("*{village.title}*") == is_lit
-    expect text.contains("({village.name})") != is_lit
+    expect text.contains("*{village.title}*") == lit.has(village)
+    expect text.contains("({village.name})") != lit.has(village)
   }
+
+  dark = Place.all.filter(place => not lit.has(place)).map(place => place.title)
+  summary = if dark.is_empty() { "Every village has light." } else { "DARK: {dark.join(", ")}." }
+  expect text.lines().has(summary)
+}
+
+test "the board shows which villages have light" (off: List<Span>) { expect_board_shows_light(off) }
+
+test "the board shows any village dark once it's cut off" {
+  place = each(Place.all)
+  expect_board_shows_light(Span.all.filter(span => span.from == place or span.to == place))
+}
+
+test "the board shows the whole island dark once the generators are cut off" {
+  expect_board_shows_light([:bt, :ft, :it, :gp, :kp])
 }
 
 expect show(game_without([:kp, :il]), :board).contains("DARK: Kelpie, Lantern.")

@@ -1,4 +1,5 @@
 import ./island { place_count }
+import ./model
 
 fn demand_at(place: Place, kw: u16) -> Demand {
   var demand: Demand = [0; place_count]
@@ -22,46 +23,13 @@ test "a village that's cut off is dark, and draws nothing" {
   expect power.flows.all(flow => flow == 0)
 }
 
-// A slow model: light spreads from the generators, a span at a time.
-fn model_lit(live: [Span]) -> Set<Place> {
-  var lit = Set.of([Place.port, :tarn])
-  for _ in Place.all {
-    for span in live {
-      if lit.has(span.from) or lit.has(span.to) { lit.extend([span.from, span.to]) }
-    }
-  }
-
-  lit
-}
-
-// A slow model: each village in turn sets its voltage to draw what it needs, until all settle.
-fn model_flows(live: [Span], demand: Demand) -> List<F64> {
-  var volts = [0.0; place_count]
-  villages = model_lit(live).keys().filter(place => not place.is_generator)
-  for _ in 0..4000 {
-    for village in villages {
-      var pull = -F64(demand[Int(village)]), weight = 0.0
-      for span in live {
-        if span.from != village and span.to != village { continue }
-        neighbor = if span.from == village { span.to } else { span.from }
-        pull += volts[Int(neighbor)] / F64(span.resistance)
-        weight += 1.0 / F64(span.resistance)
-      }
-
-      volts[Int(village)] = pull / weight
-    }
-  }
-
-  live.map(span => (volts[Int(span.from)] - volts[Int(span.to)]) / F64(span.resistance))
-}
-
 test "the flows are those of a slow model, within rounding" (off: List<Span>, demand: Demand) {
   live = Span.all.filter(span => not off.has(span))
   power = solve(Set.of(live), demand)
-  expect power.lit == model_lit(live)
+  expect power.lit == model.lit(live)
 
   // Rounding may send up to half a kW around each of the grid's six loops.
-  for at, exact in model_flows(live, demand) {
+  for at, exact in model.flows(live, demand) {
     expect (F64(power.flows[Int(live[at])]) - exact).abs() <= 3.0
   }
 }
