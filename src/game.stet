@@ -3,7 +3,7 @@ part workers
 
 import random { Rng }
 import ./day
-import ./helicopter { Craft, Destination, Helicopter }
+import ./helicopter { Craft, Destination, Helicopter, keeps_course }
 import ./island { Span }
 import ./line { Job }
 import ./refusal { Refusal }
@@ -37,6 +37,14 @@ pub type Game {
       if other_post == post and post is :dispatcher | :pilot(_) { other == name }
     }
   }
+  // Joining, leaving and whatever is added later touch no switch and no helicopter.
+  claim every pub method except [obey, pass_minute] {
+    has_same_switches(old @shift, @shift) and @fleet == old @fleet
+  }
+
+spec fn has_same_switches(before: Shift, after: Shift) -> Bool {
+  every at, state in after.lines { state.is_on == before.lines[at].is_on }
+}
 
 pub fn Game.new(seed: Int) -> Game { Game { shift: Shift(seed, 1), rng: random.stream(seed, 1) } }
 
@@ -69,8 +77,12 @@ pub fn Game.describe(self, craft: Craft) -> Text {
   "{craft.title} is {@helicopter(craft).describe(@shift.wind())}."
 }
 
+spec fn is_held(crew: Map<Text, Post>, seat: Post) -> Bool {
+  any _, post in crew { post == seat }
+}
+
 spec fn is_held_by_another(crew: Map<Text, Post>, name: Str, seat: Post) -> Bool {
-  crew.get(name) != seat and any _, post in crew { post == seat }
+  crew.get(name) != seat and is_held(crew, seat)
 }
 
 pub fn Game.obey(edit self, edit news: News, name: Str, order: Order) {
@@ -83,7 +95,7 @@ pub fn Game.obey(edit self, edit news: News, name: Str, order: Order) {
 
   // While somebody is the dispatcher, nobody else switches a span.
   claim if is_held_by_another(old @crew, name, :dispatcher) {
-    every at, state in @shift.lines { state.is_on == (old @shift).lines[at].is_on }
+    has_same_switches(old @shift, @shift)
   }
 
   // While a helicopter has a pilot, nobody else flies it.
@@ -187,14 +199,34 @@ fn Game.fly(edit self, edit news: News, craft: Craft, destination: Destination) 
 }
 
 fn Game.is_abandoned(self, craft: Craft) -> Bool {
+  claim if result { not is_held(@crew, :pilot(craft)) }
+
   @helicopter(craft).status is :hovering(_)
     and @holders(:pilot(craft)).is_empty()
     and @holders(:worker(craft)).is_empty()
 }
 
+// In a minute, a helicopter that's in the air burns fuel, and one that has a pilot keeps its
+// course.
+spec fn moves_fairly(before: Game, after: Game, craft: Craft) -> Bool {
+  (was, now) = (before.fleet[Int(craft)], after.fleet[Int(craft)])
+  (was.status is not (:flying(_, _) | :hovering(_)) or now.fuel < was.fuel)
+    and (not is_held(before.crew, :pilot(craft)) or keeps_course(was.status, now.status))
+}
+
 fn Game.move_fleet(edit self, edit news: News) {
+  claim every craft: Craft { moves_fairly(old self, self, craft) }
+
   wind = @shift.wind()
-  for craft in Craft.all {
+  for at, craft in Craft.all {
+    invariant every each: Craft {
+      if Int(each) < at {
+        moves_fairly(old self, self, each)
+      } else {
+        @fleet[Int(each)] == (old @fleet)[Int(each)]
+      }
+    }
+
     if @is_abandoned(craft) {
       @fly(edit news, craft, :place(:port)) catch _ { panic("a hovering helicopter can leave") }
     }
@@ -211,6 +243,25 @@ fn Game.move_fleet(edit self, edit news: News) {
 
 // The clock waits for the shift to be started, and stops while nobody is connected.
 pub fn Game.pass_minute(edit self, edit news: News) {
+  spec is_ticking = old @is_running and (old @crew).size > 0
+  spec is_daytime = is_ticking and not (old @shift).is_over()
+  claim if not is_ticking { identical(self, old self) }
+  claim identical(@crew, old @crew)
+
+  // During the day, the clock switches no span on, and takes nobody off one.
+  claim if is_daytime { @shift.keeps_lockouts_of(old @shift) }
+
+  // Nor does it redirect a helicopter that has a pilot, or let one fly for free.
+  claim if is_daytime {
+    every craft: Craft { moves_fairly(old self, self, craft) }
+  }
+
+  // The next day's spans are on, but by then everyone is back at the Port.
+  claim if is_ticking and not is_daytime {
+    (every state in @shift.lines { state.workers.size == 0 })
+      and every each in @fleet { each.status is :landed(:port) }
+  }
+
   if not @is_running or @crew.size == 0 { return }
   if @shift.is_over() { return @end_day(edit news) }
 

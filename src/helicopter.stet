@@ -79,7 +79,22 @@ pub fn Helicopter.fly(edit self, destination: Destination, wind: Wind) {
   }
 }
 
+// Whether a helicopter that was left alone for a minute could go from one status to the other.
+pub spec fn keeps_course(before: Status, after: Status) -> Bool {
+  match (before, after) {
+    (:flying(goal, minutes), :flying(same_goal, left)) => same_goal == goal and left == minutes - 1
+    (:flying(:place(goal), minutes), :landed(here)) => here == goal and minutes <= 1
+    (:flying(:span(goal), minutes), :hovering(here)) => here == goal and minutes <= 1
+    (:flying(_, _) | :hovering(_), :awaiting_truck(_)) => true
+    (:awaiting_truck(_), :awaiting_truck(_) | :in_field) => true
+    (:flying(_, _), _) => false
+    else => after == before
+  }
+}
+
 pub fn Helicopter.pass_minute(edit self, wind: Wind) -> List<Report> {
+  claim keeps_course(old @status, @status)
+
   // Every minute in the air costs fuel.
   claim if (old self).is_airborne() { @fuel < old @fuel }
 

@@ -27,7 +27,10 @@ pub type Line {
   claim not (@is_on and @is_snapped)
   // A span never comes back on by itself.
   claim every method except [switch_on] { old @is_on or not @is_on }
-  // A worker stays attached until they're detached.
+  // Nobody gets onto a span but by attaching, and they stay until they're detached.
+  claim every method except [attach] {
+    every name, _ in @workers { (old @workers).has(name) }
+  }
   claim every method except [detach] {
     every name, _ in old @workers { @workers.has(name) }
   }

@@ -94,8 +94,18 @@ pub fn Shift.bulletin(self) -> Text {
     + "Met so far: {@score_text()}."
 }
 
+// Whether each span that was off still is, and has the same workers on it.
+pub spec fn Shift.keeps_lockouts_of(self, before: Shift) -> Bool {
+  every at, state in @lines {
+    (before.lines[at].is_on or not state.is_on) and every name: Text {
+      state.workers.has(name) == before.lines[at].workers.has(name)
+    }
+  }
+}
+
 pub fn Shift.pass_minute(edit self, edit news: News) {
   require not @is_over()
+  claim @keeps_lockouts_of(old self)
 
   flowing = @power()
   for at, kw in day.demand(@minute) {

@@ -47,7 +47,7 @@ fn Game.detach(edit self, edit news: News, name: Str) {
 
 // Lifts everyone off, so that a worker who has left their keyboard can't hold a span hostage.
 fn Game.hoist(edit self, edit news: News, craft: Craft) {
-  claim every at, state in @shift.lines { state.is_on == (old @shift).lines[at].is_on }
+  claim has_same_switches(old @shift, @shift)
   claim @fleet == old @fleet
 
   span = @span_under_winch(craft)
@@ -70,6 +70,8 @@ fn Game.release(edit self, edit news: News, name: Str, span: Span) {
 }
 
 fn Game.do_jobs(edit self, edit news: News) {
+  claim @shift.keeps_lockouts_of(old @shift)
+
   for span in Span.all {
     has_help = not @crafts_over(span).is_empty()
     finished = @shift.line(span).work(has_help)
