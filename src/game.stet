@@ -37,6 +37,15 @@ pub type Game {
       if other_post == post and post is :dispatcher | :pilot(_) { other == name }
     }
   }
+  // Whoever locks a span out is a worker who's still in the game, and is on no other span.
+  claim every state in @shift.lines {
+    every name, _ in state.workers { @crew.get(name) is some(:worker(_)) }
+  }
+  claim every at, state in @shift.lines {
+    every other_at, other in @shift.lines {
+      every name, _ in state.workers { other_at == at or not other.workers.has(name) }
+    }
+  }
   // Joining, leaving and whatever is added later touch no switch and no helicopter.
   claim every pub method except [obey, pass_minute] {
     has_same_switches(old @shift, @shift) and @fleet == old @fleet
@@ -50,12 +59,28 @@ pub fn Game.new(seed: Int) -> Game { Game { shift: Shift(seed, 1), rng: random.s
 
 fn parked_fleet() -> List<Helicopter> { Craft.all.map(_ => Helicopter()) }
 
+// Whether everyone but `name` has the post that they had, and is on the span that they were.
+spec fn leaves_others_alone(before: Game, after: Game, name: Str) -> Bool {
+  every other: Text {
+    if other != name {
+      after.crew.get(other) == before.crew.get(other) and every at, state in after.shift.lines {
+        state.workers.has(other) == before.shift.lines[at].workers.has(other)
+      }
+    }
+  }
+}
+
 pub fn Game.join(edit self, edit news: News, name: Str) {
+  require not @crew.has(name)
+  claim @crew.get(name) == :watcher and leaves_others_alone(old self, self, name)
+
   @crew[name] = :watcher
   news.push("{name} joins the crew.")
 }
 
 pub fn Game.leave(edit self, edit news: News, name: Str) {
+  claim not @crew.has(name) and leaves_others_alone(old self, self, name)
+
   if @span_of(name) is some(span) {
     news.push("{name} climbs down from {span.code()}.")
     @release(edit news, name, span)
@@ -104,6 +129,13 @@ pub fn Game.obey(edit self, edit news: News, name: Str, order: Order) {
       @fleet[Int(craft)] == (old @fleet)[Int(craft)]
     }
   }
+
+  // Nobody is put out of a seat, and only a hoist takes anybody else off a span.
+  claim every other, post in old @crew {
+    if other != name and post is not :worker(_) { @crew.get(other) == post }
+  }
+
+  claim order is :hoist or leaves_others_alone(old self, self, name)
 
   before = @shift.alarms()
   match order {

@@ -4,6 +4,10 @@ part of game
 pub const max_winch_knots = 30
 
 pub fn Game.span_of(self, name: Str) -> Span? {
+  claim every at, state in @shift.lines {
+    state.workers.has(name) == (result is some(span) and Int(span) == at)
+  }
+
   Span.all.first_where(span => @shift.line(span).workers.has(name))
 }
 
