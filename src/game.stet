@@ -110,6 +110,12 @@ spec fn is_held_by_another(crew: Map<Text, Post>, name: Str, seat: Post) -> Bool
   crew.get(name) != seat and is_held(crew, seat)
 }
 
+spec fn may_switch(game: Game, name: Str) -> Bool {
+  game.is_running
+    and game.crew.get(name) is some(:dispatcher | :pilot(_) | :worker(_))
+    and not is_held_by_another(game.crew, name, :dispatcher)
+}
+
 pub fn Game.obey(edit self, edit news: News, name: Str, order: Order) {
   // Whoever gives it, no order leaves a span on if a worker was attached, or is now.
   claim every at, state in @shift.lines {
@@ -129,6 +135,37 @@ pub fn Game.obey(edit self, edit news: News, name: Str, order: Order) {
       @fleet[Int(craft)] == (old @fleet)[Int(craft)]
     }
   }
+
+  // A switch is obeyed whenever it's fair, and it's the only kind of order that moves one.
+  claim if order is :switch_off(span) {
+    succeeds == (may_switch(old self, name) and (old @shift).line(span).is_on)
+  }
+
+  claim if order is :switch_on(span) {
+    was = (old @shift).line(span)
+    succeeds
+      == (may_switch(old self, name)
+        and not was.is_on
+        and not was.is_snapped
+        and was.workers.size == 0)
+  }
+
+  claim every span: Span {
+    @shift.line(span).is_on == match order {
+      :switch_on(named) if succeeds and named == span => true
+      :switch_off(named) if succeeds and named == span => false
+      else => (old @shift).line(span).is_on
+    }
+  }
+
+  // A pilot with fuel can always leave for somewhere else, and goes where they said.
+  claim if order is :fly(goal) and (old @crew).get(name) is some(:pilot(craft)) {
+    (succeeds == (old @is_running and (old @fleet)[Int(craft)].can_leave_for(goal)))
+      and (fails or (@fleet[Int(craft)].status is :flying(bound_for, _) and bound_for == goal))
+  }
+
+  // An order that's refused changes nothing.
+  claim if fails { identical(self, old self) }
 
   // Nobody is put out of a seat, and only a hoist takes anybody else off a span.
   claim every other, post in old @crew {

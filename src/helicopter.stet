@@ -69,6 +69,13 @@ pub fn Helicopter.minutes_to(self, destination: Destination, wind: Wind) -> Int 
   meters.ceil_div(speed)
 }
 
+pub spec fn Helicopter.can_leave_for(self, destination: Destination) -> Bool {
+  @fuel > 0 and match destination {
+    :place(place) => @status != :landed(place)
+    :span(span) => @status != :hovering(span)
+  }
+}
+
 // The wind at the start of a flight sets how long it takes, so the crew can rely on the time given.
 pub fn Helicopter.fly(edit self, destination: Destination, wind: Wind) {
   match (@status, destination) {
