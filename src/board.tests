@@ -1,12 +1,18 @@
 import ./model
 import ./shift { News }
 
-fn game_without(spans: [Span]) -> Game {
-  var state = Game(1), news = News()
+fn game_without(spans: [Span], seed: Int = 1) -> Game {
+  var state = Game(seed), news = News()
   state.join(edit news, "di")
   state.obey(edit news, "di", :take_post(:dispatcher))
   state.obey(edit news, "di", :start)
   for span in Set.of(spans) { state.obey(edit news, "di", :switch_off(span)) }
+  state
+}
+
+fn later(take state: Game, minutes: Int) -> Game {
+  var news = News()
+  for _ in 0..minutes { state.pass_minute(edit news) }
   state
 }
 
@@ -54,3 +60,194 @@ test "whatif foretells what a switch then does" {
 
 expect show(game_without([:kl]), :what_if([:kp])).contains("DARK: Kelpie")
 expect not show(game_without([:kl, :kp]), :what_if([:kp])).contains("DARK")
+
+// At 15:30, with 47% demand. Each village has just one path, so the loads can be added up by hand.
+// For instance, BT feeds 141 + 197 + 112 kW now, and 300 + 420 + 240 kW at the peak.
+fn branching_grid() -> Game { later(game_without([:ae, :cf, :de, :hi, :ij, :kl]), 90) }
+
+test "spans gives the numbers that are worked out by hand" {
+  expect show(branching_grid(), :spans) == """
+    span  lies on  wind  wear  salt   kW  limit  load  peak  heat  state
+    AB    coast      14    2%   29%  141    792   18%   38%    0%  on
+    AE    ridge      18    0%    7%    0    500    0%    0%    0%  off
+    BC    coast      14   10%   29%  112    475   24%   51%    0%  on
+    BT    valley      8   12%   13%  450   1316   35%   73%    0%  on
+    CF    coast      14    9%   21%    0    573    0%    0%    0%  off
+    DE    ridge      18    9%   31%    0    382    0%    0%    0%  off
+    DG    coast      14   18%   44%  169    546   31%   66%    0%  on
+    EH    ridge      18    2%   32%  225    495   46%   97%    0%  on
+    FJ    coast      14   71%   80%  159    516   31%   66%    0%  on
+    FT    valley      8   12%   10%  337   1222   28%   59%    0%  on
+    GH    valley      8    5%   28%  347    487   72%  152%    0%  on
+    GP    coast      14    8%   29%  722   1344   54%  115%    0%  on
+    HI    ridge      18    1%    6%    0    597    0%    0%    0%  off
+    IJ    valley      8   10%   22%    0    380    0%    0%    0%  off
+    IL    valley      8   68%   70%  244    396   62%  132%    0%  on
+    IT    ridge      18   72%   76%  526    960   55%  117%    0%  on
+    KL    coast      14   20%   27%    0    630    0%    0%    0%  off
+    KP    coast      14   68%   90%  188    726   26%   56%    0%  on
+    """
+}
+
+fn number_in(cell: Str) -> Int {
+  cell.trim_suffix("%").to_int() else panic("that's no number")
+}
+
+// The cells of the row that begins with this word.
+fn row_of(text: Str, word: Str) -> List<Text> {
+  row = text.lines().first_where(each => each.starts_with(word)) else panic("a row is missing")
+  row.words().map(cell => "{cell}")
+}
+
+fn percent_of(load_kw: Int, state: Line) -> Int {
+  (100 * load_kw).ceil_div(model.limit_kw(state.span, state.wear))
+}
+
+// The game's loads may be 3 kW from the model's, as in power.tests.
+fn is_near(percent: Int, model_kw: Int, state: Line) -> Bool {
+  percent_of(model_kw - 3, state) <= percent <= percent_of(model_kw + 3, state)
+}
+
+fn live_in(state: Game) -> List<Span> {
+  state.shift.lines.filter(each => each.is_on).map(each => each.span)
+}
+
+test "spans agrees with the model all day" (seed: u8, minute: Minute, off: List<Span>) {
+  state = later(game_without(off, seed), minute)
+  text = show(state, :spans)
+  now = model.loads_kw(live_in(state), minute)
+  at_peak = model.loads_kw(live_in(state), 300)
+  knots = model.at_minute(state.shift.forecast.knots, minute)
+  for at, each in state.shift.lines {
+    [wind, wear, salt, kw, limit, load, peak, heat] = row_of(text, each.span.code())[2..10]
+        .map(cell => number_in(cell))
+      else panic("there are eight")
+    exposure = match each.span.terrain {
+      :valley => 60
+      :coast => 100
+      :ridge => 130
+    }
+
+    expect wind == knots * exposure / 100
+    expect wear == each.wear and salt == each.salt and heat == each.heat
+    expect limit == model.limit_kw(each.span, each.wear)
+    expect (kw - now[at]).abs() <= 3 and load == percent_of(kw, each)
+    expect is_near(peak, at_peak[at], each)
+  }
+}
+
+test "spans counts an overload down to its trip, and the map marks it" {
+  var state = branching_grid(), news = News()
+  state.obey(edit news, "di", :switch_on(:kl))
+  state.obey(edit news, "di", :switch_off(:kp))
+
+  // IL now feeds Lantern's 244 kW and Kelpie's 188. At 110%, it heats by 2% a minute.
+  expect row_of(show(state, :spans), "IL")[5..].join(" ") == "432 396 110% 233% 0% TRIPS in 50"
+  expect row_of(show(later(state, 3), :spans), "IL")[9..].join(" ") == "6% TRIPS in 47"
+  expect show(state, :board).contains("!110%!")
+}
+
+test "the map shows the loads that spans does" {
+  expect show(branching_grid(), :board).lines()[2..15].join("\n") == """
+                           *Aldwick*----18%-----*Brindle*----24%-----*Corrie*
+                               .                    |                    .
+                              off                  35%                  off
+                               .                    |                    .
+      *Dunlin*.....off......*Eskby*              [TARN]------28%----*Fellside*
+          |                    |                    |                    |
+         31%                  46%                  55%                  31%
+          |                    |                    |                    |
+      *Gannet*-----72%----*Highcairn*...off....*Ironwell*....off.....*Juniper*
+          |                                         |
+         54%                                       62%
+          |                                         |
+       [PORT]------26%-----*Kelpie*.....off.....*Lantern*
+    """
+}
+
+test "forecast gives each hour's wind and demand" {
+  expect show(game_without([]), :forecast) == """
+    time      14:00  15:00  16:00  17:00  18:00  19:00  20:00  21:00  22:00
+    wind, kt     14     12     16     23     35     23     18     14     19
+    demand      45%    45%    50%    62%    85%   100%    95%    75%    55%
+    That's on the coast, from the west. Ridges get more, and valleys less.
+    Nobody gets on or off a span in over 30 kt.
+    """
+}
+
+test "the forecast comes true, hour by hour" (seed: u8) {
+  var state = game_without([], seed)
+  foretold = show(state, :forecast)
+  for hour in 0..=8 {
+    if hour > 0 { state = later(state, 60) }
+    time = row_of(foretold, "time")[hour + 1]
+    knots = row_of(foretold, "wind")[hour + 2]
+    demand = row_of(foretold, "demand")[hour + 1]
+    [heading, bulletin, ..] =
+      show(state, :board).lines().map(row => "{row}") else panic("it has rows")
+    expect heading.ends_with(time)
+    expect bulletin.starts_with("Wind {knots} kt from the ")
+      and bulletin.contains("Demand {demand} of")
+    expect foretold.contains("from the {row_of(bulletin, "Wind")[5]}")
+    expect row_of(show(state, :spans), "KP")[2] == knots
+    expect number_in(demand) == model.hourly_demand[hour]
+    expect show(state, :forecast) == foretold
+  }
+}
+
+test "whatif gives the percentages that are worked out by hand" {
+  // KP takes Lantern over from IL, so at the peak it carries 920 kW, against a limit of 726.
+  expect show(branching_grid(), :what_if([:kl, :il])) == """
+    With KL on, IL off, at the present wear:
+      15:30  no overload, busiest GH 72%
+      19:00  OVERLOADED GH 152%, KP 127%, GP 115%
+    """
+}
+
+// Checks one row of a whatif, which has to list every overloaded span, or else the busiest.
+fn expect_outlook(row: Str, state: Game, live: [Span], minute: Minute) {
+  (outlook, dark) = row.cut_text("; DARK: ")
+  unlit = Place.all.filter(place => not model.lit(live).has(place))
+  expect (dark else "") == unlit.map(place => place.title).join(", ")
+
+  loads = model.loads_kw(live, minute)
+  words = outlook.words().map(word => word.trim_suffix(","))
+  expect words[0] == day.clock(minute)
+  is_overloaded = words[1] == "OVERLOADED"
+  listed =
+    words[if is_overloaded { 2 } else { 4 }..].chunks(2).map(pair => (pair[0], number_in(pair[1])))
+  expect listed.all(((_, percent)) => (percent > 100) == is_overloaded)
+  expect listed.map(((_, percent)) => -percent).is_sorted()
+
+  for at, each in state.shift.lines {
+    if listed.first_where(((code, _)) => code == each.span.code()) is some((_, percent)) {
+      expect is_near(percent, loads[at], each)
+    } else {
+      expect percent_of(loads[at] - 3, each) <= min(listed[0].1, 100)
+    }
+  }
+}
+
+test "whatif agrees with the model all day" (
+  seed: u8,
+  minute: Minute,
+  off: List<Span>,
+  first: Span,
+  others: List<Span>,
+) {
+  state = later(game_without(off, seed), minute)
+  tried = [first] + others
+  live = Span.all.filter(span => live_in(state).has(span) != tried.has(span))
+  text = show(state, :what_if(tried))
+  rows = text.lines()
+  expect rows.size == if minute < 300 { 3 } else { 2 }
+  expect_outlook(rows[1], state, live, minute)
+  if minute < 300 { expect_outlook(rows[2], state, live, 300) }
+}
+
+test "whatif gives the very percentage that spans shows after the switch" {
+  span = each(Span.all)
+  foretold = row_of(show(game_without([]), :what_if([span])), "  14:00")
+  [.., code, percent] = foretold else panic("it names a span")
+  expect row_of(show(game_without([span]), :spans), code)[7] == percent
+}

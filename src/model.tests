@@ -35,3 +35,39 @@ pub fn flows(live: [Span], demand: Demand) -> List<F64> {
 
   live.map(span => (volts[Int(span.from)] - volts[Int(span.to)]) / F64(span.resistance))
 }
+
+// The percentage of the peak that's wanted on each hour, from 14:00.
+pub const hourly_demand = [45, 45, 50, 62, 85, 100, 95, 75, 55]
+
+// Draws a straight line from one hour's value to the next, and drops any fraction of the change.
+pub fn at_minute(hourly: [Int], minute: Int) -> Int {
+  (hour, past) = (minute / 60, minute % 60)
+  if past == 0 {
+    hourly[hour]
+  } else {
+    hourly[hour] + (hourly[hour + 1] - hourly[hour]) * past / 60
+  }
+}
+
+pub fn demand_at(minute: Int) -> Demand {
+  var demand: Demand = [0; place_count]
+  for at, place in Place.all {
+    demand[at] = u16(place.peak_kw * at_minute(hourly_demand, minute) / 100)
+  }
+
+  demand
+}
+
+// What each span of the island carries in that minute, to the nearest kW.
+pub fn loads_kw(live: [Span], minute: Int) -> List<Int> {
+  var loads = List.filled(Span.all.size, 0)
+  for at, exact in flows(live, demand_at(minute)) {
+    loads[Int(live[at])] = exact.abs().round().to_int() else panic("the model settles")
+  }
+
+  loads
+}
+
+pub fn limit_kw(span: Span, wear: Int) -> Int {
+  span.rating_kw - (span.rating_kw * wear).ceil_div(200)
+}
