@@ -325,6 +325,13 @@ pub fn Game.pass_minute(edit self, edit news: News) {
     every craft: Craft { moves_fairly(old self, self, craft) }
   }
 
+  // A day with at most 5% of its demand lost is won, which raises the level as far as 5.
+  claim if is_ticking and not is_daytime {
+    today = old @shift
+    is_won = 100 * today.lost_kw_minutes <= 5 * today.wanted_kw_minutes
+    @shift.level == if is_won and today.level < 5 { today.level + 1 } else { today.level }
+  }
+
   // The next day's spans are on, but by then everyone is back at the Port.
   claim if is_ticking and not is_daytime {
     (every state in @shift.lines { state.workers.size == 0 })

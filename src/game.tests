@@ -1,3 +1,5 @@
+import ./line { Line }
+
 fn Game.order(edit self, name: Str, order: Order) -> News {
   var news = News()
   @obey(edit news, name, order)
@@ -143,4 +145,49 @@ test "a worker who's on a span at nightfall starts the next day at the Port" {
   _ = game.pass(day.last_minute)
   expect game.day_number == 2 and game.span_of("wen") is none
   expect game.helicopter(:kestrel).status == :landed(:port)
+}
+
+// Plays a day on a grid that's made as good as new each minute, so that the only demand that's lost
+// is that of two villages, each cut off for its first minutes. Returns the day's verdict.
+fn Game.play_day(edit self, aldwick_dark: Int = 0, juniper_dark: Int = 0) -> Text {
+  _ = @order("di", :start)
+  for minute in 0..day.last_minute {
+    for span in Span.all {
+      @shift.line(span) = Line(span, 0, 0)
+      is_cut = (span.touches(:aldwick) and minute < aldwick_dark)
+        or (span.touches(:juniper) and minute < juniper_dark)
+      if is_cut { @shift.line(span).switch_off() }
+    }
+
+    _ = @pass(1)
+  }
+
+  @pass(1)[0]
+}
+
+// The island wants 1,594,888 kW-minutes in a day, and 5% of that is 79,744.4.
+test "a day that loses 79,744 kW-minutes is just won" {
+  var game = game_with([("di", :dispatcher)])
+  expect game.play_day(aldwick_dark: 20, juniper_dark: 340)
+    == "Day 1 is over, with 95.0% of the demand met. The island thanks you: you WIN."
+  expect game.shift.level == 2
+}
+
+test "a day that loses 79,745 kW-minutes is just lost, and isn't shown as 95%" {
+  var game = game_with([("di", :dispatcher)])
+  expect game.play_day(aldwick_dark: 279, juniper_dark: 178)
+    == "Day 1 is over, with 94.9% of the demand met. Too many suppers went cold: you LOSE."
+  expect game.shift.level == 1
+}
+
+test "each win brings a more battered grid, up to level 5, where a win or a loss stays" {
+  var game = game_with([("di", :dispatcher)])
+  for level in [2, 3, 4, 5, 5, 5] {
+    expect game.play_day().ends_with("100.0% of the demand met. The island thanks you: you WIN.")
+    expect game.shift.level == level
+    expect game.shift.lines.count(state => state.wear >= 55) == 2 + 2 * level
+  }
+
+  expect game.play_day(juniper_dark: day.last_minute).ends_with("you LOSE.")
+  expect game.shift.level == 5 and game.day_number == 8 and game.post("di") == :dispatcher
 }

@@ -17,12 +17,13 @@ pub type Shift {
   pub readonly minute: Minute = 0,
   pub readonly forecast: Forecast,
   pub readonly lines: List<Line>,
+  pub readonly wanted_kw_minutes: Int = 0,
+  pub readonly lost_kw_minutes: Int = 0,
   rng: Rng,
-  wanted_kw_minutes: Int = 0,
-  lost_kw_minutes: Int = 0,
 } where lines.size == island.span_count
   // The views go by a line's `span`, and the rules go by its position, so the two have to agree.
   claim every at, state in @lines { Int(state.span) == at }
+  claim 0 <= @lost_kw_minutes <= @wanted_kw_minutes
 
 // Last night's gale has left a few spans badly worn, and more of them at each level.
 pub fn Shift.new(seed: Int, level: Level) -> Shift {
@@ -103,12 +104,27 @@ pub spec fn Shift.keeps_lockouts_of(self, before: Shift) -> Bool {
   }
 }
 
+spec fn Shift.wanted_kw(self, places: [Place]) -> Int {
+  places.sum(place => day.wanted_kw(place, @minute))
+}
+
+spec fn Shift.lost_kw(self, places: [Place]) -> Int {
+  places.sum(place => if @is_connected(place) { 0 } else { day.wanted_kw(place, @minute) })
+}
+
 pub fn Shift.pass_minute(edit self, edit news: News) {
   require not @is_over()
   claim @keeps_lockouts_of(old self)
 
+  // The score counts all that the villages wanted in this minute, and all that the dark ones did.
+  claim @wanted_kw_minutes == old @wanted_kw_minutes + (old self).wanted_kw(Place.all)
+  claim @lost_kw_minutes == old @lost_kw_minutes + (old self).lost_kw(Place.all)
+
   flowing = @power()
   for at, kw in day.demand(@minute) {
+    invariant @wanted_kw_minutes == old @wanted_kw_minutes + (old self).wanted_kw(Place.all[..at])
+    invariant @lost_kw_minutes == old @lost_kw_minutes + (old self).lost_kw(Place.all[..at])
+
     @wanted_kw_minutes += kw
     if not flowing.lit.has(Place.all[at]) { @lost_kw_minutes += kw }
   }

@@ -38,6 +38,13 @@ test "the score is the share of demand that was met" {
   expect shift.score_text() == "91.5%"  // Kelpie wants 400 kW of the island's 4,740.
 }
 
+test "a score is rounded down, so it reaches 95% only when it's earned" {
+  (lost_kw_minutes, text) =
+    each((0, "100.0%"), (1, "99.9%"), (5000, "95.0%"), (5001, "94.9%"), (100_000, "0.0%"))
+  expect Shift { ..sound_shift(0), wanted_kw_minutes: 100_000, lost_kw_minutes }.score_text()
+    == text
+}
+
 test "every shift starts with no alarm" (seed: u32, level: Level) {
   expect Shift(seed, level).alarms() == Alarms { dark: [], overloaded: [], glowing: [] }
 }
