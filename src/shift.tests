@@ -60,3 +60,67 @@ test "an overloaded span gets a second warning before it trips" {
 
   expect news == ["IL is GLOWING. At 154% load, it trips in 4 min."]
 }
+
+data Hit { span: Span, wear: Int }
+
+// Stands the grid in a steady wind all day, and resets it to `wear` each minute. Returns the extra
+// wear that spans took, and checks that the radio told of that and of nothing else.
+fn hits_in_a_day(seed: Int, knots: Int, wear: Int = 0) -> List<Hit> {
+  forecast = Forecast { knots: [knots; day.hours + 1], from: :west }
+  var shift = Shift { ..Shift(seed, 1), forecast }, hits = List<Hit>()
+  for minute in 0..day.last_minute {
+    var news = News(), expected = News()
+    shift.lines = Span.all.map(span => Line(span, wear, 0))
+    shift.pass_minute(edit news)
+    for state in shift.lines {
+      var unhit = Line(state.span, wear, 0)
+      _ = unhit.weather(minute, knots * state.span.terrain.wind_percent / 100)
+      expect state.is_on == (state.wear < 100)
+      if state.wear == unhit.wear { continue }
+      hits.push(Hit { span: state.span, wear: state.wear - unhit.wear })
+      expected.push("Flying debris hits {state.span.code()}. It's now {state.wear}% worn.")
+      if state.wear == 100 { expected.push("{state.span.code()} has SNAPPED.") }
+    }
+
+    expect news == expected
+  }
+
+  hits
+}
+
+fn hits_in_ten_days(knots: Int) -> List<Hit> {
+  List.filled_by(10, seed => hits_in_a_day(seed, knots)).flat_map(hits => hits)
+}
+
+test "flying debris adds 15% to 34% of wear, most often on a ridge" {
+  hits = hits_in_ten_days(50)
+  expect hits.map(hit => hit.wear).min() == 15 and hits.map(hit => hit.wear).max() == 34
+
+  // Each knot over 35 is one chance in 3,000 a minute. So on average the 5 ridges, in 65 kt, take
+  // 240 hits, and the 8 coasts take 192. These bounds are three standard deviations from that.
+  expect 194 <= hits.count(hit => hit.span.terrain is :ridge) <= 286
+  expect 151 <= hits.count(hit => hit.span.terrain is :coast) <= 233
+  expect not hits.any(hit => hit.span.terrain is :valley)
+}
+
+test "debris flies only where the wind is over 35 kt" {
+  expect not hits_in_ten_days(35).any(hit => hit.span.terrain is :coast)
+  expect hits_in_ten_days(36).any(hit => hit.span.terrain is :coast)
+}
+
+test "flying debris snaps a span that's badly worn" {
+  hits = hits_in_a_day(1, 50, wear: 85)
+  expect hits.size > 0 and hits.all(hit => hit.wear >= 14 and hit.wear <= 15)
+}
+
+test "debris isn't reported on a span that has already snapped" {
+  var shift = Shift {
+    ..sound_shift(0),
+    forecast: Forecast { knots: [50; day.hours + 1], from: :west },
+  }
+
+  for edit state in shift.lines { _ = state.damage(100) }
+  var news = News()
+  while not shift.is_over() { shift.pass_minute(edit news) }
+  expect news.is_empty()
+}
