@@ -22,6 +22,7 @@
 - At 100% wear a span snaps, and can't be switched on until it's mended to 50%.
 - Valleys get 60% of the forecast wind, and ridges get 130%. The forecast is exact.
 - The wind at the start of a flight sets how long it takes. Hovering burns more fuel in more wind.
+- The radio warns once in a flight, when there are at most 40 L to spare for the way to the Port, and says whether the fuel will last.
 - A helicopter that runs dry lands in a field, and gets half a tank 40 minutes later. One that's left hovering with no crew flies home.
 - A worker stays attached after finishing a job. Any helicopter hovering there can pick them up, and they join its crew.
 - A worker boards only a helicopter that's on the ground, and changes roles only at the Port. A pilot may take or leave an empty seat at any time.

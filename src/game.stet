@@ -304,6 +304,7 @@ fn Game.move_fleet(edit self, edit news: News) {
       news.push(match report {
         :arrived | :refueled => @describe(craft)
         :low_fuel => "{craft.title} is LOW ON FUEL, with just enough to reach the Port."
+        :too_little_fuel => "{craft.title} is LOW ON FUEL, with too little to reach the Port."
         :forced_down => "{craft.title} has RUN DRY, and glides into a field. A truck will take {helicopter.truck_minutes} min."
       })
     }

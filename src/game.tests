@@ -191,3 +191,20 @@ test "each win brings a more battered grid, up to level 5, where a win or a loss
   expect game.play_day(juniper_dark: day.last_minute).ends_with("you LOSE.")
   expect game.shift.level == 5 and game.day_number == 8 and game.post("di") == :dispatcher
 }
+
+test "a pilot who takes off with too little fuel isn't told that it's enough" {
+  var game = started_with([("pia", :pilot(:kestrel))])
+  _ = game.order("pia", :fly(:span(:bc)))
+  var heard = News()
+  while game.helicopter(:kestrel).fuel > 40 { heard += game.pass(1) }
+  expect heard.has("Kestrel is LOW ON FUEL, with just enough to reach the Port.")
+
+  // She lands at Corrie instead, and tries for the Port from there.
+  _ = game.order("pia", :fly(:place(:corrie)))
+  expect game.pass(2).last()?.starts_with("Kestrel is on the ground at Corrie") == true
+  _ = game.order("pia", :fly(:place(:port)))
+  expect game.pass(10).filter(line => line.starts_with("Kestrel")) == [
+    "Kestrel is LOW ON FUEL, with too little to reach the Port.",
+    "Kestrel has RUN DRY, and glides into a field. A truck will take 40 min.",
+  ]
+}

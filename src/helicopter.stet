@@ -28,7 +28,7 @@ pub type Status =
   | awaiting_truck(minutes: Int)
   | in_field
 
-pub type Report = arrived | low_fuel | forced_down | refueled
+pub type Report = arrived | low_fuel | too_little_fuel | forced_down | refueled
 
 // In meters, east and south.
 data Point { x: Int, y: Int }
@@ -170,7 +170,8 @@ fn Helicopter.await_truck(edit self, minutes: Int) -> Report? {
   :refueled
 }
 
-// Warns once in each flight, when there's little more than it takes to get back to the pump.
+// Warns once in each flight, when there's little more than it takes to get back to the pump. One
+// that took off from a village may have less than that from the start.
 fn Helicopter.check_gauge(edit self, wind: Wind) -> Report? {
   if not @is_airborne() {
     @has_warned = false
@@ -180,7 +181,7 @@ fn Helicopter.check_gauge(edit self, wind: Wind) -> Report? {
   liters_home = @minutes_to(:place(:port), wind) * cruise_liters_per_minute
   if @has_warned or @fuel > liters_home + reserve_liters { return none }
   @has_warned = true
-  :low_fuel
+  if @fuel > liters_home { :low_fuel } else { :too_little_fuel }
 }
 
 pub fn Helicopter.describe(self, wind: Wind) -> Text {

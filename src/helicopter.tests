@@ -33,7 +33,20 @@ test "a pilot who turns back at the fuel warning gets home" {
   expect craft.status == :landed(:port) and craft.fuel == tank_liters
 }
 
-test "one who doesn't is forced down, and waits for the truck" {
+test "the warning says whether the fuel will last to the Port, to the liter" {
+  var craft = Helicopter {
+    status: :landed(:lantern),
+    position: point_of(:lantern),
+    fuel: each(6..=70),
+  }
+
+  craft.fly(:place(:port), calm)
+  warnings = craft.pass_minute(calm)
+  for _ in 1..6 { _ = craft.pass_minute(calm) }
+  expect warnings == if craft.status == :landed(:port) { [:low_fuel] } else { [:too_little_fuel] }
+}
+
+test "a pilot who ignores the warning is forced down, and waits for the truck" {
   var craft = Helicopter()
   craft.fly(:span(:kp), calm)
   expect craft.pass_until(:arrived, calm) == 2
