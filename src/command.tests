@@ -15,6 +15,33 @@ expect parse(each("fly h", "fly Highcairn")) == :order(:fly(:place(:highcairn)))
 expect parse(each("fly", "fly away", "role pilot dodo")) fails Misheard { .. }
 expect parse([0xff]) fails Misheard { .. }
 
+// Every command in the help.
+test parse {
+  "help"               => :look(:help)
+  "board"              => :look(:board)
+  "crew"               => :look(:crew)
+  "spans"              => :look(:spans)
+  "forecast"           => :look(:forecast)
+  "whatif KP lk"       => :look(:what_if([:kp, :kl]))
+  "quit"               => :quit
+  "role watcher"       => :order(:take_post(:watcher))
+  "role dispatcher"    => :order(:take_post(:dispatcher))
+  "role pilot"         => :order(:take_post(:pilot(:kestrel)))
+  "role worker"        => :order(:take_post(:worker(:kestrel)))
+  "role worker petrel" => :order(:take_post(:worker(:petrel)))
+  "start"              => :order(:start)
+  "on it"              => :order(:switch_on(:it))
+  "off it"             => :order(:switch_off(:it))
+  "fly port"           => :order(:fly(:place(:port)))
+  "hoist"              => :order(:hoist)
+  "attach"             => :order(:work(:waiting))
+  "mend"               => :order(:work(:mending))
+  "wash"               => :order(:work(:washing))
+  "detach"             => :order(:detach)
+}
+
+expect parse(each("whatif", "whatif kp az")) fails Misheard { .. }
+
 test "any line is a command or gets advice" (line: List<u8>) {
   _ = parse(line) catch misheard { expect misheard.advice != "" }
 }

@@ -149,3 +149,53 @@ test "a player who stops reading is dropped, and holds nobody up" with scenarios
     expect receive("ann").contains("bo leaves the crew.")
   })
 }
+
+test "a seat is its holder's until their connection drops" with scenarios {
+  with_server(() => {
+    sign_on(["di", "pia", "wen"])
+    _ = send("di", "role dispatcher\nstart\n")
+    _ = send("pia", "role pilot\n")
+    _ = send("wen", "role worker\n")
+    expect send("wen", "off kp\nfly kp\n")
+      == "No: that's di's job, so ask them.\nNo: that's pia's job, so ask them.\n"
+
+    // Calling in under the same name doesn't unseat anybody.
+    expect send("other", "di\npia\n").count("That name is taken.") == 2
+    expect send("wen", "off kp\n") == "No: that's di's job, so ask them.\n"
+
+    for name in ["di", "pia"] { close(name) }
+    wait(1s)
+    heard = send("wen", "off kp\nfly kp\n")
+    expect heard.contains("wen switches KP OFF.") and heard.contains("Kestrel is flying to KP")
+  })
+}
+
+test "the 101st caller is turned away, until somebody leaves" with scenarios {
+  with_server(() => {
+    for i in 0..100 {
+      expect send("player{i}", "player{i}\n").contains("player{i} joins the crew.")
+    }
+
+    refused = write_bytes("late", "", 1s)
+    expect refused.bytes() == "The crew is full. Call again later.\n" and refused.is_closed()
+    close("player0")
+    wait(1s)
+    expect send("later", "late\n").contains("late joins the crew.")
+  })
+}
+
+test "a player who's silent for an hour loses their seat, however much they hear" with scenarios {
+  with_server(() => {
+    sign_on(["ann", "di"])
+    _ = send("di", "role dispatcher\n")
+    for _ in 0..5 {
+      wait(11m)
+      expect not send("ann", "say Hello?\n").contains("di leaves")
+      expect receive("di") == "<ann> Hello?\n"
+    }
+
+    wait(6m)
+    expect receive("di") == "You've been quiet too long. Call again.\n"
+    expect send("ann", "role dispatcher\n").contains("ann is now the dispatcher.")
+  })
+}
