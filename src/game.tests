@@ -208,3 +208,57 @@ test "a pilot who takes off with too little fuel isn't told that it's enough" {
     "Kestrel has RUN DRY, and glides into a field. A truck will take 40 min.",
   ]
 }
+
+test "a watcher can't start the day" {
+  var game = game_with([("di", :dispatcher)]), news = News()
+  game.join(edit news, "val")
+  expect game.order("val", :start) fails :only_watching
+}
+
+test "the radio gives a bulletin every hour" {
+  var game = started_with([("di", :dispatcher)])
+  for minute in 1..=day.last_minute {
+    expect game.pass(1).any(line => line.starts_with("Wind ")) == (minute % 60 == 0)
+  }
+}
+
+// Wen and Will are both on KP, and Kestrel and Osprey, which brought them, are overhead.
+fn two_on_a_span() -> Game {
+  var game = job_under_way(), news = News()
+  game.join(edit news, "will")
+  _ = game.order("will", :take_post(:worker(:osprey)))
+  _ = game.order("will", :fly(:span(:kp)))
+  _ = game.pass(2)
+  _ = game.order("will", :work(:washing))
+  game
+}
+
+test "a span is called clear only when its last worker has left, each by their own helicopter" {
+  var game = two_on_a_span()
+  expect game.order("will", :detach) == ["will is winched aboard Osprey."]
+  expect game.order("di", :switch_on(:kp)) fails :locked_out(["wen"])
+  expect game.order("wen", :detach)
+    == ["wen is winched aboard Kestrel.", "KP is clear of workers, and still off."]
+}
+
+test "a hoist lifts everyone off the span" {
+  var game = two_on_a_span()
+  expect game.order("pia", :hoist) == [
+    "wen is winched aboard Kestrel.",
+    "will is winched aboard Kestrel.",
+    "KP is clear of workers, and still off.",
+  ]
+  expect game.holders(:worker(:kestrel)) == ["wen", "will"]
+}
+
+test "the winch works in 30 kt, and lowers nobody in 31" {
+  var game = started_with([("wen", :worker(:kestrel))])
+  while game.shift.wind().knots < 29 { _ = game.pass(1) }
+  _ = game.order("wen", :fly(:span(:kp)))
+  _ = game.order("wen", :switch_off(:kp))
+  while game.shift.wind().knots < 30 { _ = game.pass(1) }
+  _ = game.order("wen", :work(:waiting))
+  _ = game.order("wen", :detach)
+  while game.shift.wind().knots < 31 { _ = game.pass(1) }
+  expect game.order("wen", :work(:waiting)) fails :too_windy(31, 30)
+}

@@ -70,3 +70,10 @@ test "rounding along the way doesn't make a flight late" {
   expect craft.describe(gale) == "flying to HI, 8 min away, with 500 L"
   expect craft.pass_until(:arrived, gale) == 8
 }
+
+test "hovering burns fuel by the wind at that span" {
+  (span, liters) = each((Span.bt, 8), (Span.kp, 10), (Span.it, 11))
+  var craft = Helicopter { status: :hovering(span) }
+  _ = craft.pass_minute(Wind { knots: 20, from: :west })
+  expect craft.fuel == tank_liters - liters
+}

@@ -124,3 +124,19 @@ test "debris isn't reported on a span that has already snapped" {
   while not shift.is_over() { shift.pass_minute(edit news) }
   expect news.is_empty()
 }
+
+test "the radio tells of a span that salt snaps" {
+  var shift = sound_shift(0), news = News()
+  shift.line(:de) = Line(:de, 99, 90)
+  for _ in 0..10 { shift.pass_minute(edit news) }
+  expect news == ["DE has SNAPPED."]
+}
+
+test "an overloaded span is said to be cooling only if it's still on" {
+  var shift = sound_shift(day.peak_minute), news = News()
+  shift.line(:kp).switch_off()
+  before = shift.alarms()
+  shift.line(:il).switch_off()
+  shift.report_changes(edit news, before)
+  expect news == ["The lights go OUT in Kelpie, Lantern.", "IT is cooling."]
+}
