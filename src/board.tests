@@ -251,3 +251,52 @@ test "whatif gives the very percentage that spans shows after the switch" {
   [.., code, percent] = foretold else panic("it names a span")
   expect row_of(show(game_without([span]), :spans), code)[7] == percent
 }
+
+test "a span that's locked out or snapped doesn't pass for one that's just off" {
+  var today = copy game_without([:ab, :kp]).shift
+  today.line(:kp).attach("wen", :waiting)
+  _ = today.line(:kl).damage(100)
+  states = ["AB", "KL", "KP"].map(code => row_of(span_table(today), code)[10..].join(" "))
+  expect states == ["off", "SNAPPED", "locked out"]
+  expect chart.draw(today).ends_with("[PORT].....crew.....(kelpie)....SNAP.....*Lantern*")
+}
+
+test "a span that's right at its limit isn't shown as overloaded" {
+  // IL carries just Lantern's 520 kW at the peak, and 26% of wear leaves it a limit of 522.
+  var today = copy later(game_without([]), day.peak_minute).shift
+  for span in Span.all {
+    today.line(span) = Line(span, if span is :il { 26 } else { 0 }, 0)
+  }
+
+  today.line(:kl).switch_off()
+  expect row_of(span_table(today), "IL")[5..].join(" ") == "520 522 100% 100% 0% on"
+  expect chart.draw(today).contains(" 100%") and not chart.draw(today).contains("!")
+}
+
+expect show(branching_grid(), :board)
+  .contains("Most worn: IT 72%, FJ 71%, IL 68%, KP 68%, KL 20%, DG 18%.")
+
+test "crew says who's in each seat, who's aboard and who's on a span" {
+  var state = game_without([:kp]), news = News()
+  for (name, post) in [
+    ("pia", Post.pilot(:osprey)),
+    ("wen", :worker(:osprey)),
+    ("will", :worker(:osprey)),
+    ("val", :watcher),
+  ] {
+    state.join(edit news, name)
+    state.obey(edit news, name, :take_post(post))
+  }
+
+  state.obey(edit news, "pia", :fly(:span(:kp)))
+  state = later(state, 2)
+  state.obey(edit news, "wen", :work(:mending))
+  expect show(state, :crew) == """
+    Dispatcher: di. Watching: val.
+    Kestrel is on the ground at Port, with 500 L. Pilot: nobody.
+    Osprey is hovering at KP in 14 kt, with 490 L. Pilot: pia.
+      Workers aboard: will.
+    Petrel is on the ground at Port, with 500 L. Pilot: nobody.
+    On KP, with wear 60% and salt {state.shift.line(:kp).salt}%: wen is mending.
+    """
+}
