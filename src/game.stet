@@ -50,6 +50,13 @@ pub type Game {
   claim every pub method except [obey, pass_minute] {
     has_same_switches(old @shift, @shift) and @fleet == old @fleet
   }
+  // Only the clock changes the time, the score or the level.
+  claim every pub method except [pass_minute] {
+    @shift.minute == (old @shift).minute
+      and @shift.level == (old @shift).level
+      and @shift.wanted_kw_minutes == (old @shift).wanted_kw_minutes
+      and @shift.lost_kw_minutes == (old @shift).lost_kw_minutes
+  }
 
 spec fn has_same_switches(before: Shift, after: Shift) -> Bool {
   every at, state in after.lines { state.is_on == before.lines[at].is_on }
@@ -317,6 +324,7 @@ pub fn Game.pass_minute(edit self, edit news: News) {
   spec is_daytime = is_ticking and not (old @shift).is_over()
   claim if not is_ticking { identical(self, old self) }
   claim identical(@crew, old @crew)
+  claim if is_daytime { @shift.is_a_minute_after(old @shift) }
 
   // During the day, the clock switches no span on, and takes nobody off one.
   claim if is_daytime { @shift.keeps_lockouts_of(old @shift) }
@@ -325,6 +333,9 @@ pub fn Game.pass_minute(edit self, edit news: News) {
   claim if is_daytime {
     every craft: Craft { moves_fairly(old self, self, craft) }
   }
+
+  // The next day is scored afresh.
+  claim if is_ticking and not is_daytime { @shift.minute == 0 and @shift.wanted_kw_minutes == 0 }
 
   // A day with at most 5% of its demand lost is won, which raises the level as far as 5.
   claim if is_ticking and not is_daytime {

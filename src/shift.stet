@@ -112,13 +112,18 @@ spec fn Shift.lost_kw(self, places: [Place]) -> Int {
   places.sum(place => if @is_connected(place) { 0 } else { day.wanted_kw(place, @minute) })
 }
 
+// The score counts all that the villages wanted in that minute, and all that the dark ones did.
+pub spec fn Shift.is_a_minute_after(self, before: Shift) -> Bool {
+  @minute == before.minute + 1
+    and @level == before.level
+    and @wanted_kw_minutes == before.wanted_kw_minutes + before.wanted_kw(Place.all)
+    and @lost_kw_minutes == before.lost_kw_minutes + before.lost_kw(Place.all)
+}
+
 pub fn Shift.pass_minute(edit self, edit news: News) {
   require not @is_over()
   claim @keeps_lockouts_of(old self)
-
-  // The score counts all that the villages wanted in this minute, and all that the dark ones did.
-  claim @wanted_kw_minutes == old @wanted_kw_minutes + (old self).wanted_kw(Place.all)
-  claim @lost_kw_minutes == old @lost_kw_minutes + (old self).lost_kw(Place.all)
+  claim @is_a_minute_after(old self)
 
   flowing = @power()
   for at, kw in day.demand(@minute) {
