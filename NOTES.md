@@ -11,13 +11,16 @@
 2. At every junction, the power arriving matches the power used and leaving.
 3. A village with no connected path to a generator is dark, and one with a path has light.
 4. A span that's off carries nothing, and its load divides among the other paths by their resistance.
-5. While somebody is the dispatcher, nobody else switches a span. While a helicopter has a pilot, nobody else flies it.
+5. While somebody is the dispatcher, nobody else switches a span. While a helicopter has a pilot, nobody else flies it. During a day, the clock, joining and leaving never switch a span on, or redirect a helicopter that has a pilot.
 6. A helicopter never flies on an empty tank.
+7. Whoever locks a span out is a worker who's still in the game, and is on no other span.
+8. A day is won exactly when at least 95% of its demand was met.
 
 ## Other rules that a player would notice
 
 - Both generators can supply any load. Only the spans limit what gets through.
 - Wear takes up to half of a span's limit, and doesn't change its resistance. Salt, wind over 25 kt and flying debris add wear.
+- Debris flies where the wind is over 35 kt, more often in more wind, and a hit adds 15% to 34% of wear.
 - A span over its limit heats up, and trips off at 100% heat, which adds 10% of wear. It can be switched on again at once, but is still hot.
 - At 100% wear a span snaps, and can't be switched on until it's mended to 50%.
 - Valleys get 60% of the forecast wind, and ridges get 130%. The forecast is exact.
@@ -27,6 +30,7 @@
 - A worker stays attached after finishing a job. Any helicopter hovering there can pick them up, and they join its crew.
 - A worker boards only a helicopter that's on the ground, and changes roles only at the Port. A pilot may take or leave an empty seat at any time.
 - Nobody switches, flies or works until a player with a role types `start`. The clock stops while nobody is connected.
+- The score is shown rounded down, so a day that reads 95.0% is won.
 - At the end of a day everyone returns to the Port, and keeps their role. The next day has fresh damage. A win raises the level, up to 5, and a loss keeps it.
 - A name is 1 to 16 ASCII letters or digits, shown in lower case. Any other first line ends the connection.
 - The server holds 100 connections. A line may have 512 bytes, and after a burst of 40 lines a player is slowed to 10 a second.

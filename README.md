@@ -42,24 +42,30 @@ Everyone has `board`, `spans`, `forecast`, `crew`, `say` and `help`. Meet 95% of
 
 ## What's proved, and what's tested
 
-Proved, for every call that returns:
+Proved of the game's rules, for every call that returns:
 
-- No span is ever on with a worker attached, and no order switches on a span that had one. A span that's off, clear and not snapped does accept the switch.
-- At every village, the power arriving equals the power used and leaving, to the kW. The generators together put out just what the villages use.
-- A village has light exactly when spans that are on connect it to a generator. A span that's off carries nothing.
-- There's at most one dispatcher, and one pilot to a helicopter. While they hold the seat, nobody else's order switches a span or moves that helicopter.
-- A helicopter is never in the air with an empty tank, and every minute in the air costs fuel.
+- **Lockout.** No span is ever on with a worker attached, and no order switches on a span that had one. Whoever locks a span out is a worker who's still in the game, and is on no other span. Until the day ends, a worker comes off a span only by their own order or leaving, or by a hoist.
+- **Balance.** At every village, the power arriving equals the power leaving and what it uses in that minute, to the kW. The generators together put out just what the villages use.
+- **Light.** A village has light exactly when the spans that are on at that moment connect it to a generator, and the list of dark villages has just the others. A span that's off carries nothing.
+- **Seats.** There's at most one dispatcher, and one pilot to a helicopter, and nobody else can put them out of the seat. While they hold it, nobody else's order switches a span or moves that helicopter.
+- **The clock, joining and leaving.** Joining and leaving touch no switch and no helicopter. During a day, the clock switches no span on, and a helicopter with a pilot keeps its course unless it runs dry. When the day ends, the grid is replaced, with nobody on a span and every helicopter at the Port.
+- **Orders.** Once the day has started, whoever may switch can switch off any span that's on, and switch on any that's off, clear and not snapped. That moves the one switch, and no other order moves any. A pilot with fuel can always set off for somewhere else. An order that's refused changes nothing.
+- **Fuel.** A helicopter is never in the air with an empty tank, and every minute in the air costs fuel.
+- **Winning.** Each minute of a day counts all the demand as wanted, and that of the villages with no path as lost. The level rises, as far as 5, exactly when a day ends with at most 5% lost.
+
+The proofs stop at `Game` and `Shift`. They don't cover how a typed line reaches the game, or any text that comes back. They take the map and the demand curve as given, and don't say that a call never panics.
 
 Only tested:
 
-- That load divides by resistance, which is compared with a slow model to within 3 kW.
-- That the board and the radio tell the truth, that a command is read as the right order, and that fair orders are accepted.
-- That a worker who leaves, or whose day ends, leaves no lockout behind.
-- Heat, wear, wind, flight times and scores, and that one careful player can win the first day.
-- Connections: players acting at once, floods, stalled readers and a full server.
+- That load divides by resistance, to within 3 kW. It's checked for all 262,144 ways to set the switches at the evening peak, and against a slow model at other demands.
+- That the board, `spans`, `forecast` and `whatif` tell the truth. Their lights and numbers are compared with that model, and with figures worked out by hand.
+- The radio's words, including the score that it reads out, WIN or LOSE, and the fuel warning.
+- That a command is read as the right order and given in the right player's name, and that fair orders are accepted for roles, starting, the winch and a stand-in pilot.
+- Heat, wear, wind, debris, flight times, the demand curve, and that one careful player can win the first day. Wins at higher levels are tested on a grid that the test keeps sound, so nothing shows that players can achieve them.
+- Connections: players acting at once, floods, stalled readers, silent players and a full server.
 
-Indexes and arithmetic that the compiler doesn't prove safe are checked at run time.
+Checked at run time: that a player who joins has a new name, and any index or arithmetic that the compiler doesn't prove safe.
 
 ## Where things are
 
-In src/, `island` is the map, and `routes`, `resistance` and `power` work out the flows. `line` is one span with its lockout, `day` and `shift` are a day on the grid, and `helicopter`, `game` and `workers` are the crew. `board` and `chart` draw the views. `command`, `room`, `talk` and `main` are the server.
+In src/, `island` is the map, and `routes`, `resistance` and `power` work out the flows. `line` is one span with its lockout, `day` and `shift` are a day on the grid, and `helicopter`, `game` and `workers` are the crew. `board` and `chart` draw the views. `command`, `room`, `talk` and `main` are the server. Tests are beside their modules, with the slow model in `model.tests` and whole days in `play.tests`. The scripts in test/ try every grid, and fill the built server with players.
