@@ -209,6 +209,37 @@ test "a pilot who takes off with too little fuel isn't told that it's enough" {
   ]
 }
 
+// Pia sets out in this minute, hovers at AB until she has this much fuel, and lands at Brindle.
+// Returns what the radio says of her flight from there to the Port.
+fn flight_home(minute: Int, liters: Int) -> News {
+  var game = started_with([("pia", :pilot(:kestrel))])
+  _ = game.pass(minute)
+  _ = game.order("pia", :fly(:span(:ab)))
+  while game.helicopter(:kestrel).fuel > liters { _ = game.pass(1) }
+  _ = game.order("pia", :fly(:place(:brindle)))
+  while game.helicopter(:kestrel).is_airborne() { _ = game.pass(1) }
+
+  var heard = game.order("pia", :fly(:place(:port)))
+  while game.helicopter(:kestrel).is_airborne() { heard += game.pass(1) }
+  heard.filter(line => line.starts_with("Kestrel"))
+}
+
+test "a pilot who'll run dry on the way home isn't told that she has enough" {
+  expect flight_home(minute: 210, liters: 80) == [
+    "Kestrel is flying to Port, 15 min away, with 71 L.",
+    "Kestrel is LOW ON FUEL, with too little to reach the Port.",
+    "Kestrel has RUN DRY, and glides into a field. A truck will take 40 min.",
+  ]
+}
+
+test "a pilot who'll get home isn't told that she has too little" {
+  expect flight_home(minute: 30, liters: 70) == [
+    "Kestrel is flying to Port, 11 min away, with 58 L.",
+    "Kestrel is LOW ON FUEL, with just enough to reach the Port.",
+    "Kestrel is on the ground at Port, with 3 L.",
+  ]
+}
+
 test "a watcher can't start the day" {
   var game = game_with([("di", :dispatcher)]), news = News()
   game.join(edit news, "val")
