@@ -46,6 +46,39 @@ test "the warning says whether the fuel will last to the Port, to the liter" {
   expect warnings == if craft.status == :landed(:port) { [:low_fuel] } else { [:too_little_fuel] }
 }
 
+// Flies until it's on the ground, in each of these winds by turns. At a warning it makes for the
+// Port, unless it's already on its way. Returns all that it reported.
+fn Helicopter.heed_warnings(edit self, winds: [Wind]) -> List<Report> {
+  var heard = List<Report>(), minute = 0
+  while @is_airborne() {
+    wind = winds[minute % winds.size]
+    reports = @pass_minute(wind)
+    is_warned = reports.has(:low_fuel) or reports.has(:too_little_fuel)
+    if is_warned and @status is not :flying(:place(:port), _) { @fly(:place(:port), wind) }
+    heard += reports
+    minute += 1
+  }
+
+  heard
+}
+
+test "a fuel warning comes true, on any course and however the wind changes" (
+  start: Destination,
+  job: Span,
+  at_takeoff: Wind,
+  later: List<Wind>,
+) {
+  goal = each(Destination.place(:port), Destination.span(job))
+  for fuel in 6..=tank_liters {  // With less, it's down before there's a minute to warn in.
+    var craft = Helicopter { status: :in_field, position: start.point(), fuel }
+    craft.fly(goal, at_takeoff)
+    heard = craft.heed_warnings(later + [at_takeoff])
+    is_home = craft.status == :landed(:port)
+    expect heard.has(:too_little_fuel) != is_home
+    expect is_home or not heard.has(:low_fuel)
+  }
+}
+
 test "a pilot who ignores the warning is forced down, and waits for the truck" {
   var craft = Helicopter()
   craft.fly(:span(:kp), calm)
