@@ -170,6 +170,14 @@ fn Helicopter.await_truck(edit self, minutes: Int) -> Report? {
   :refueled
 }
 
+// A flight that's under way keeps the time that it was given, whatever the wind has done since.
+fn Helicopter.minutes_home(self, wind: Wind) -> Int {
+  match @status {
+    :flying(:place(:port), minutes) => minutes
+    else => @minutes_to(:place(:port), wind)
+  }
+}
+
 // Warns once in each flight, when there's little more than it takes to get back to the pump. One
 // that took off from a village may have less than that from the start.
 fn Helicopter.check_gauge(edit self, wind: Wind) -> Report? {
@@ -178,7 +186,7 @@ fn Helicopter.check_gauge(edit self, wind: Wind) -> Report? {
     return none
   }
 
-  liters_home = @minutes_to(:place(:port), wind) * cruise_liters_per_minute
+  liters_home = @minutes_home(wind) * cruise_liters_per_minute
   if @has_warned or @fuel > liters_home + reserve_liters { return none }
   @has_warned = true
   if @fuel > liters_home { :low_fuel } else { :too_little_fuel }
