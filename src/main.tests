@@ -150,6 +150,27 @@ test "a player who stops reading is dropped, and holds nobody up" with scenarios
   })
 }
 
+// Each call brings a fresh burst of lines, so this isn't slowed.
+fn redial(times: Int, lines: Str) {
+  for _ in 0..times {
+    expect send("val", "val\n{lines}quit\n").ends_with("Safe home.\n")
+    close("val")
+  }
+}
+
+test "a watcher's chatter doesn't unseat a dispatcher whose line is slow" with scenarios {
+  with_server(() => {
+    sign_on(["di"])
+    _ = send("di", "role dispatcher\n")
+    since = checkpoint()
+    redial(10, "say {"x".repeat(500)}\n".repeat(39))
+    expect checkpoint().at - since.at < 5000
+
+    _ = receive("di")
+    expect send("val", "val\nrole dispatcher\n").lines().last() == "No: di has that seat."
+  })
+}
+
 test "a seat is its holder's until their connection drops" with scenarios {
   with_server(() => {
     sign_on(["di", "pia", "wen"])
