@@ -17,6 +17,23 @@ pub data Outbox { text: Text = "", is_last: Bool = false }
 pub shared port Shared = SharedState<Room>
 
 pub type Room { game: Game, outboxes: Table<Text, Outbox> = Table() }
+  // The radio, the clock, joining and whatever is added later hang up on nobody.
+  claim every method except [run, leave, visit_tables] {
+    every name: Text {
+      if (old self).is_on_air(name) { @is_on_air(name) }
+    }
+  }
+
+// Whether a player is here, and isn't about to be hung up on.
+spec fn Room.is_on_air(self, name: Str) -> Bool {
+  @outboxes.get(name) is some(outbox) and not outbox.is_last
+}
+
+spec fn Room.keeps_others_on_air(self, before: Room, name: Str) -> Bool {
+  every other: Text {
+    if other != name and before.is_on_air(other) { @is_on_air(other) }
+  }
+}
 
 fn Room.visit_tables(edit self, edit visitor: Visitor) { @outboxes.visit(edit visitor) }
 
@@ -67,11 +84,16 @@ pub fn Room.join(edit self, edit tx: Tx, name: Str) -> Bool {
 }
 
 pub fn Room.leave(edit self, edit tx: Tx, name: Str) {
+  claim @keeps_others_on_air(old self, name)
+
   @outboxes.remove(name)
   @play(edit tx, (state, news) => state.leave(edit news, name))
 }
 
 pub fn Room.run(edit self, edit tx: Tx, name: Str, request: Command) {
+  // A player who's hung up on loses their seat and their lockout, so nobody else may cause that.
+  claim @keeps_others_on_air(old self, name)
+
   match request {
     :order(order) => @play(edit tx, (state, news) => state.obey(edit news, name, order))
     :look(view) => @tell(edit tx, name, board.show(@game, view))
