@@ -171,6 +171,23 @@ test "a watcher's chatter doesn't unseat a dispatcher whose line is slow" with s
   })
 }
 
+test "a worker who falls behind is told so, hears the latest, and is still attached"
+    with scenarios {
+  with_server(() => {
+    hover_at_dead_span()
+    _ = send("wen", "attach\n")
+    redial(10, "say {"x".repeat(500)}\n".repeat(39))
+
+    // The network holds 64 KB, a send is waiting for it, and the outbox holds 64 KB more.
+    heard = receive("wen")
+    expect heard.size <= 130 << 10
+    expect heard.count("\nYou fell behind, and missed some of the radio.") == 1
+    expect heard.lines().last_where(line => line.contains("val"))?.ends_with("leaves the crew.")
+      == true
+    expect send("di", "on kp\n").contains("No: that span is locked out, with wen attached.\n")
+  })
+}
+
 test "a seat is its holder's until their connection drops" with scenarios {
   with_server(() => {
     sign_on(["di", "pia", "wen"])

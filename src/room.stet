@@ -8,7 +8,7 @@ import ./day
 import ./game { Game }
 import ./shift { News }
 
-pub const max_outbox_size = 64 << 10  // A client that falls further behind is disconnected.
+pub const max_outbox_size = 64 << 10  // A client that falls further behind skips ahead.
 const output_added = tasks.Notify.new()
 
 // What a player has yet to be sent. If `is_last` is set, their connection ends after that.
@@ -52,8 +52,11 @@ pub fn Room.take_outbox(edit self, name: Str) -> Outbox {
 fn Room.tell(edit self, edit tx: Tx, name: Str, text: Str) {
   edit outbox = @outboxes.at_to_edit(name)
   if outbox.is_last { return }
-  outbox.is_last = outbox.text.size + text.size > max_outbox_size
-  outbox.text.add(if outbox.is_last { "You fell too far behind.\n" } else { "{text}\n" })
+  if outbox.text.size + text.size > max_outbox_size {
+    outbox.text = "You fell behind, and missed some of the radio. Type board to catch up.\n"
+  }
+
+  outbox.text.add("{text}\n")
   tx.wake_all(output_added_for(name))
 }
 

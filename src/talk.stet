@@ -10,7 +10,7 @@ import ./room { Shared }
 const max_line_size = 512
 const max_players = 100
 
-// Nobody types this fast. It keeps a script from filling the other players' outboxes.
+// Nobody types this fast. It slows a long paste, though a caller who redials gets a fresh burst.
 const typing_pace = BucketLimit { n: 10, per: 1s, burst: 40 }
 
 pub const options: listener.Options = listener.Options {
