@@ -44,6 +44,13 @@ test "a name is free again once its connection drops" with scenarios {
   })
 }
 
+test "a player can't be called nobody" with scenarios {
+  with_server(() => {
+    expect send("ann", "Nobody\n").lines().last() == "That name is taken. Try another."
+    expect send("ann", "ann\n").contains("ann joins the crew.")
+  })
+}
+
 test "only one of the players who ask for a name at once gets it" with scenarios {
   with_server(() => {
     replies = simulate(only: [], () => tasks.map_index(3, i => send("client-{i}", "ann\n")))
