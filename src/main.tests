@@ -51,6 +51,24 @@ test "a player can't be called nobody" with scenarios {
   })
 }
 
+test "a seat never looks empty, whichever of the roster's words its holder is called"
+    with scenarios {
+  with_server(() => {
+    sign_on(["ann"])
+    vacant = send("ann", "crew\n")
+    for name in Set.of(vacant.words().map(word => word.trim_chars(ascii_set(".,:")))) {
+      if send("other", "{name}\n").contains("joins the crew.") {
+        for role in ["dispatcher", "pilot"] {
+          expect send("other", "role {role}\n").contains("is now the {role}")
+          expect send("other", "crew\n") != vacant
+        }
+      }
+
+      close("other")
+    }
+  })
+}
+
 test "only one of the players who ask for a name at once gets it" with scenarios {
   with_server(() => {
     replies = simulate(only: [], () => tasks.map_index(3, i => send("client-{i}", "ann\n")))
