@@ -32,7 +32,7 @@
 - Nobody switches, flies or works until a player with a role types `start`. The clock stops while nobody is connected.
 - The score is shown rounded down, so a day that reads 95.0% is won.
 - At the end of a day everyone returns to the Port, and keeps their role. The next day has fresh damage. A win raises the level, up to 5, and a loss keeps it.
-- A name is 1 to 16 ASCII letters or digits, shown in lower case. Any other first line ends the connection.
+- A name is 1 to 16 ASCII letters or digits, shown in lower case. Any other first line ends the connection. The name "nobody" is always taken.
 - The server holds 100 connections. A line may have 512 bytes, and after a burst of 40 lines a player is slowed to 10 a second.
 - A player is disconnected after an hour without typing, or a minute without reading what's waiting.
 - A player who falls 64 KB behind misses those messages, is told so, and keeps their role.

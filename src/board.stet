@@ -11,6 +11,7 @@ import ./shift { Shift, titles }
 
 pub type View = help | board | crew | spans | forecast | what_if(List<Span>)
 
+pub const no_name = "nobody"  // It's shown for an empty post, so no player may have it.
 const help_text: [u8] = embed "help.txt"
 
 pub fn show(state: Game, view: View) -> Text {
@@ -60,7 +61,7 @@ fn roster(state: Game) -> Text {
 
 fn names_at(state: Game, post: Post) -> Text {
   names = state.holders(post)
-  if names.is_empty() { "nobody" } else { names.join(", ") }
+  if names.is_empty() { no_name } else { names.join(", ") }
 }
 
 fn span_table(today: Shift) -> Text {

@@ -78,7 +78,7 @@ pub fn Room.pass_minute(edit self, edit tx: Tx) {
 
 // Returns false if the name is taken.
 pub fn Room.join(edit self, edit tx: Tx, name: Str) -> Bool {
-  if @outboxes.has(name) { return false }
+  if @outboxes.has(name) or name == board.no_name { return false }
   @outboxes.put(name, Outbox {})
   @play(edit tx, (state, news) => state.join(edit news, name))
   @tell(edit tx, name, board.show(@game, :board))
