@@ -44,7 +44,8 @@ Everyone has `board`, `spans`, `forecast`, `crew`, `say` and `help`. Meet 95% of
 
 Proved of the game's rules, for every call that returns:
 
-- **Lockout.** No span is ever on with a worker attached, and no order switches on a span that had one. Whoever locks a span out is a worker who's still in the game, and is on no other span. Until the day ends, a worker comes off a span only by their own order or leaving, or by a hoist.
+- **Lockout.** No span is ever on with a worker attached, and no order switches on a span that had one. Whoever locks a span out is a worker who's still in the game, and is on no other span. A worker who's given a job is locking a span out.
+- **The winch.** It works at a span where a helicopter is hovering, in a wind there of at most 30 kt. Nobody gets onto a span otherwise. Where it works, a detach takes that worker off, and a hoist takes everyone off the span below that helicopter. Until the day ends, nothing else takes a worker off a span, except their leaving the game.
 - **Balance.** At every village, the power arriving equals the power leaving and what it uses in that minute, to the kW. The generators together put out just what the villages use.
 - **Light.** A village has light exactly when the spans that are on at that moment connect it to a generator, and the list of dark villages has just the others. A span that's off carries nothing.
 - **Seats.** There's at most one dispatcher, and one pilot to a helicopter, and nobody else can put them out of the seat. While they hold it, nobody else's order switches a span or moves that helicopter.

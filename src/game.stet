@@ -181,6 +181,11 @@ pub fn Game.obey(edit self, edit news: News, name: Str, order: Order) {
 
   claim order is :hoist or leaves_others_alone(old self, self, name)
 
+  // Only the winch's orders put anybody on a span, or take them off it.
+  claim if order is not (:work(_) | :detach | :hoist) {
+    every at, state in @shift.lines { identical(state.workers, (old @shift).lines[at].workers) }
+  }
+
   before = @shift.alarms()
   match order {
     :take_post(post) => @take_post(edit news, name, post)

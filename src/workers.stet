@@ -11,6 +11,16 @@ pub fn Game.span_of(self, name: Str) -> Span? {
   Span.all.first_where(span => @shift.line(span).workers.has(name))
 }
 
+// A helicopter is hovering at the span, and the wind there is at most 30 kt.
+spec fn Game.can_winch_at(self, span: Span) -> Bool {
+  (any craft: Craft { @fleet[Int(craft)].status == :hovering(span) })
+    and @shift.wind().knots_at(span) <= 30
+}
+
+spec fn Game.is_attached(self, name: Str, span: Span) -> Bool {
+  @shift.line(span).workers.has(name)
+}
+
 fn Game.crafts_over(self, span: Span) -> List<Craft> {
   Craft.all.filter(craft => @helicopter(craft).status == :hovering(span))
 }
@@ -28,6 +38,18 @@ fn Game.span_under_winch(self, craft: Craft) -> Span {
 
 // Gives a worker a job, and first lowers them onto the span if they're still aboard.
 fn Game.begin_job(edit self, edit news: News, name: Str, job: Job) {
+  // A worker who's given a job is locking a span out.
+  claim if succeeds {
+    any span: Span { @is_attached(name, span) }
+  }
+
+  // They get there only by the winch, and a new job doesn't take them off.
+  claim every span: Span {
+    if @is_attached(name, span) != (old self).is_attached(name, span) {
+      @is_attached(name, span) and (old self).can_winch_at(span)
+    }
+  }
+
   @check_on_duty(name)
   :worker(craft) = @post(name) else fail Refusal.not_a_worker
   span = @span_of(name) else @span_under_winch(craft)
@@ -41,6 +63,11 @@ fn Game.begin_job(edit self, edit news: News, name: Str, job: Job) {
 
 // Any helicopter can pick a worker up, and they then belong to its crew.
 fn Game.detach(edit self, edit news: News, name: Str) {
+  claim every span: Span {
+    @is_attached(name, span)
+      == ((old self).is_attached(name, span) and not (old self).can_winch_at(span))
+  }
+
   span = @span_of(name) else fail Refusal.not_attached
   overhead = @crafts_over(span)
   own = overhead.first_where(each => @post(name) == :worker(each))
@@ -54,10 +81,24 @@ fn Game.hoist(edit self, edit news: News, craft: Craft) {
   claim has_same_switches(old @shift, @shift)
   claim @fleet == old @fleet
 
+  // It clears the span below whenever the winch can work, and lifts no lockout anywhere else.
+  claim every span: Span, worker: Text {
+    @is_attached(worker, span)
+      == ((old self).is_attached(worker, span)
+        and not ((old self).can_winch_at(span) and @fleet[Int(craft)].status == :hovering(span)))
+  }
+
   span = @span_under_winch(craft)
   names = @shift.line(span).workers.keys()
   if names.is_empty() { fail Refusal.nobody_below }
-  for name in names { @lift(edit news, name, span, craft) }
+  for at, name in names {
+    invariant every each: Span, worker: Text {
+      @is_attached(worker, each)
+        == ((old self).is_attached(worker, each) and not (each == span and names[..at].has(worker)))
+    }
+
+    @lift(edit news, name, span, craft)
+  }
 }
 
 fn Game.lift(edit self, edit news: News, name: Str, span: Span, craft: Craft) {
