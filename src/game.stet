@@ -46,9 +46,12 @@ pub type Game {
       every name, _ in state.workers { other_at == at or not other.workers.has(name) }
     }
   }
-  // Joining, leaving and whatever is added later touch no switch and no helicopter.
+  // Joining, leaving and whatever is added later touch no switch and no helicopter, and neither
+  // start nor stop the day.
   claim every pub method except [obey, pass_minute] {
-    has_same_switches(old @shift, @shift) and @fleet == old @fleet
+    has_same_switches(old @shift, @shift)
+      and @fleet == old @fleet
+      and @is_running == old @is_running
   }
   // Only the clock changes the time, the score or the level.
   claim every pub method except [pass_minute] {

@@ -122,6 +122,23 @@ test "a worker who's left behind works on slowly, until another helicopter comes
   expect game.order("di", :take_post(:worker(:osprey))) fails :in_the_air
 }
 
+test "a worker who's left behind can still change jobs" {
+  var game = job_under_way()
+  _ = game.order("pia", :fly(:place(:port)))
+  _ = game.order("wen", :work(:washing))
+  expect game.pass(8).has("wen has finished washing KP.")
+}
+
+test "a worker changes roles at the Port, and in no village" {
+  var game = started_with([("wen", :worker(:kestrel))])
+  _ = game.order("wen", :fly(:place(each(island.Place.all.filter(place => place is not :port)))))
+  _ = game.pass(20)
+  expect game.order("wen", :take_post(:dispatcher)) fails :not_at_port
+  _ = game.order("wen", :fly(:place(:port)))
+  _ = game.pass(20)
+  expect game.order("wen", :take_post(:dispatcher)) == ["wen is now the dispatcher."]
+}
+
 test "a storm strands a worker, and the span stays locked out" {
   var game = job_under_way()
   _ = game.order("pia", :fly(:place(:port)))

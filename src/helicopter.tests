@@ -86,6 +86,7 @@ test "a pilot who ignores the warning is forced down, and waits for the truck" {
   expect craft.pass_until(:forced_down, Wind { knots: 20, from: :west }) == 49
   expect craft.fly(:place(:port), calm) fails :no_fuel(40)
   expect craft.pass_until(:refueled, calm) == 40
+  expect craft.describe(calm) == "in a field, with 250 L"
   craft.fly(:place(:port), calm)
 }
 

@@ -41,6 +41,9 @@ pub fn Line.switch_on(edit self) {
   claim succeeds == ((old @workers).size == 0 and not old @is_on and not old @is_snapped)
   claim if succeeds { @is_on } else { identical(self, old self) }
 
+  // A span that tripped is still as hot and as worn.
+  claim identical(self, Line { ..old self, is_on: @is_on })
+
   if @workers.size > 0 { fail Refusal.locked_out(@workers.keys()) }
   if @is_snapped { fail Refusal.snapped }
   if @is_on { fail Refusal.already_on }
