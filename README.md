@@ -62,7 +62,7 @@ Only tested:
 - That the board, `spans`, `forecast` and `whatif` tell the truth. Their lights and numbers are compared with that model, and with figures worked out by hand.
 - The radio's words, including the score that it reads out, WIN or LOSE, and the fuel warning.
 - That a command is read as the right order and given in the right player's name, and that fair orders are accepted for roles, starting, the winch and a stand-in pilot.
-- Heat, wear, wind, debris, flight times, the demand curve, and that one careful player can win the first day. Wins at higher levels are tested on a grid that the test keeps sound, so nothing shows that players can achieve them.
+- Heat, wear, wind, debris, flight times, the demand curve, and that the game can be won: the first day by one careful player, and all five levels by three. That's shown for chosen seeds, and not for every day.
 - Connections: players acting at once, floods, stalled readers, silent players and a full server.
 
 Checked at run time: that a player who joins has a new name, and any index or arithmetic that the compiler doesn't prove safe.

@@ -1,11 +1,11 @@
-// Whole days of play: by a crew that acts at random, and by one careful player.
+// Whole days of play: by a crew that acts at random, and by careful players.
 import random { Rng }
 import ./board
 import ./day
 import ./game { Game, Order, Post }
 import ./helicopter { Craft }
 import ./island { Place, Span }
-import ./line { Job }
+import ./line { Job, Line }
 import ./power
 import ./shift { News }
 
@@ -79,6 +79,20 @@ test "the rules hold whatever a crew does" {
   expect lockouts > 0
 }
 
+// Whether a helicopter is at the span, or on its way there.
+fn is_attended(state: Game, span: Span) -> Bool {
+  state.fleet.any(craft => match craft.status {
+    :hovering(there) | :flying(:span(there), _) => there == span
+    else => false
+  })
+}
+
+// Whether a span is off, and nobody is working on it or about to.
+fn is_ready(state: Game, idle: Line) -> Bool {
+  is_wanted = idle.workers.size > 0 or (idle.wear >= 25 and is_attended(state, idle.span))
+  not idle.is_on and not idle.is_snapped and not is_wanted
+}
+
 // The worn span that will be busiest at the peak, among those that can be worked on for a while.
 fn next_job(state: Game) -> Span? {
   today = state.shift
@@ -88,6 +102,7 @@ fn next_job(state: Game) -> Span? {
     knots = max(today.wind().knots_at(job.span), today.forecast.wind(later).knots_at(job.span))
     without = power.solve(today.live_spans().filter(span => span != job.span), day.demand(later))
     job.wear >= 25
+      and not is_attended(state, job.span)
       and knots <= 30
       and today.lines.all(each => each.load_percent(without.load_kw(each.span)) <= 115)
   })
@@ -95,8 +110,8 @@ fn next_job(state: Game) -> Span? {
   workable.max_by(each => each.load_percent(at_peak.load_kw(each.span)))?.span
 }
 
-fn careful_order(state: Game) -> Order? {
-  if state.span_of("ann") is some(span) {
+fn careful_order(state: Game, name: Str) -> Order? {
+  if state.span_of(name) is some(span) {
     here = state.shift.line(span)
     return if here.salt > 5 {
       :work(:washing)
@@ -107,12 +122,13 @@ fn careful_order(state: Game) -> Order? {
     }
   }
 
-  craft = state.fleet[0]
+  :worker(own) = state.post(name) else panic("they're all workers")
+  craft = state.fleet[Int(own)]
   if craft.status is :hovering(span) and state.shift.line(span).wear >= 25 and craft.fuel > 150 {
     return if state.shift.line(span).is_on { :switch_off(span) } else { :work(:washing) }
   }
 
-  if state.shift.lines.first_where(each => not each.is_on and not each.is_snapped) is some(idle) {
+  if state.shift.lines.first_where(each => is_ready(state, each)) is some(idle) {
     return :switch_on(idle.span)
   }
 
@@ -123,13 +139,14 @@ fn careful_order(state: Game) -> Order? {
   }
 }
 
-// She gives an order every other minute, which is about as fast as a person types.
+// Each gives an order every other minute, which is about as fast as a person types.
 fn play_a_day(edit state: Game) -> News {
   var news = News()
   state.obey(edit news, "ann", :start)
   while state.is_running {
-    if careful_order(state) is some(order) {
-      state.obey(edit news, "ann", order) catch refusal { news.push(refusal.reason()) }
+    for name in state.crew.keys() {
+      order = careful_order(state, name) else continue
+      state.obey(edit news, name, order) catch refusal { news.push(refusal.reason()) }
     }
 
     for _ in 0..2 { state.pass_minute(edit news) }
@@ -138,15 +155,27 @@ fn play_a_day(edit state: Game) -> News {
   news
 }
 
-fn lone_worker(seed: Int) -> Game {
+// Each worker has a helicopter of their own.
+fn crew_of(workers: Int, seed: Int) -> Game {
   var state = Game(seed), news = News()
-  state.join(edit news, "ann")
-  state.obey(edit news, "ann", :take_post(:worker(:kestrel)))
+  for at, name in names[..workers] {
+    state.join(edit news, name)
+    state.obey(edit news, name, :take_post(:worker(Craft.all[at])))
+  }
+
   state
 }
 
 test "one careful player can win the first day, and the next is harder" {
-  var state = lone_worker(each(1..=3))
+  var state = crew_of(1, seed: each(1..=3))
   expect play_a_day(edit state).any(line => line.ends_with("you WIN."))
   expect state.shift.level == 2
+}
+
+test "three careful players can win every level" {
+  var state = crew_of(3, seed: 2)
+  for level in 1..=day.hardest_level {
+    expect state.shift.level == level
+    expect play_a_day(edit state).any(line => line.ends_with("you WIN."))
+  }
 }
