@@ -38,6 +38,9 @@ fn Game.span_under_winch(self, craft: Craft) -> Span {
 
 // Gives a worker a job, and first lowers them onto the span if they're still aboard.
 fn Game.begin_job(edit self, edit news: News, name: Str, job: Job) {
+  claim leaves_others_alone(old self, self, name)
+  claim if fails { identical(self, old self) }
+
   // A worker who's given a job is locking a span out.
   claim if succeeds {
     any span: Span { @is_attached(name, span) }
@@ -63,6 +66,10 @@ fn Game.begin_job(edit self, edit news: News, name: Str, job: Job) {
 
 // Any helicopter can pick a worker up, and they then belong to its crew.
 fn Game.detach(edit self, edit news: News, name: Str) {
+  claim leaves_others_alone(old self, self, name)
+  claim if fails { identical(self, old self) }
+
+  // They come off exactly when the winch can work.
   claim every span: Span {
     @is_attached(name, span)
       == ((old self).is_attached(name, span) and not (old self).can_winch_at(span))
@@ -76,10 +83,16 @@ fn Game.detach(edit self, edit news: News, name: Str) {
   @lift(edit news, name, span, craft)
 }
 
+spec fn keeps_seats(before: Map<Text, Post>, after: Map<Text, Post>) -> Bool {
+  every name, post in before { post is :worker(_) or after.get(name) == post }
+}
+
 // Lifts everyone off, so that a worker who has left their keyboard can't hold a span hostage.
 fn Game.hoist(edit self, edit news: News, craft: Craft) {
   claim has_same_switches(old @shift, @shift)
   claim @fleet == old @fleet
+  claim keeps_seats(old @crew, @crew)
+  claim if fails { identical(self, old self) }
 
   // It clears the span below whenever the winch can work, and lifts no lockout anywhere else.
   claim every span: Span, worker: Text {
@@ -92,6 +105,7 @@ fn Game.hoist(edit self, edit news: News, craft: Craft) {
   names = @shift.line(span).workers.keys()
   if names.is_empty() { fail Refusal.nobody_below }
   for at, name in names {
+    invariant keeps_seats(old @crew, @crew)
     invariant every each: Span, worker: Text {
       @is_attached(worker, each)
         == ((old self).is_attached(worker, each) and not (each == span and names[..at].has(worker)))
