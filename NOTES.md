@@ -2,8 +2,9 @@
 
 ## Open questions
 
-- The spec names three jobs, but not what happens when fewer than three people come. Here an empty seat is covered: with no dispatcher, any pilot or worker may switch spans, and with no pilot, a helicopter's workers tell a stand-in where to fly.
-- The spec doesn't say what becomes of a worker whose connection drops on a span. Here they climb down and leave the game. The span stays off until somebody switches it on.
+- The spec names three jobs, but not what happens when fewer than three people come. Here an empty seat is covered: with no dispatcher, any pilot or worker may switch spans, and with no pilot, a helicopter's workers tell a stand-in where to fly. But anyone may take an empty seat at any time, even in mid-flight, and someone who then does nothing keeps it for an hour, which is nearly four shifts. Should the crew be able to cover for an idle player, or vote them out?
+- The spec doesn't say what becomes of a worker whose connection drops on a span. Here they climb down and leave the game. The span stays off until somebody switches it on. So a worker who's stranded by a storm can quit, call again and switch the span on at once. Should a lockout outlast the connection, until a hoist or for some minutes? That would also cost a crew whose player dropped by accident.
+- The spec doesn't say whether strangers can reach the server. Here there are no passwords, and no way to mute or remove a player. The limit on typing is for each connection, so a caller who redials, or opens many, can drown the radio. Should there be a limit for each address? That would also slow friends who share one.
 
 ## Rules that must always hold
 
@@ -33,6 +34,8 @@
 - The score is shown rounded down, so a day that reads 95.0% is won.
 - At the end of a day everyone returns to the Port, and keeps their role. The next day has fresh damage. A win raises the level, up to 5, and a loss keeps it.
 - A name is 1 to 16 ASCII letters or digits, shown in lower case. Any other first line ends the connection. The name "nobody" is always taken.
-- The server holds 100 connections. A line may have 512 bytes, and after a burst of 40 lines a player is slowed to 10 a second.
+- The server holds 100 connections. Once 75 are taken, an Internet address that has 50 gets no more.
+- A line may have 512 bytes, and after a burst of 40 such lines a player is slowed to 10 a second. A longer line is refused, and so is a command with a tab or another control character.
+- A caller who's silent for a minute when asked for a name is disconnected.
 - A player is disconnected after an hour without typing, or a minute without reading what's waiting.
 - A player who falls 64 KB behind misses those messages, is told so, and keeps their role.

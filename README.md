@@ -49,12 +49,13 @@ Proved of the game's rules, for every call that returns:
 - **Balance.** At every village, the power arriving equals the power leaving and what it uses in that minute, to the kW. The generators together put out just what the villages use.
 - **Light.** A village has light exactly when the spans that are on at that moment connect it to a generator, and the list of dark villages has just the others. A span that's off carries nothing.
 - **Seats.** There's at most one dispatcher, and one pilot to a helicopter, and nobody else can put them out of the seat. While they hold it, nobody else's order switches a span or moves that helicopter.
-- **The clock, joining and leaving.** Joining and leaving touch no switch and no helicopter. During a day, the clock switches no span on, and a helicopter with a pilot keeps its course unless it runs dry. When the day ends, the grid is replaced, with nobody on a span and every helicopter at the Port.
+- **The clock, joining and leaving.** Joining and leaving touch no switch and no helicopter, and neither start nor end a day. During a day, the clock switches no span on, and a helicopter with a pilot keeps its course unless it runs dry. When the day ends, the grid is replaced, with nobody on a span and every helicopter at the Port.
 - **Orders.** Once the day has started, whoever may switch can switch off any span that's on, and switch on any that's off, clear and not snapped. That moves the one switch, and no other order moves any. A pilot with fuel can always set off for somewhere else. An order that's refused changes nothing.
 - **Fuel.** A helicopter is never in the air with an empty tank, and every minute in the air costs fuel.
 - **Winning.** Each minute of a day counts all the demand as wanted, and that of the villages with no path as lost. The level rises, as far as 5, exactly when a day ends with at most 5% lost.
+- **Staying connected.** The room never hangs up on a player because of the clock, or of what somebody else says or does. The network's own time limits are outside this proof.
 
-The proofs stop at `Game` and `Shift`. They don't cover how a typed line reaches the game, or any text that comes back. They take the map and the demand curve as given, and don't say that a call never panics.
+But for that last rule, the proofs stop at `Game` and `Shift`. They don't cover how a typed line reaches the game, or any text that comes back. They take the map, the demand curve, the length of a day and the wind at each span as given, and don't say that a call never panics. The winch's rules are proved of the three functions that work it. That a job, a detach or a hoist calls just the right one is only tested.
 
 Only tested:
 
