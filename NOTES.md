@@ -1,24 +1,27 @@
 # Notes
 
-## Open questions
-
-- The spec names three jobs, but not what happens when fewer than three people come. Here an empty seat is covered: with no dispatcher, any pilot or worker may switch spans, and with no pilot, a helicopter's workers tell a stand-in where to fly. But anyone may take an empty seat at any time, even in mid-flight, and someone who then does nothing keeps it for an hour, which is nearly four shifts. Should the crew be able to cover for an idle player, or vote them out?
-- The spec doesn't say what becomes of a worker whose connection drops on a span. Here they climb down and leave the game. The span stays off until somebody switches it on. So a worker who's stranded by a storm can quit, call again and switch the span on at once. Should a lockout outlast the connection, until a hoist or for some minutes? That would also cost a crew whose player dropped by accident.
-- The spec doesn't say whether strangers can reach the server. Here there are no passwords, and no way to mute or remove a player. The limit on typing is for each connection, so a caller who redials, or opens many, can drown the radio. Should there be a limit for each address? That would also slow friends who share one.
-
 ## Rules that must always hold
 
-1. A span is never switched on while a worker is attached to it, and nobody attaches to a span that's on.
+1. A span is never switched on while a worker is attached to it, whoever is covering, and nobody attaches to a span that's on.
 2. At every junction, the power arriving matches the power used and leaving.
 3. A village with no connected path to a generator is dark, and one with a path has light.
 4. A span that's off carries nothing, and its load divides among the other paths by their resistance.
-5. While somebody is the dispatcher, nobody else switches a span. While a helicopter has a pilot, nobody else flies it. During a day, the clock, joining and leaving never switch a span on, or redirect a helicopter that has a pilot.
+5. If a dispatcher or a pilot has typed a line in the last 30 island minutes, nobody else takes their seat, switches a span while they're the dispatcher, or flies the helicopter that they pilot. During a day, the clock, joining and leaving never switch a span on, or redirect a helicopter that has a pilot, even one who's away.
 6. A helicopter never flies on an empty tank.
 7. Whoever locks a span out is a worker who's still in the game, and is on no other span.
 8. A day is won exactly when at least 95% of its demand was met.
+9. A player who has gone quiet can't keep the crew from a switch or a helicopter for more than 30 island minutes.
 
 ## Other rules that a player would notice
 
+- An empty seat is covered. With no dispatcher, any pilot or worker may switch. With no pilot, a helicopter's own workers may `fly` and `hoist`. Anyone may take an empty seat at any time, even in mid-flight, under the rules for changing roles. There's no vote.
+- A dispatcher or a pilot is away once 30 island minutes have passed since their last line. Workers and watchers are never away. Only the minutes of a running day count, and the count, and being away, carry over to the next day.
+- Any line counts, even one that's blank, refused, too long or not understood. Nothing that another player does counts.
+- The radio says once that a player is away, and the board and `crew` mark them. They keep the seat, but it's covered as an empty one is. Their next line ends that: the radio says that they're back, and then the line is handled. What the others did meanwhile stands.
+- Another player may take an away player's seat with `role`. The away player becomes a watcher, and stays connected. A refused `role` leaves them in the seat.
+- Going away and coming back move no switch and no helicopter. A helicopter whose pilot is away doesn't fly home by itself.
+- A worker whose connection ends climbs down, and the span stays off until somebody switches it on. The lockout doesn't outlast the connection, since an accidental drop mustn't cost the crew the day.
+- There's no limit on typing for each address, since the game is for people who trust each other.
 - Both generators can supply any load. Only the spans limit what gets through.
 - Wear takes up to half of a span's limit, and doesn't change its resistance. Salt, wind over 25 kt and flying debris add wear.
 - Debris flies where the wind is over 35 kt, more often in more wind, and a hit adds 15% to 34% of wear.
