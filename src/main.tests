@@ -87,6 +87,20 @@ test "a bad name ends the connection, but a player's slip doesn't" with scenario
   })
 }
 
+test "replies, refusals and the radio come in the order of the lines" with scenarios {
+  with_server(() => {
+    sign_on(["ann"])
+    expect send("ann", "start\nrole pilot\ndance\n{"a".repeat(600)}\nsay hi\nhoist\n").lines() == [
+      "No: you're only watching, so take a role first.",
+      "[--:--] ann is now the pilot of Kestrel.",
+      "Say again? Type help for the commands.",
+      "That line is too long.",
+      "<ann> hi",
+      "No: the shift hasn't begun, so type start when the crew is ready.",
+    ]
+  })
+}
+
 test "a flood of lines is slowed, and none is lost" with scenarios {
   with_server(() => {
     sign_on(["ann"])

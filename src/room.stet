@@ -3,9 +3,9 @@
 import shared_state { SharedState, Table, Tx, Visitor }
 import tasks
 import ./board
-import ./command { Command }
+import ./command
 import ./day
-import ./game { Game }
+import ./game { Game, Order }
 import ./shift { News }
 
 pub const max_outbox_size = 64 << 10  // A client that falls further behind skips ahead.
@@ -93,12 +93,15 @@ pub fn Room.leave(edit self, edit tx: Tx, name: Str) {
   @play(edit tx, (state, news) => state.leave(edit news, name))
 }
 
-pub fn Room.run(edit self, edit tx: Tx, name: Str, request: Command) {
+// Handles a line that a player typed. The reply goes in their outbox, so it follows any news.
+pub fn Room.run(edit self, edit tx: Tx, name: Str, line: [u8]) {
   // A player who's hung up on loses their seat and their lockout, so nobody else may cause that.
   claim @keeps_others_on_air(old self, name)
 
+  if line.trim().is_empty() { return }
+  request = command.parse(line) catch misheard { return @tell(edit tx, name, misheard.advice) }
   match request {
-    :order(order) => @play(edit tx, (state, news) => state.obey(edit news, name, order))
+    :order(order) => @give_order(edit tx, name, order)
     :look(view) => @tell(edit tx, name, board.show(@game, view))
     :say(message) => @tell_everyone(edit tx, "<{name}> {message}")
     :quit => {
@@ -106,4 +109,14 @@ pub fn Room.run(edit self, edit tx: Tx, name: Str, request: Command) {
       @outboxes.at_to_edit(name).is_last = true
     }
   }
+}
+
+fn Room.give_order(edit self, edit tx: Tx, name: Str, order: Order) {
+  @play(edit tx, (state, news) => state.obey(edit news, name, order)) catch refusal {
+    @tell(edit tx, name, "No: {refusal.reason()}.")
+  }
+}
+
+pub fn Room.refuse_long_line(edit self, edit tx: Tx, name: Str) {
+  @tell(edit tx, name, "That line is too long.")
 }

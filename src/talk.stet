@@ -44,7 +44,7 @@ pub fn handle_connection(edit connection: Connection) {
       if tasks.sleep(delay) is not :woke { return }
     }
 
-    if not line.trim().is_empty() { answer(edit connection, member.name, line) }
+    shared_state.change(Shared, (state, tx) => state.run(edit tx, member.name, line))
   }
 }
 
@@ -75,15 +75,8 @@ fn next_line(edit connection: Connection, name: Str) -> List<u8>? {
     () => shared_state.read(Shared, state => state.has_output(name)),
   ) catch :too_long {
     connection.skip_line()
-    connection.send("That line is too long.\n")
+    shared_state.change(Shared, (state, tx) => state.refuse_long_line(edit tx, name))
     none
-  }
-}
-
-fn answer(edit connection: Connection, name: Str, line: [u8]) {
-  request = command.parse(line) catch misheard { return connection.send("{misheard.advice}\n") }
-  shared_state.change(Shared, (state, tx) => state.run(edit tx, name, request)) catch refusal {
-    connection.send("No: {refusal.reason()}.\n")
   }
 }
 
