@@ -60,7 +60,7 @@ fn roster(state: Game) -> Text {
 }
 
 fn names_at(state: Game, post: Post) -> Text {
-  names = state.holders(post)
+  names = state.holders(post).map(name => if state.is_away(name) { "{name} (away)" } else { name })
   if names.is_empty() { no_name } else { names.join(", ") }
 }
 

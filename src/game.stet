@@ -1,5 +1,5 @@
 // The crew, what each of them may do, and the run of days. Nothing here uses a port.
-part workers
+part away, workers
 
 import random { Rng }
 import ./day
@@ -29,6 +29,8 @@ pub type Game {
   pub readonly is_running: Bool = false,
   pub readonly crew: Map<Text, Post> = Map(),
   pub readonly fleet: List<Helicopter> = parked_fleet(),
+  minutes_played: Int = 0,           // in all the days so far
+  heard_at: Map<Text, Int> = Map(),  // what minutes_played was at each player's last line
   rng: Rng,
 } where fleet.size == Craft.all.size
   // There's only one dispatcher, and one pilot in each helicopter.
@@ -85,6 +87,7 @@ pub fn Game.join(edit self, edit news: News, name: Str) {
   claim @crew.get(name) == :watcher and leaves_others_alone(old self, self, name)
 
   @crew[name] = :watcher
+  @heard_at[name] = @minutes_played
   news.push("{name} joins the crew.")
 }
 
@@ -97,6 +100,7 @@ pub fn Game.leave(edit self, edit news: News, name: Str) {
   }
 
   @crew.retain((other, _) => other != name)
+  @heard_at.swap_remove(name)
   news.push("{name} leaves the crew.")
 }
 
@@ -363,9 +367,11 @@ pub fn Game.pass_minute(edit self, edit news: News) {
 
   before = @shift.alarms()
   @shift.pass_minute(edit news)
+  @minutes_played += 1
   @move_fleet(edit news)
   @do_jobs(edit news)
   @shift.report_changes(edit news, before)
+  @report_newly_away(edit news)
   if @shift.minute % 60 == 0 { news.push(@shift.bulletin()) }
 }
 

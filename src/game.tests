@@ -1,7 +1,13 @@
 import ./line { Line }
 
-fn Game.order(edit self, name: Str, order: Order) -> News {
+fn Game.blank_line(edit self, name: Str) -> News {
   var news = News()
+  @hear(edit news, name)
+  news
+}
+
+fn Game.order(edit self, name: Str, order: Order) -> News {
+  var news = @blank_line(name)
   @obey(edit news, name, order)
   news
 }
@@ -309,4 +315,45 @@ test "the winch works in 30 kt, and lowers nobody in 31" {
   _ = game.order("wen", :detach)
   while game.shift.wind().knots < 31 { _ = game.pass(1) }
   expect game.order("wen", :work(:waiting)) fails :too_windy(31, 30)
+}
+
+// Lets that many minutes pass, and returns what the radio says of players who are away.
+fn Game.away_news(edit self, minutes: Int) -> News {
+  @pass(minutes).filter(line => line.contains(" is away"))
+}
+
+test "a dispatcher or a pilot is away after 30 quiet minutes, and back at their next line" {
+  var game = started_with([("ann", each(Post.dispatcher, :pilot(:petrel)))])
+  for _ in 0..2 {
+    expect game.away_news(29) == [] and not game.is_away("ann")
+    expect game.away_news(1) == ["ann is away, so the crew may cover."] and game.is_away("ann")
+    expect game.away_news(100) == [] and game.is_away("ann")
+    expect game.blank_line("ann") == ["ann is back."] and not game.is_away("ann")
+    expect game.blank_line("ann") == []
+  }
+}
+
+test "workers and watchers are never away, and start afresh in a seat" {
+  var game = started_with([("wen", :worker(:kestrel)), ("val", :watcher)])
+  name = each("wen", "val")
+  expect game.away_news(100) == [] and not game.is_away(name)
+  expect game.order(name, :take_post(:dispatcher)) == ["{name} is now the dispatcher."]
+  expect game.away_news(29) == []
+  expect game.away_news(1) == ["{name} is away, so the crew may cover."]
+}
+
+test "players who go away in the same minute are each announced" {
+  var game = started_with([("di", :dispatcher), ("pia", :pilot(:osprey))])
+  expect game.away_news(30)
+    == ["di is away, so the crew may cover.", "pia is away, so the crew may cover."]
+}
+
+test "a player who's away at nightfall is still away the next day, and it isn't said again" {
+  var game = started_with([("wen", :worker(:kestrel)), ("di", :dispatcher)])
+  _ = game.pass(day.last_minute - 30)
+  _ = game.blank_line("di")
+  expect game.away_news(30) == ["di is away, so the crew may cover."]
+  expect game.away_news(100) == [] and game.day_number == 2 and game.is_away("di")
+  _ = game.order("wen", :start)
+  expect game.away_news(100) == [] and game.is_away("di")
 }

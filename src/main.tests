@@ -140,7 +140,7 @@ test "the clock runs by itself, and everyone hears the news" with scenarios {
     expect receive("val").contains("] The lights go OUT in Kelpie.\n")
     expect send("val", "on kp\n") == "No: you're only watching, so take a role first.\n"
     wait(2m)
-    expect receive("val").starts_with("[15:00] Wind ")
+    expect receive("val").starts_with("[14:30] di is away, so the crew may cover.\n[15:00] Wind ")
   })
 }
 
@@ -274,5 +274,124 @@ test "a player who's silent for an hour loses their seat, however much they hear
     wait(6m)
     expect receive("di") == "You've been quiet too long. Call again.\n"
     expect send("ann", "role dispatcher\n").contains("ann is now the dispatcher.")
+  })
+}
+
+// Val watches the board, and this returns early in that minute.
+fn wait_until(time: Str) {
+  while not send("val", "board\n").contains(", {time}\n") { wait(300ms) }
+}
+
+// What the radio has said of who's away or back, since that player last read anything.
+fn comings_and_goings(name: Str) -> List<Text> {
+  send(name, "crew\n")
+    .lines()
+    .filter(line => line.contains(" is away") or line.contains(" is back"))
+    .map(line => "{line}")
+}
+
+fn start_with_ann_as(role: Str) {
+  sign_on(["ann", "bo", "val"])
+  _ = send("ann", "role {role}\n")
+  _ = send("bo", "role worker\nstart\n")
+}
+
+test "everyone is told once that a player is away, and the views show it" with scenarios {
+  with_server(() => {
+    (role, title) = each(("dispatcher", "Dispatcher"), ("pilot", "Pilot"))
+    start_with_ann_as(role)
+    wait_until("14:29")
+    expect send("val", "crew\nboard\n").count("{title}: ann.") == 2
+    wait_until("14:30")
+    expect send("val", "crew\nboard\n").count("{title}: ann (away).") == 2
+    wait_until("15:40")
+    expect comings_and_goings("bo") == ["[14:30] ann is away, so the crew may cover."]
+    expect comings_and_goings("ann")
+      == ["[14:30] ann is away, so the crew may cover.", "[15:40] ann is back."]
+    expect send("val", "crew\nboard\n").count("{title}: ann.") == 2
+  })
+}
+
+test "a player's own lines put off being away, and nobody else's do" with scenarios {
+  with_server(() => {
+    start_with_ann_as("dispatcher")
+    for (time, line) in [("14:20", ""), ("14:45", "xyzzy"), ("15:10", "on KP")] {
+      wait_until(time)
+      _ = send("ann", "{line}\n")
+    }
+
+    wait_until("15:39")
+    expect not send("bo", "say ann?\noff KP\nrole dispatcher\nfly KP\n").contains("ann is away")
+    expect not send("other", "ann\n").contains("joins")
+    wait_until("15:41")
+    expect comings_and_goings("bo") == ["[15:40] ann is away, so the crew may cover."]
+  })
+}
+
+test "any line brings a player back before it's handled, and starts their count again"
+    with scenarios {
+  with_server(() => {
+    (line, reply) = each(
+      ("", ""),
+      (" \r", ""),
+      ("xyzzy", "Say again? Type help for the commands.\n"),
+      ("say a\tb", "Send plain UTF-8 text.\n"),
+      ("a".repeat(600), "That line is too long.\n"),
+      ("on KP", "No: that span is already on.\n"),
+      ("role dispatcher", "No: ann has that seat.\n"),
+      ("say hi", "<ann> hi\n"),
+      ("off KL", "[14:31] ann switches KL OFF.\n"),
+    )
+    start_with_ann_as("dispatcher")
+    wait_until("14:31")
+    _ = receive("ann")
+    expect send("ann", "{line}\n") == "[14:31] ann is back.\n{reply}"
+    wait_until("15:02")
+    expect comings_and_goings("bo") == [
+      "[14:30] ann is away, so the crew may cover.",
+      "[14:31] ann is back.",
+      "[15:01] ann is away, so the crew may cover.",
+    ]
+  })
+}
+
+test "a line doesn't count until it ends" with scenarios {
+  with_server(() => {
+    start_with_ann_as("dispatcher")
+    wait_until("14:10")
+    _ = send("ann", "a".repeat(each(5, 600)))
+    wait_until("14:35")
+    _ = send("ann", "\n")
+    expect comings_and_goings("bo")
+      == ["[14:30] ann is away, so the crew may cover.", "[14:35] ann is back."]
+  })
+}
+
+test "the count stops between days, and goes on the next day" with scenarios {
+  with_server(() => {
+    start_with_ann_as("dispatcher")
+    for _ in 0..3 { wait(5m) }
+    wait_until("21:50")
+    _ = send("ann", "\n")
+    expect comings_and_goings("bo").last() == "[21:50] ann is back."
+    wait_until("waiting to start")
+    wait(200s)
+    expect send("bo", "start\n").lines().all(line => not line.contains("away"))
+    wait_until("14:21")
+    expect comings_and_goings("bo") == ["[14:20] ann is away, so the crew may cover."]
+  })
+}
+
+test "a helicopter whose pilot is away hovers on until it runs dry" with scenarios {
+  with_server(() => {
+    sign_on(["ann"])
+    _ = send("ann", "role pilot\nstart\nfly KP\n")
+    wait(130s)
+    expect receive("ann").lines().filter(line => not line.contains("] Wind ")) == [
+      "[14:02] Kestrel is hovering at KP in 14 kt, with 490 L.",
+      "[14:30] ann is away, so the crew may cover.",
+      "[14:57] Kestrel is LOW ON FUEL, with just enough to reach the Port.",
+      "[15:04] Kestrel has RUN DRY, and glides into a field. A truck will take 40 min.",
+    ]
   })
 }

@@ -98,6 +98,7 @@ pub fn Room.run(edit self, edit tx: Tx, name: Str, line: [u8]) {
   // A player who's hung up on loses their seat and their lockout, so nobody else may cause that.
   claim @keeps_others_on_air(old self, name)
 
+  @hear(edit tx, name)
   if line.trim().is_empty() { return }
   request = command.parse(line) catch misheard { return @tell(edit tx, name, misheard.advice) }
   match request {
@@ -118,5 +119,10 @@ fn Room.give_order(edit self, edit tx: Tx, name: Str, order: Order) {
 }
 
 pub fn Room.refuse_long_line(edit self, edit tx: Tx, name: Str) {
+  @hear(edit tx, name)
   @tell(edit tx, name, "That line is too long.")
+}
+
+fn Room.hear(edit self, edit tx: Tx, name: Str) {
+  @play(edit tx, (state, news) => state.hear(edit news, name))
 }

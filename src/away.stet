@@ -1,0 +1,30 @@
+// How the game tells that a dispatcher or a pilot has gone quiet.
+part of game
+
+const away_minutes = 30
+
+// The posts that only one player can hold.
+fn Post.is_seat(self) -> Bool { self is :dispatcher | :pilot(_) }
+
+// The minutes of running days since a player's last line.
+fn Game.quiet_minutes(self, name: Str) -> Int {
+  @minutes_played - (@heard_at.get(name) else panic("a player has joined"))
+}
+
+pub fn Game.is_away(self, name: Str) -> Bool {
+  @post(name).is_seat() and @quiet_minutes(name) >= away_minutes
+}
+
+// This comes first for every line that a player types, whatever then becomes of it.
+pub fn Game.hear(edit self, edit news: News, name: Str) {
+  if @is_away(name) { news.push("{name} is back.") }
+  @heard_at[name] = @minutes_played
+}
+
+fn Game.report_newly_away(self, edit news: News) {
+  for name, post in @crew {
+    if post.is_seat() and @quiet_minutes(name) == away_minutes {
+      news.push("{name} is away, so the crew may cover.")
+    }
+  }
+}
