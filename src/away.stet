@@ -11,7 +11,13 @@ fn Game.quiet_minutes(self, name: Str) -> Int {
   @minutes_played - (@heard_at.get(name) else panic("a player has joined"))
 }
 
+spec fn has_gone_quiet(game: Game, name: Str) -> Bool {
+  game.heard_at.get(name) is some(minute) and game.minutes_played - minute >= 30
+}
+
 pub fn Game.is_away(self, name: Str) -> Bool {
+  claim result == (@crew.get(name) is some(:dispatcher | :pilot(_)) and has_gone_quiet(self, name))
+
   @post(name).is_seat() and @quiet_minutes(name) >= away_minutes
 }
 

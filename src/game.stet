@@ -120,14 +120,19 @@ spec fn is_held(crew: Map<Text, Post>, seat: Post) -> Bool {
   any _, post in crew { post == seat }
 }
 
-spec fn is_held_by_another(crew: Map<Text, Post>, name: Str, seat: Post) -> Bool {
-  crew.get(name) != seat and is_held(crew, seat)
+// Whether somebody holds the seat who has typed a line in the last 30 minutes.
+spec fn is_attended(game: Game, seat: Post) -> Bool {
+  any holder, post in game.crew { post == seat and not has_gone_quiet(game, holder) }
+}
+
+spec fn is_attended_by_another(game: Game, name: Str, seat: Post) -> Bool {
+  game.crew.get(name) != seat and is_attended(game, seat)
 }
 
 spec fn may_switch(game: Game, name: Str) -> Bool {
   game.is_running
     and game.crew.get(name) is some(:dispatcher | :pilot(_) | :worker(_))
-    and not is_held_by_another(game.crew, name, :dispatcher)
+    and not is_attended_by_another(game, name, :dispatcher)
 }
 
 pub fn Game.obey(edit self, edit news: News, name: Str, order: Order) {
@@ -138,14 +143,14 @@ pub fn Game.obey(edit self, edit news: News, name: Str, order: Order) {
     }
   }
 
-  // While somebody is the dispatcher, nobody else switches a span.
-  claim if is_held_by_another(old @crew, name, :dispatcher) {
+  // While there's a dispatcher who isn't away, nobody else switches a span.
+  claim if is_attended_by_another(old self, name, :dispatcher) {
     has_same_switches(old @shift, @shift)
   }
 
-  // While a helicopter has a pilot, nobody else flies it.
+  // While a helicopter has a pilot who isn't away, nobody else flies it.
   claim every craft: Craft {
-    if is_held_by_another(old @crew, name, :pilot(craft)) {
+    if is_attended_by_another(old self, name, :pilot(craft)) {
       @fleet[Int(craft)] == (old @fleet)[Int(craft)]
     }
   }
@@ -175,6 +180,15 @@ pub fn Game.obey(edit self, edit news: News, name: Str, order: Order) {
   // A pilot with fuel can always leave for somewhere else, and goes where they said.
   claim if order is :fly(goal) and (old @crew).get(name) is some(:pilot(craft)) {
     (succeeds == (old @is_running and (old @fleet)[Int(craft)].can_leave_for(goal)))
+      and (fails or (@fleet[Int(craft)].status is :flying(bound_for, _) and bound_for == goal))
+  }
+
+  // So can its workers, exactly when its seat is empty or its pilot is away.
+  claim if order is :fly(goal) and (old @crew).get(name) is some(:worker(craft)) {
+    (succeeds
+        == (old @is_running
+          and not is_attended(old self, :pilot(craft))
+          and (old @fleet)[Int(craft)].can_leave_for(goal)))
       and (fails or (@fleet[Int(craft)].status is :flying(bound_for, _) and bound_for == goal))
   }
 
@@ -259,13 +273,14 @@ fn Game.check_may_switch(self, name: Str) {
   @check_may_act_as(name, :dispatcher)
 }
 
-// A seat's work is for whoever holds it. While it's empty, others may cover.
+// A seat's work is for whoever holds it. While it's empty or they're away, others may cover.
 fn Game.check_may_act_as(self, name: Str, seat: Post) {
-  claim fails == is_held_by_another(@crew, name, seat)
+  require seat.is_seat()
+  claim fails == is_attended_by_another(self, name, seat)
 
   if @post(name) == seat { return }
   for holder, post in @crew {
-    if post == seat { fail Refusal.not_your_job(holder) }
+    if post == seat and not @is_away(holder) { fail Refusal.not_your_job(holder) }
   }
 }
 

@@ -357,3 +357,36 @@ test "a player who's away at nightfall is still away the next day, and it isn't 
   _ = game.order("wen", :start)
   expect game.away_news(100) == [] and game.is_away("di")
 }
+
+test "any pilot or worker switches for a dispatcher who's away, and what they did stands" {
+  var game =
+    started_with([("di", :dispatcher), ("bo", each(Post.pilot(:osprey), :worker(:petrel)))])
+  _ = game.pass(29)
+  expect game.order("bo", :switch_off(:kl)) fails :not_your_job("di")
+  _ = game.pass(1)
+  expect game.order("bo", :switch_off(:kl)) == ["bo switches KL OFF."]
+  expect game.order("bo", :switch_off(:ab)) == ["bo switches AB OFF."]
+  expect game.order("bo", :switch_on(:ab)) == ["bo switches AB ON."]
+  expect game.blank_line("di") == ["di is back."] and not game.shift.line(:kl).is_on
+  expect game.order("bo", :switch_on(:kl)) fails :not_your_job("di")
+}
+
+test "only a helicopter's own workers fly and hoist for its pilot who's away" {
+  var game = job_under_way(), news = News()
+  game.join(edit news, "will")
+  _ = game.order("will", :take_post(:worker(:osprey)))
+
+  // Pia's last line was the one that was refused, just before Wen began.
+  _ = game.pass(29)
+  expect game.order("wen", :hoist) fails :not_your_job("pia")
+  _ = game.pass(1)
+  expect game.order("di", :hoist) fails :not_aircrew
+  expect game.order("will", :hoist) fails :not_hovering
+  expect game.order("will", :fly(:span(:kl)))[0].starts_with("Osprey is flying")
+  expect game.order("wen", :hoist)[0] == "wen is winched aboard Kestrel."
+  expect game.order("wen", :fly(:span(:kl)))[0].starts_with("Kestrel is flying to KL")
+
+  expect game.blank_line("pia") == ["pia is back."]
+  expect game.helicopter(:kestrel).status is :flying(:span(:kl), _)
+  expect game.order("wen", :fly(:place(:port))) fails :not_your_job("pia")
+}

@@ -395,3 +395,54 @@ test "a helicopter whose pilot is away hovers on until it runs dry" with scenari
     ]
   })
 }
+
+// Returns the last line of the reply, without any older news.
+fn reply_to(name: Str, line: Str) -> Text {
+  send(name, "{line}\n").lines().last() else panic("there's a reply")
+}
+
+test "a worker switches for a dispatcher who's away, and a watcher doesn't" with scenarios {
+  with_server(() => {
+    start_with_ann_as("dispatcher")
+    wait_until("14:29")
+    expect reply_to("bo", "off KP") == "No: that's ann's job, so ask them."
+    wait_until("14:30")
+    expect send("bo", "off KP\n")
+      .starts_with("[14:30] ann is away, so the crew may cover.\n[14:30] bo switches KP OFF.\n")
+    expect reply_to("val", "off KL") == "No: you're only watching, so take a role first."
+  })
+}
+
+test "a lockout holds against whoever covers, and the dispatcher who comes back" with scenarios {
+  with_server(() => {
+    locked_out = "No: that span is locked out, with bo attached."
+    start_with_ann_as("dispatcher")
+    wait_until("14:25")
+    _ = send("bo", "fly KP\n")
+    wait_until("14:30")
+    _ = send("bo", "off KP\nmend\n")
+    wait_until("14:32")
+    expect reply_to("bo", "on KP") == locked_out
+    wait_until("14:35")
+    expect send("ann", "on KP\n").ends_with("[14:35] ann is back.\n{locked_out}\n")
+    expect send("bo", "off KL\n")
+      .ends_with("[14:35] ann is back.\nNo: that's ann's job, so ask them.\n")
+  })
+}
+
+test "a worker flies home for a pilot who's away, but can't take the seat in the air"
+    with scenarios {
+  with_server(() => {
+    sign_on(["ann", "bo", "val"])
+    _ = send("ann", "role pilot\n")
+    _ = send("bo", "role worker\n")
+    expect reply_to("ann", "start\nfly KP").starts_with("[14:00] Kestrel is flying to KP")
+    wait_until("14:29")
+    expect reply_to("bo", "fly Port") == "No: that's ann's job, so ask them."
+    wait_until("14:30")
+    expect reply_to("bo", "role pilot")
+      == "No: a worker changes roles only on the ground at the Port."
+    expect send("bo", "crew\n").contains("Pilot: ann (away).")
+    expect reply_to("bo", "fly Port").starts_with("[14:30] Kestrel is flying to Port")
+  })
+}
