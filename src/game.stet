@@ -195,12 +195,32 @@ pub fn Game.obey(edit self, edit news: News, name: Str, order: Order) {
   // An order that's refused changes nothing.
   claim if fails { identical(self, old self) }
 
-  // Nobody is put out of a seat, and only a hoist takes anybody else off a span.
-  claim every other, post in old @crew {
-    if other != name and post is not :worker(_) { @crew.get(other) == post }
+  // Anyone but a worker, who has to be at the Port, can take a seat unless it's attended.
+  claim if order is :take_post(seat) and seat is :dispatcher | :pilot(_) {
+    if (old @crew).get(name) is some(:watcher | :dispatcher | :pilot(_)) {
+      succeeds == not is_attended(old self, seat)
+    }
   }
 
-  claim order is :hoist or leaves_others_alone(old self, self, name)
+  claim if order is :take_post(post) and succeeds { @crew.get(name) == post }
+
+  // Nobody is put out of a seat unless they're away and it's asked for, and then they're watching.
+  claim every other, post in old @crew {
+    if other != name and post is not :worker(_) {
+      is_replaced = succeeds and order == :take_post(post) and has_gone_quiet(old self, other)
+      @crew.get(other) == if is_replaced { Post.watcher } else { post }
+    }
+  }
+
+  // Otherwise only a hoist changes anybody else's post, or takes them off a span.
+  claim order is :hoist | :take_post(_) or leaves_others_alone(old self, self, name)
+  claim if order is :take_post(_) {
+    every other: Text {
+      if other != name and (old @crew).get(other) is none | some(:worker(_)) {
+        @crew.get(other) == (old @crew).get(other)
+      }
+    }
+  }
 
   // Only the winch's orders put anybody on a span, or take them off it.
   claim if order is not (:work(_) | :detach | :hoist) {
@@ -238,7 +258,7 @@ fn Game.check_may_take(self, name: Str, post: Post) {
 
   match post {
     :watcher => {}
-    :dispatcher | :pilot(_) => if @holders(post).first() is some(holder) {
+    :dispatcher | :pilot(_) => if @holders(post).first() is some(holder) and not @is_away(holder) {
       fail Refusal.seat_taken(holder)
     }
     :worker(craft) => if @helicopter(craft).is_airborne() { fail Refusal.in_the_air }
@@ -247,13 +267,22 @@ fn Game.check_may_take(self, name: Str, post: Post) {
 
 fn Game.take_post(edit self, edit news: News, name: Str, post: Post) {
   @check_may_take(name, post)
+  if post.is_seat() and @holders(post).first() is some(absent) {
+    @crew[absent] = :watcher
+    news.push(new_post_text(absent, :watcher))
+  }
+
   @crew[name] = post
-  news.push(match post {
+  news.push(new_post_text(name, post))
+}
+
+fn new_post_text(name: Str, post: Post) -> Text {
+  match post {
     :watcher => "{name} is now just watching."
     :dispatcher => "{name} is now the dispatcher."
     :pilot(craft) => "{name} is now the pilot of {craft.title}."
     :worker(craft) => "{name} is now a worker aboard {craft.title}."
-  })
+  }
 }
 
 fn Game.start(edit self, edit news: News, name: Str) {

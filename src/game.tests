@@ -390,3 +390,35 @@ test "only a helicopter's own workers fly and hoist for its pilot who's away" {
   expect game.helicopter(:kestrel).status is :flying(:span(:kl), _)
   expect game.order("wen", :fly(:place(:port))) fails :not_your_job("pia")
 }
+
+test "a seat can be taken once its holder is away, and they're then watching" {
+  (seat, title) =
+    each((Post.dispatcher, "the dispatcher"), (Post.pilot(:osprey), "the pilot of Osprey"))
+  post = each(Post.watcher, :pilot(:petrel), :worker(:kestrel))
+  var game = started_with([("ann", seat), ("cy", post)])
+  _ = game.pass(29)
+  expect game.order("cy", :take_post(seat)) fails :seat_taken("ann")
+  _ = game.pass(1)
+  expect game.order("cy", :take_post(seat)) == ["ann is now just watching.", "cy is now {title}."]
+  expect game.holders(seat) == ["cy"] and game.post("ann") == :watcher
+  expect game.blank_line("ann") == []
+  expect game.order("ann", :take_post(seat)) fails :seat_taken("cy")
+}
+
+test "a pilot who's away is replaced in mid-flight, and the helicopter stays where it is" {
+  var game = job_under_way()
+  _ = game.pass(30)
+  expect game.order("wen", :take_post(:pilot(:kestrel))) fails :still_attached
+  expect game.post("pia") == :pilot(:kestrel)
+  expect game.order("di", :take_post(:pilot(:kestrel)))
+    == ["di is back.", "pia is now just watching.", "di is now the pilot of Kestrel."]
+  expect game.helicopter(:kestrel).status == :hovering(:kp) and game.span_of("wen") == :kp
+}
+
+test "taking a role that many can share puts no quiet player out of it" {
+  post = each(Post.watcher, :worker(:kestrel))
+  var game = started_with([("di", :dispatcher), ("ann", post)])
+  _ = game.pass(30)
+  _ = game.order("di", :take_post(post))
+  expect game.holders(post) == ["di", "ann"]
+}

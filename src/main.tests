@@ -446,3 +446,40 @@ test "a worker flies home for a pilot who's away, but can't take the seat in the
     expect reply_to("bo", "fly Port").starts_with("[14:30] Kestrel is flying to Port")
   })
 }
+
+test "a player whose seat is taken while they're away stays on as a watcher" with scenarios {
+  with_server(() => {
+    start_with_ann_as("dispatcher")
+    sign_on(["cy"])
+    wait_until("14:29")
+    expect reply_to("cy", "role dispatcher") == "No: ann has that seat."
+    wait_until("14:30")
+    expect send("cy", "role dispatcher\n").lines() == [
+      "[14:30] ann is away, so the crew may cover.",
+      "[14:30] ann is now just watching.",
+      "[14:30] cy is now the dispatcher.",
+    ]
+    expect reply_to("ann", "off KP") == "No: you're only watching, so take a role first."
+    expect comings_and_goings("bo") == ["[14:30] ann is away, so the crew may cover."]
+  })
+}
+
+test "when a player comes back just as two others go for the seat, one of them has it"
+    with scenarios {
+  with_server(() => {
+    start_with_ann_as("dispatcher")
+    wait(61s)
+    moves = each(
+      [("ann", "\n"), ("bo", "role dispatcher\n"), ("val", "role dispatcher\n")],
+      [("val", "role dispatcher\n"), ("bo", "role dispatcher\n"), ("ann", "\n")],
+    )
+    heard = simulate(only: [], () => tasks.map(moves, ((name, text)) => send(name, text))).join("")
+    holders = ["bo", "val"].filter(name => heard.contains("{name} is now the dispatcher."))
+    is_back = heard.contains("ann is back.")
+    expect holders.size == if is_back { 0 } else { 1 }
+    expect heard.contains("ann is now just watching.") != is_back
+    holder = holders.first() else "ann"
+    expect heard.count("No: {holder} has that seat.") == 2 - holders.size
+    expect send("bo", "crew\n").contains("Dispatcher: {holder}.")
+  })
+}
