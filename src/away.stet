@@ -21,8 +21,24 @@ pub fn Game.is_away(self, name: Str) -> Bool {
   @post(name).is_seat() and @quiet_minutes(name) >= away_minutes
 }
 
+spec fn Game.keeps_other_counts(self, before: Game, name: Str) -> Bool {
+  @minutes_played == before.minutes_played and every other: Text {
+    if other != name { @heard_at.get(other) == before.heard_at.get(other) }
+  }
+}
+
+// Whether this player's count of quiet minutes is 0, and everyone else's is what it was.
+pub spec fn Game.has_just_heard(self, before: Game, name: Str) -> Bool {
+  @heard_at.get(name) == @minutes_played and @keeps_other_counts(before, name)
+}
+
 // This comes first for every line that a player types, whatever then becomes of it.
 pub fn Game.hear(edit self, edit news: News, name: Str) {
+  claim @has_just_heard(old self, name) and not @is_away(name)
+
+  // Coming back undoes nothing that the others did meanwhile.
+  claim identical(self, Game { ..old self, heard_at: @heard_at })
+
   if @is_away(name) { news.push("{name} is back.") }
   @heard_at[name] = @minutes_played
 }

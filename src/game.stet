@@ -39,6 +39,10 @@ pub type Game {
       if other_post == post and post is :dispatcher | :pilot(_) { other == name }
     }
   }
+  // Everyone has a count of quiet minutes, and it's never below 0.
+  claim every name, _ in @crew {
+    @heard_at.get(name) is some(minute) and minute <= @minutes_played
+  }
   // Whoever locks a span out is a worker who's still in the game, and is on no other span.
   claim every state in @shift.lines {
     every name, _ in state.workers { @crew.get(name) is some(:worker(_)) }
@@ -58,10 +62,13 @@ pub type Game {
   // Only the clock changes the time, the score or the level.
   claim every pub method except [pass_minute] {
     @shift.minute == (old @shift).minute
+      and @minutes_played == old @minutes_played
       and @shift.level == (old @shift).level
       and @shift.wanted_kw_minutes == (old @shift).wanted_kw_minutes
       and @shift.lost_kw_minutes == (old @shift).lost_kw_minutes
   }
+  // Only a player's own line starts their count again. No order does, and nor does the clock.
+  claim every pub method except [hear, join, leave] { identical(@heard_at, old @heard_at) }
 
 spec fn has_same_switches(before: Shift, after: Shift) -> Bool {
   every at, state in after.lines { state.is_on == before.lines[at].is_on }
@@ -85,6 +92,7 @@ spec fn leaves_others_alone(before: Game, after: Game, name: Str) -> Bool {
 pub fn Game.join(edit self, edit news: News, name: Str) {
   require not @crew.has(name)
   claim @crew.get(name) == :watcher and leaves_others_alone(old self, self, name)
+  claim @has_just_heard(old self, name)
 
   @crew[name] = :watcher
   @heard_at[name] = @minutes_played
@@ -93,6 +101,7 @@ pub fn Game.join(edit self, edit news: News, name: Str) {
 
 pub fn Game.leave(edit self, edit news: News, name: Str) {
   claim not @crew.has(name) and leaves_others_alone(old self, self, name)
+  claim @keeps_other_counts(old self, name)
 
   if @span_of(name) is some(span) {
     news.push("{name} climbs down from {span.code()}.")
@@ -381,6 +390,9 @@ pub fn Game.pass_minute(edit self, edit news: News) {
   claim if not is_ticking { identical(self, old self) }
   claim identical(@crew, old @crew)
   claim if is_daytime { @shift.is_a_minute_after(old @shift) }
+
+  // Every minute of a running day counts toward being away, and no other time does.
+  claim @minutes_played == old @minutes_played + if is_daytime { 1 } else { 0 }
 
   // During the day, the clock switches no span on, and takes nobody off one.
   claim if is_daytime { @shift.keeps_lockouts_of(old @shift) }

@@ -79,6 +79,73 @@ test "the rules hold whatever a crew does" {
   expect lockouts > 0
 }
 
+// Who's in a seat, and has been quiet for 30 minutes by this count.
+fn away_by(quiet: Map<Text, Int>, state: Game) -> List<Text> {
+  state.crew.keys().filter(name => {
+    state.post(name) is :dispatcher | :pilot(_) and quiet[name] >= 30
+  })
+}
+
+// Here the players take turns to sleep, for an hour each. The test keeps its own count for each.
+test "a seat is its holder's while they type, and the crew's once they've been quiet" {
+  seed = each(0..4)
+  var rng = random.new(seed), state = Game(seed), quiet = Map<Text, Int>()
+  var covered = 0, replaced = 0
+  while state.day_number < 6 {
+    name = pick(edit rng, names)
+    before = copy state
+    was_away = away_by(quiet, state)
+    var news = News()
+    match rng.below(300) {
+      _ if not state.crew.has(name) => {
+        state.join(edit news, name)
+        quiet[name] = 0
+      }
+      0 => state.leave(edit news, name)
+      1..=60 => {
+        state.pass_minute(edit news)
+        if state.shift.minute > before.shift.minute {
+          for each in state.crew.keys() { quiet[each] += 1 }
+        }
+      }
+      _ if name == names[state.shift.minute / 60 % names.size] => {}
+      else => {
+        state.hear(edit news, name)
+        quiet[name] = 0
+        expect news == if was_away.has(name) { ["{name} is back."] } else { [] }
+
+        state.obey(edit news, name, random_order(edit rng)) catch refusal {
+          if refusal is :not_your_job(holder) | :seat_taken(holder) { expect quiet[holder] < 30 }
+        }
+
+        for other, post in before.crew {
+          is_overruled = match post {
+            :dispatcher => state.shift.live_spans() != before.shift.live_spans()
+            :pilot(craft) => state.fleet[Int(craft)] != before.fleet[Int(craft)]
+            :watcher | :worker(_) => continue
+          }
+
+          is_replaced = state.post(other) != post
+          if other != name and (is_overruled or is_replaced) {
+            expect quiet[other] >= 30
+            if is_replaced { replaced += 1 } else { covered += 1 }
+          }
+        }
+      }
+    }
+
+    away = away_by(quiet, state)
+    expect state.crew.keys().filter(each => state.is_away(each)) == away
+    expect news.filter(line => line.contains(" is away"))
+      == away
+        .filter(each => not was_away.has(each))
+        .map(each => "{each} is away, so the crew may cover.")
+    expect_rules(state)
+  }
+
+  expect covered > 0 and replaced > 0
+}
+
 // Whether a helicopter is at the span, or on its way there.
 fn is_attended(state: Game, span: Span) -> Bool {
   state.fleet.any(craft => match craft.status {

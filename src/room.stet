@@ -98,6 +98,9 @@ pub fn Room.run(edit self, edit tx: Tx, name: Str, line: [u8]) {
   // A player who's hung up on loses their seat and their lockout, so nobody else may cause that.
   claim @keeps_others_on_air(old self, name)
 
+  // Every line counts, for the player who typed it and for nobody else.
+  claim @game.has_just_heard(old @game, name)
+
   @hear(edit tx, name)
   if line.trim().is_empty() { return }
   request = command.parse(line) catch misheard { return @tell(edit tx, name, misheard.advice) }
@@ -119,6 +122,8 @@ fn Room.give_order(edit self, edit tx: Tx, name: Str, order: Order) {
 }
 
 pub fn Room.refuse_long_line(edit self, edit tx: Tx, name: Str) {
+  claim @game.has_just_heard(old @game, name)
+
   @hear(edit tx, name)
   @tell(edit tx, name, "That line is too long.")
 }

@@ -116,6 +116,8 @@ fn Game.hoist(edit self, edit news: News, craft: Craft) {
 }
 
 fn Game.lift(edit self, edit news: News, name: Str, span: Span, craft: Craft) {
+  require @crew.has(name)
+
   @crew[name] = :worker(craft)
   news.push("{name} is winched aboard {craft.title}.")
   @release(edit news, name, span)
