@@ -17,6 +17,7 @@
 - An empty seat is covered. With no dispatcher, any pilot or worker may switch. With no pilot, a helicopter's own workers may `fly` and `hoist`. Anyone may take an empty seat at any time, even in mid-flight, under the rules for changing roles. There's no vote.
 - A dispatcher or a pilot is away once 30 island minutes have passed since their last line. Workers and watchers are never away. Only the minutes of a running day count, and the count, and being away, carry over to the next day.
 - Any line counts, even one that's blank, refused, too long or not understood. Nothing that another player does counts.
+- A line counts once it has ended, even if the player is behind with the radio. Lines in a paste that's being slowed count one by one, as they're handled.
 - The radio says once that a player is away, and the board and `crew` mark them. They keep the seat, but it's covered as an empty one is. Their next line ends that: the radio says that they're back, and then the line is handled. What the others did meanwhile stands.
 - Another player may take an away player's seat with `role`. The away player becomes a watcher, and stays connected. A refused `role` leaves them in the seat.
 - Going away and coming back move no switch and no helicopter. A helicopter whose pilot is away doesn't fly home by itself.

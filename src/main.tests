@@ -1,4 +1,5 @@
 // These tests run the real main on a simulated network and clock.
+import net
 import tasks
 import server/scenarios { checkpoint, close, send_sigterm, wait, write_bytes }
 
@@ -481,5 +482,75 @@ test "when a player comes back just as two others go for the seat, one of them h
     holder = holders.first() else "ann"
     expect heard.count("No: {holder} has that seat.") == 2 - holders.size
     expect send("bo", "crew\n").contains("Dispatcher: {holder}.")
+  })
+}
+
+// Returns the connection of ann, the dispatcher since 14:00. She reads nothing, and it's full.
+fn flood_ann() -> net.Conn {
+  sign_on(["bo"])
+  ann = net.connect("127.0.0.1", 8090)
+  ann.add("ann\nrole dispatcher\nstart\n".bytes)
+  _ = send("bo", "role worker\n")
+  wait(20s)
+  redial(10, "say {"x".repeat(500)}\n".repeat(39))
+  _ = receive("bo")
+  ann
+}
+
+fn read_to_end(client: net.Conn) -> Text {
+  var heard = List<u8>()
+  while client.next() is some(piece) { heard += piece }
+  heard.utf8_lossy()
+}
+
+test "a flood doesn't make a player away who's behind with the radio, but still typing"
+    with scenarios {
+  with_server(() => {
+    ann = flood_ann()
+    sign_on(["val"])
+    wait_until("14:20")
+    ann.add("{each("", "say Still here.", "a".repeat(600))}\n".bytes)
+    wait_until("14:35")
+    expect comings_and_goings("bo") == []
+    expect reply_to("bo", "off KP") == "No: that's ann's job, so ask them."
+    expect reply_to("val", "role dispatcher") == "No: ann has that seat."
+  })
+}
+
+test "a player who's behind gets their replies in order, and nothing is handled after quit"
+    with scenarios {
+  with_server(() => {
+    ann = flood_ann()
+    ann.add("say one\nxyzzy\nquit\nsay two\n".bytes)
+    expect receive("bo") == "<ann> one\n"
+    expect read_to_end(ann)
+      .ends_with("<ann> one\nSay again? Type help for the commands.\nSafe home.\n")
+    expect not receive("bo").contains("two")
+  })
+}
+
+test "a player who's behind, and closes their half of the connection, still gets their replies"
+    with scenarios {
+  with_server(() => {
+    ann = flood_ann()
+    ann.add("say one\n".bytes)
+    _ = Net.shutdown(ann)
+    wait(1s)
+    expect read_to_end(ann).ends_with("<ann> one\n")
+    expect receive("bo").ends_with("ann leaves the crew.\n")
+  })
+}
+
+test "typing doesn't keep a player connected who reads nothing for a minute" with scenarios {
+  with_server(() => {
+    ann = flood_ann()
+    for _ in 0..5 {
+      wait(10s)
+      ann.add("say hi\n".bytes)
+      expect receive("bo") == "<ann> hi\n"
+    }
+
+    wait(15s)
+    expect receive("bo").ends_with("ann leaves the crew.\n")
   })
 }

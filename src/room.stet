@@ -45,6 +45,8 @@ pub fn output_added_for(name: Str) -> tasks.Notify { output_added.derive_from_te
 
 pub fn Room.has_output(self, name: Str) -> Bool { @outboxes.at(name).text != "" }
 
+pub fn Room.has_quit(self, name: Str) -> Bool { @outboxes.at(name).is_last }
+
 pub fn Room.take_outbox(edit self, name: Str) -> Outbox {
   replace(edit @outboxes.at_to_edit(name), Outbox {})
 }

@@ -3,12 +3,13 @@ import net
 import rate_limit { Bucket, BucketLimit }
 import shared_state
 import tasks
-import server/listener { Connection }
+import server/listener { Connection, EndReason }
 import ./command
 import ./room { Shared }
 
 const max_line_size = 512
 const max_players = 100
+const all_sent = tasks.Notify.new()
 
 // Nobody types this fast. It slows a long paste, though a caller who redials gets a fresh burst.
 const typing_pace = BucketLimit { n: 10, per: 1s, burst: 40 }
@@ -31,21 +32,47 @@ fn leave(name: Str) {
 
 pub fn handle_connection(edit connection: Connection) {
   member = sign_on(edit connection) else return
+  connection.flush()
   connection.idle_timeout = 1h  // A player may only watch, but can't keep a seat forever.
+  name = member.name
   var bucket = Bucket.full(typing_pace, Clock.monotonic())
   loop {
-    outbox = shared_state.change(Shared, (state, _) => state.take_outbox(member.name))
-    connection.send(outbox.text)
-    if outbox.is_last { return }
-
-    line = next_line(edit connection, member.name) else continue
-    while bucket.try_take(typing_pace, Clock.monotonic()) is :wait(delay) {
-      connection.flush()
-      if tasks.sleep(delay) is not :woke { return }
+    outbox = shared_state.change(Shared, (state, _) => state.take_outbox(name))
+    if outbox.is_last { return connection.send(outbox.text) }
+    :sent(size) = Net.write_some(connection.socket, outbox.text) else fail EndReason.aborted
+    if size < outbox.text.size {
+      catch_up(edit connection, edit bucket, name, outbox.text.bytes[size..])
+    } else {
+      run_next_line(edit connection, edit bucket, name, room.output_added_for(name), () => {
+        shared_state.read(Shared, state => state.has_output(name))
+      })
     }
-
-    shared_state.change(Shared, (state, tx) => state.run(edit tx, member.name, line))
   }
+}
+
+// Sends to a client that's behind, and handles its lines meanwhile. If they had to wait, anyone
+// could flood the radio, and make a player away who's still typing.
+fn catch_up(edit connection: Connection, edit bucket: Bucket, name: Str, unsent: [u8]) {
+  socket = connection.socket
+  sent = all_sent.derive_from_text(name)
+  sent.watch(watch => {
+    _ = tasks.all(
+      () => {
+        while not watch.was_woken()
+            and not shared_state.read(Shared, state => state.has_quit(name)) {
+          // A client that has stopped typing still gets its output. The next read fails again.
+          run_next_line(edit connection, edit bucket, name, sent, () => watch.was_woken()) catch _ {
+            break
+          }
+        }
+      },
+      () => {
+        (end, _) = net.write_counted(socket, unsent, options.write_timeout)
+        if end is not :sent { fail EndReason.aborted }
+        sent.wake_all()
+      },
+    )
+  })
 }
 
 // A line that isn't a name ends the connection, since the client may speak some other protocol.
@@ -66,22 +93,31 @@ fn sign_on(edit connection: Connection) -> Member? {
   }
 }
 
-// Returns none if there's something to send first.
-fn next_line(edit connection: Connection, name: Str) -> List<u8>? {
+// Handles the next line, unless `is_interrupted` comes true first. That's asked when `key` is
+// woken.
+fn run_next_line(
+  edit connection: Connection,
+  edit bucket: Bucket,
+  name: Str,
+  key: tasks.Notify,
+  is_interrupted: concurrent nonblocking fn() -> Bool,
+) {
   connection.mark_idle()
-  connection.read_line_or(
-    max_line_size,
-    room.output_added_for(name),
-    () => shared_state.read(Shared, state => state.has_output(name)),
-  ) catch :too_long {
+  next = connection.read_line_or(max_line_size, key, is_interrupted) catch :too_long {
     connection.skip_line()
-    shared_state.change(Shared, (state, tx) => state.refuse_long_line(edit tx, name))
-    none
+    return shared_state.change(Shared, (state, tx) => state.refuse_long_line(edit tx, name))
   }
+
+  line = next else return
+  while bucket.try_take(typing_pace, Clock.monotonic()) is :wait(delay) {
+    if tasks.sleep(delay) is not :woke { fail EndReason.draining }
+  }
+
+  shared_state.change(Shared, (state, tx) => state.run(edit tx, name, line))
 }
 
 // The listener calls this whenever a connection ends, unless handle_connection returned normally.
-pub fn send_goodbye(socket: net.Conn, reason: listener.EndReason) {
+pub fn send_goodbye(socket: net.Conn, reason: EndReason) {
   match reason {
     :full => _ = Net.write(socket, "The crew is full. Call again later.\n")
     :draining => _ = Net.write(socket, "The server is shutting down.\n")
