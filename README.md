@@ -23,6 +23,8 @@ A cooperative repair game on an island's power lines, played over TCP with any l
 
 Each player connects, as with `nc 127.0.0.1 9000`, and gives a name. A shift runs from 14:00 to 22:00, which takes 16 real minutes. `--minute 4s` halves the pace, and `--seed 1` repeats the same days. There are no passwords, so anyone who can reach the port can play. Nothing is saved.
 
+The game is for people who trust each other. There's no limit on typing for each address, so a caller who redials can flood the radio.
+
 ## Playing
 
 - The **dispatcher** tries a switch with `whatif`, and then switches spans `off` and `on`.
@@ -40,6 +42,8 @@ Everyone has `board`, `spans`, `forecast`, `crew`, `say` and `help`. Meet 95% of
     detach
     on KP
 
+A dispatcher or a pilot who types nothing for 30 island minutes is **away**. That's one real minute at the usual pace, and only a running day counts. The radio says so, and the board and `crew` show "(away)". The seat is then covered like an empty one: any pilot or worker may switch, and a helicopter's own workers may `fly` and `hoist`. Another player may also take the seat with `role`, which makes its holder a watcher. Any line, even a blank one, keeps you from being away, or brings you back. What the others did meanwhile stands, and a helicopter doesn't fly home by itself while its pilot is away.
+
 ## What's proved, and what's tested
 
 Proved of the game's rules, for every call that returns:
@@ -48,26 +52,28 @@ Proved of the game's rules, for every call that returns:
 - **The winch.** It works at a span where a helicopter is hovering, in a wind there of at most 30 kt. Nobody gets onto a span otherwise. Where it works, a detach takes that worker off, and a hoist takes everyone off the span below that helicopter. Until the day ends, nothing else takes a worker off a span, except their leaving the game.
 - **Balance.** At every village, the power arriving equals the power leaving and what it uses in that minute, to the kW. The generators together put out just what the villages use.
 - **Light.** A village has light exactly when the spans that are on at that moment connect it to a generator, and the list of dark villages has just the others. A span that's off carries nothing.
-- **Seats.** There's at most one dispatcher, and one pilot to a helicopter, and nobody else can put them out of the seat. While they hold it, nobody else's order switches a span or moves that helicopter.
-- **The clock, joining and leaving.** Joining and leaving touch no switch and no helicopter, and neither start nor end a day. During a day, the clock switches no span on, and a helicopter with a pilot keeps its course unless it runs dry. When the day ends, the grid is replaced, with nobody on a span and every helicopter at the Port.
-- **Orders.** Once the day has started, whoever may switch can switch off any span that's on, and switch on any that's off, clear and not snapped. That moves the one switch, and no other order moves any. A pilot with fuel can always set off for somewhere else. An order that's refused changes nothing.
+- **Seats.** There's at most one dispatcher, and one pilot to a helicopter, and unless they're away, nobody else can put them out of the seat, and nobody else's order switches a span or moves that helicopter. A watcher, a dispatcher or a pilot can take any seat that's empty or whose holder is away. That holder is then a watcher.
+- **Being away.** A dispatcher or a pilot is away exactly when their count of quiet minutes has reached 30, and nobody else ever is. Each minute of a running day adds one to everyone's count, and no other time does. Joining, and any line that reaches the room, set that player's count to 0. Nothing else changes it, not even a new day. Coming back changes nothing else in the game.
+- **The clock, joining and leaving.** Joining and leaving touch no switch and no helicopter, and neither start nor end a day. During a day, the clock switches no span on, and a helicopter with a pilot, even one who's away, keeps its course unless it runs dry. When the day ends, the grid is replaced, with nobody on a span and every helicopter at the Port.
+- **Orders.** Once the day has started, the dispatcher can switch off any span that's on, and switch on any that's off, clear and not snapped. So can any pilot or worker, exactly when there's no dispatcher or the dispatcher is away. That moves the one switch, and no other order moves any. A pilot with fuel can always set off for somewhere else, and so can a helicopter's workers, exactly when it has no pilot or the pilot is away. An order that's refused changes nothing.
 - **Fuel.** A helicopter is never in the air with an empty tank, and every minute in the air costs fuel.
 - **Winning.** Each minute of a day counts all the demand as wanted, and that of the villages with no path as lost. The level rises, as far as 5, exactly when a day ends with at most 5% lost.
 - **Staying connected.** The room never hangs up on a player because of the clock, or of what somebody else says or does. The network's own time limits are outside this proof.
 
-But for that last rule, the proofs stop at `Game` and `Shift`. They don't cover how a typed line reaches the game, or any text that comes back. They take the map, the demand curve, the length of a day and the wind at each span as given, and don't say that a call never panics. The winch's rules are proved of the three functions that work it. That a job, a detach or a hoist calls just the right one is only tested.
+But for that last rule, and that every line counts, the proofs stop at `Game` and `Shift`. They don't cover how a typed line reaches the room or becomes an order, or any text that comes back. They take the map, the demand curve, the length of a day and the wind at each span as given, and don't say that a call never panics. The winch's rules are proved of the three functions that work it. That a job, a detach or a hoist calls just the right one is only tested.
 
 Only tested:
 
 - That load divides by resistance, to within 3 kW. It's checked for all 262,144 ways to set the switches at the evening peak, and against a slow model at other demands.
 - That the board, `spans`, `forecast` and `whatif` tell the truth. Their lights and numbers are compared with that model, and with figures worked out by hand.
-- The radio's words, including the score that it reads out, WIN or LOSE, and the fuel warning.
-- That a command is read as the right order and given in the right player's name, and that fair orders are accepted for roles, starting, the winch and a stand-in pilot.
+- The radio's words, including the score that it reads out, WIN or LOSE, the fuel warning, and who's away or back. So is "(away)" on the board and in `crew`.
+- That a command is read as the right order and given in the right player's name, and that fair orders are accepted for starting, the winch (a stand-in's `hoist` too) and the changes of role that "Seats" leaves out, such as a worker's.
+- That nobody else may `hoist` for a helicopter's pilot who isn't away.
 - Heat, wear, wind, debris, flight times, the demand curve, and that the game can be won: the first day by one careful player, and all five levels by three. That's shown for chosen seeds, and not for every day.
-- Connections: players acting at once, floods, stalled readers, silent players and a full server.
+- Connections: players acting at once, floods, stalled readers, silent players and a full server. That includes that a line reaches the room even when its player is behind with the radio.
 
-Checked at run time: that a player who joins has a new name, and any index or arithmetic that the compiler doesn't prove safe.
+Checked at run time: that a player who joins has a new name, that one who's winched aboard is in the game, and any index or arithmetic that the compiler doesn't prove safe.
 
 ## Where things are
 
-In src/, `island` is the map, and `routes`, `resistance` and `power` work out the flows. `line` is one span with its lockout, `day` and `shift` are a day on the grid, and `helicopter`, `game` and `workers` are the crew. `board` and `chart` draw the views. `command`, `room`, `talk` and `main` are the server. Tests are beside their modules, with the slow model in `model.tests` and whole days in `play.tests`. The scripts in test/ try every grid, and fill the built server with players.
+In src/, `island` is the map, and `routes`, `resistance` and `power` work out the flows. `line` is one span with its lockout, `day` and `shift` are a day on the grid, and `helicopter`, `game`, `workers` and `away` are the crew. `board` and `chart` draw the views. `command`, `room`, `talk` and `main` are the server. Tests are beside their modules, with the slow model in `model.tests` and whole days in `play.tests`. The scripts in test/ try every grid, and fill the built server with players.

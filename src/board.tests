@@ -49,6 +49,8 @@ test "every view fits a plain terminal" {
   expect text.is_ascii() and text.lines().all(row => row.size <= 80)
 }
 
+expect show(game_without([]), :help).contains("nothing for 30 minutes of a running day is away")
+
 test "whatif foretells what a switch then does" {
   span = each(Span.all)
   foretold = show(game_without([]), :what_if([span, span])).lines().map(row => "{row}")

@@ -19,3 +19,7 @@ Worker      attach | detach              by winch, in winds of up to 30 kt
 A job goes: fly KP, whatif KP, off KP, mend, wash, detach, on KP.
 Work is twice as fast with a helicopter overhead. With no dispatcher, any pilot
 or worker may switch. With no pilot, workers may fly. Alone, be a worker.
+
+A dispatcher or pilot who types nothing for 30 minutes of a running day is away.
+Others may then cover as if the seat were empty, or take it with role. Any line,
+even a blank one, keeps you from being away, or brings you back.
