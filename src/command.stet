@@ -2,7 +2,8 @@
 import ./board { View }
 import ./game { Order }
 import ./helicopter { Craft, Destination }
-import ./island { Span }
+import ./island { Span, Village }
+import ./supply { Share, full_share, least_share }
 
 pub const max_name_size = 16
 
@@ -52,6 +53,7 @@ fn parse_order(words: [Str]) -> Order {
     ["start"] => :start
     ["on", span] => :switch_on(parse_span(span))
     ["off", span] => :switch_off(parse_span(span))
+    ["ration", village, share] => :ration(parse_village(village), parse_share(share))
     ["fly", destination] => :fly(parse_destination(destination))
     ["hoist"] => :hoist
     ["attach"] => :work(:waiting)
@@ -65,6 +67,19 @@ fn parse_order(words: [Str]) -> Order {
 fn parse_span(word: Str) -> Span {
   island.find_span(word)
     else fail Misheard { advice: "No such span. Name one by its ends' initials, such as KP." }
+}
+
+fn parse_village(word: Str) -> Village {
+  island.find_village(word) else fail Misheard { advice: "No such village." }
+}
+
+fn parse_share(word: Str) -> Share {
+  if word.trim_suffix("%").bytes.parse_digits(10) is some(number)
+      and Share.of(number) is some(share) {
+    return share
+  }
+
+  fail Misheard { advice: "A ration is {least_share} to {full_share} percent." }
 }
 
 fn parse_craft(word: Str) -> Craft {

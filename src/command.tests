@@ -15,6 +15,17 @@ expect parse(each("fly h", "fly Highcairn")) == :order(:fly(:place(:highcairn)))
 expect parse(each("fly", "fly away", "role pilot dodo")) fails Misheard { .. }
 expect parse([0xff]) fails Misheard { .. }
 
+expect parse("RATION L 50%") == :order(:ration(:lantern, 50))
+expect parse("ration hi 100") == :order(:ration(:highcairn, 100))
+
+expect parse(
+  "ration {each("port", "t", "zz", "kp", "kelpies")} {each("60", "10")}"
+) fails Misheard { advice: "No such village." }
+
+expect parse(
+  "ration kelpie {each("49", "101", "60.5", "-60", "+60", "60%%", "%", "half")}"
+) fails Misheard { advice: "A ration is 50 to 100 percent." }
+
 // Every command in the help.
 test parse {
   "help"               => :look(:help)
@@ -32,6 +43,7 @@ test parse {
   "start"              => :order(:start)
   "on it"              => :order(:switch_on(:it))
   "off it"             => :order(:switch_off(:it))
+  "ration kelpie 60"   => :order(:ration(:kelpie, 60))
   "fly port"           => :order(:fly(:place(:port)))
   "hoist"              => :order(:hoist)
   "attach"             => :order(:work(:waiting))

@@ -4,10 +4,11 @@ part away, workers
 import random { Rng }
 import ./day
 import ./helicopter { Craft, Destination, Helicopter, keeps_course }
-import ./island { Span }
+import ./island { Span, Village }
 import ./line { Job }
 import ./refusal { Refusal }
 import ./shift { News, Shift }
+import ./supply { Share, full_share }
 
 pub const target_percent = 95  // A shift that meets this much of the demand is won.
 
@@ -18,6 +19,7 @@ pub type Order =
   | start
   | switch_on(Span)
   | switch_off(Span)
+  | ration(Village, Share)
   | fly(Destination)
   | hoist
   | work(Job)
@@ -250,6 +252,7 @@ pub fn Game.obey(edit self, edit news: News, name: Str, order: Order) {
       @shift.line(span).switch_off()
       news.push("{name} switches {span.code()} OFF.")
     }
+    :ration(village, share) => @ration(edit news, name, village, share)
     :fly(destination) => @fly(edit news, @craft_flown_by(name), destination)
     :hoist => @hoist(edit news, @craft_flown_by(name))
     :work(job) => @begin_job(edit news, name, job)
@@ -309,6 +312,18 @@ fn Game.check_on_duty(self, name: Str) {
 fn Game.check_may_switch(self, name: Str) {
   @check_on_duty(name)
   @check_may_act_as(name, :dispatcher)
+}
+
+fn Game.ration(edit self, edit news: News, name: Str, village: Village, share: Share) {
+  @check_may_switch(name)
+  @shift.ration(village, share)
+  news.push(
+    if share == full_share {
+      "{name} puts {village.title} back on full power."
+    } else {
+      "{name} rations {village.title} to {share}%."
+    }
+  )
 }
 
 // A seat's work is for whoever holds it. While it's empty or they're away, others may cover.

@@ -422,3 +422,28 @@ test "taking a role that many can share puts no quiet player out of it" {
   _ = game.order("di", :take_post(post))
   expect game.holders(post) == ["di", "ann"]
 }
+
+test "whoever may switch may ration" {
+  var game = game_with([("di", :dispatcher), ("bo", :worker(:kestrel)), ("val", :watcher)])
+  expect game.order("di", :ration(:kelpie, 60)) fails :not_started
+  _ = game.order("di", :start)
+  expect game.order("val", :ration(:kelpie, 60)) fails :only_watching
+  expect game.order("di", :ration(:kelpie, 60)) == ["di rations Kelpie to 60%."]
+  expect game.order("di", :ration(:kelpie, 60)) fails :already_at(:kelpie, 60)
+  expect game.order("bo", :ration(:kelpie, 60)) fails :not_your_job("di")
+  _ = game.order("di", :take_post(:watcher))
+  expect game.order("bo", :ration(:kelpie, 100)) == ["bo puts Kelpie back on full power."]
+}
+
+test "loads, heat and alarms follow a ration at once" {
+  var game = started_with([("di", :dispatcher)])
+  _ = game.pass(60)
+  overloaded = game.order("di", :switch_off(:kp)).last()
+  expect overloaded == "IL is OVERLOADED. At 103% load, it trips in 100 min."
+  _ = game.pass(3)
+  expect game.shift.line(:il).heat == 3
+  expect game.order("di", :ration(:kelpie, 50)) == ["di rations Kelpie to 50%.", "IL is cooling."]
+  _ = game.pass(1)
+  expect game.shift.line(:il).heat == 0
+  expect game.order("di", :ration(:kelpie, 100)).last() == overloaded
+}

@@ -27,6 +27,8 @@ pub table Place | title: Str  | column: Int | row: Int | peak_kw: Int | is_gener
   tarn          | "Tarn"      | 2           | 1        | 0            | true
 }
 
+pub type Village = Place where not it.is_generator
+
 // How much of the island's wind reaches a span, and how much salt settles on it.
 pub table Terrain | wind_percent: Int | salt_per_hour: Int {
   valley          | 60                | 2
@@ -72,6 +74,8 @@ pub fn find_place(word: Str) -> Place? {
   if word.is_empty() { return none }
   Place.all.first_where(place => place.name.starts_with(word))
 }
+
+pub fn find_village(word: Str) -> Village? { Village.of(try find_place(word)) }
 
 // Takes the lower-case initials of its ends, in either order.
 pub fn find_span(word: Str) -> Span? {

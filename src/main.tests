@@ -554,3 +554,25 @@ test "typing doesn't keep a player connected who reads nothing for a minute" wit
     expect receive("bo").ends_with("ann leaves the crew.\n")
   })
 }
+
+fn start_with_ann_at_the_desk() {
+  sign_on(["ann", "val"])
+  _ = send("ann", "role dispatcher\nstart\n")
+}
+
+test "a ration needs a village, and a new share from 50 to 100" with scenarios {
+  with_server(() => {
+    start_with_ann_at_the_desk()
+    expect send("ann", "ration hi 60\n") == "[14:00] ann rations Highcairn to 60%.\n"
+    expect send("ann", "ration hi 60\n") == "No: Highcairn is already at 60%.\n"
+    for line in ["ration port 60", "ration zz 10"] {
+      expect send("ann", "{line}\n") == "No such village.\n"
+    }
+
+    for share in ["49", "101", "60.5", "99999999999999999999"] {
+      expect send("ann", "ration kelpie {share}\n") == "A ration is 50 to 100 percent.\n"
+    }
+
+    expect send("ann", "ration kelpie\n") == "Say again? Type help for the commands.\n"
+  })
+}

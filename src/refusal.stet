@@ -1,4 +1,5 @@
 // Why an order can't be carried out, in the words that the player sees.
+import ./island { Place }
 
 pub type Refusal =
   | only_watching
@@ -11,6 +12,7 @@ pub type Refusal =
   | locked_out(workers: List<Text>)
   | snapped
   | span_is_live
+  | already_at(village: Place, share: Int)
   | not_aircrew
   | no_fuel(minutes: Int)
   | already_there
@@ -36,6 +38,7 @@ pub fn Refusal.reason(self) -> Text {
     :locked_out(workers) => "that span is locked out, with {workers.join(" and ")} attached"
     :snapped => "that span has snapped, and has to be mended first"
     :span_is_live => "that span is live, so have it switched off first"
+    :already_at(village, share) => "{village.title} is already at {share}%"
     :not_aircrew => "you have no helicopter"
     :no_fuel(minutes) => "the tank is dry, and the fuel truck is {minutes} min away"
     :already_there => "you're already there"

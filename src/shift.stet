@@ -1,10 +1,12 @@
-// One day on the grid, from early afternoon to night: its spans, its weather and its score.
+// One day on the grid, from early afternoon to night: its spans, rations, weather and score.
 import random { Rng }
 import ./day { Forecast, Level, Minute, Wind }
-import ./island { Place, Span }
+import ./island { Place, Span, Village }
 import ./line { Fault, Line }
 import ./power { Power, net_arriving }
+import ./resistance { Demand }
 import ./routes { is_route }
+import ./supply { Share, Supply }
 
 const damaging_knots = 35
 const glowing_heat = 60
@@ -17,10 +19,11 @@ pub type Shift {
   pub readonly minute: Minute = 0,
   pub readonly forecast: Forecast,
   pub readonly lines: List<Line>,
+  pub readonly supplies: List<Supply> = Place.all.map(place => Supply(place)),
   pub readonly wanted_kw_minutes: Int = 0,
   pub readonly lost_kw_minutes: Int = 0,
   rng: Rng,
-} where lines.size == island.span_count
+} where lines.size == island.span_count and supplies.size == island.place_count
   // The views go by a line's `span`, and the rules go by its position, so the two have to agree.
   claim every at, state in @lines { Int(state.span) == at }
   claim 0 <= @lost_kw_minutes <= @wanted_kw_minutes
@@ -46,6 +49,12 @@ fn is_feeder(span: Span) -> Bool { span.from.is_generator or span.to.is_generato
 
 pub fn Shift.line(self, span: Span) -> edit Line { @lines[Int(span)] }
 
+pub fn Shift.supply(self, place: Place) -> Supply { @supplies[Int(place)] }
+
+pub fn Shift.ration(edit self, village: Village, share: Share) {
+  @supplies[Int(village)].ration(share)
+}
+
 pub fn Shift.wind(self) -> Wind { @forecast.wind(@minute) }
 
 pub fn Shift.is_over(self) -> Bool { @minute == day.last_minute }
@@ -56,7 +65,18 @@ pub fn Shift.live_spans(self) -> Set<Span> {
   Set.of(Span.all.filter(span => @line(span).is_on))
 }
 
-// This is worked out afresh each time, so it can't lag behind a switch.
+// What a place uses in this minute, if it has light.
+spec fn Shift.allowed_kw(self, place: Place) -> Int {
+  day.wanted_kw(place, @minute) * @supply(place).share / 100
+}
+
+fn Shift.rationed_demand(self) -> Demand {
+  var loads = day.demand(@minute)
+  for at, each in @supplies { loads[at] = each.allowed_kw(loads[at]) }
+  loads
+}
+
+// This is worked out afresh each time, so it can't lag behind a switch or a ration.
 pub fn Shift.power(self) -> Power {
   // A place has light exactly when spans that are on right now connect it to a generator.
   claim every place: Place { result.lit.has(place) == @is_connected(place) }
@@ -65,7 +85,7 @@ pub fn Shift.power(self) -> Power {
   claim every place: Place {
     if not place.is_generator {
       net_arriving(result.flows, place)
-        == if result.lit.has(place) { day.wanted_kw(place, @minute) } else { 0 }
+        == if result.lit.has(place) { @allowed_kw(place) } else { 0 }
     }
   }
 
@@ -74,7 +94,7 @@ pub fn Shift.power(self) -> Power {
     if not @line(span).is_on or not result.lit.has(span.from) { result.flows[Int(span)] == 0 }
   }
 
-  power.solve(@live_spans(), day.demand(@minute))
+  power.solve(@live_spans(), @rationed_demand())
 }
 
 pub spec fn Shift.is_connected(self, place: Place) -> Bool {
@@ -108,11 +128,13 @@ spec fn Shift.wanted_kw(self, places: [Place]) -> Int {
   places.sum(place => day.wanted_kw(place, @minute))
 }
 
-spec fn Shift.lost_kw(self, places: [Place]) -> Int {
-  places.sum(place => if @is_connected(place) { 0 } else { day.wanted_kw(place, @minute) })
+spec fn Shift.short_kw(self, place: Place) -> Int {
+  day.wanted_kw(place, @minute) - if @is_connected(place) { @allowed_kw(place) } else { 0 }
 }
 
-// The score counts all that the villages wanted in that minute, and all that the dark ones did.
+spec fn Shift.lost_kw(self, places: [Place]) -> Int { places.sum(place => @short_kw(place)) }
+
+// The score counts all that the villages wanted in that minute, and all that they didn't get.
 pub spec fn Shift.is_a_minute_after(self, before: Shift) -> Bool {
   @minute == before.minute + 1
     and @level == before.level
@@ -131,7 +153,7 @@ pub fn Shift.pass_minute(edit self, edit news: News) {
     invariant @lost_kw_minutes == old @lost_kw_minutes + (old self).lost_kw(Place.all[..at])
 
     @wanted_kw_minutes += kw
-    if not flowing.lit.has(Place.all[at]) { @lost_kw_minutes += kw }
+    @lost_kw_minutes += @supplies[at].short_kw(kw, flowing.lit.has(Place.all[at]))
   }
 
   minute = @minute

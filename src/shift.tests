@@ -140,3 +140,15 @@ test "an overloaded span is said to be cooling only if it's still on" {
   shift.report_changes(edit news, before)
   expect news == ["The lights go OUT in Kelpie, Lantern.", "IT is cooling."]
 }
+
+test "a ration is rounded down to a kW, and the rest is lost, or all of it in the dark" {
+  var shift = sound_shift(0), news = News()
+  shift.ration(:lantern, 75)  // Lantern wants 234 kW, and 75% of that is 175.5.
+  expect power.kept_kw(shift.power().flows, :lantern) == 175
+  shift.pass_minute(edit news)
+  expect shift.lost_kw_minutes == 59
+
+  for span in [Span.il, :kl] { shift.line(span).switch_off() }
+  shift.pass_minute(edit news)
+  expect shift.lost_kw_minutes == 59 + 234
+}
