@@ -447,3 +447,21 @@ test "loads, heat and alarms follow a ration at once" {
   expect game.shift.line(:il).heat == 0
   expect game.order("di", :ration(:kelpie, 100)).last() == overloaded
 }
+
+test "a ration that's lifted within its minute costs nothing" {
+  var game = started_with([("di", :dispatcher)])
+  _ = game.order("di", :ration(:kelpie, 50))
+  _ = game.order("di", :ration(:kelpie, 100))
+  _ = game.pass(1)
+  expect game.shift.supply(:kelpie).minutes_left() == 60 and game.shift.lost_kw_minutes == 0
+}
+
+test "each new day has no rations, and full patience" {
+  var game = started_with([("di", :dispatcher)])
+  _ = game.order("di", :ration(:kelpie, 50))
+  _ = game.pass(day.last_minute)
+  expect game.order("di", :ration(:kelpie, 50)) fails :had_enough(:kelpie)
+  _ = game.order("di", :ration(:aldwick, 50))
+  _ = game.pass(1)
+  expect game.shift.supplies.all(each => each.share == 100 and each.minutes_left() == 60)
+}

@@ -576,3 +576,91 @@ test "a ration needs a village, and a new share from 50 to 100" with scenarios {
     expect send("ann", "ration kelpie\n") == "Say again? Type help for the commands.\n"
   })
 }
+
+// Ann types each line in its minute.
+fn give_orders(orders: [(Str, Str)]) {
+  for (time, line) in orders {
+    wait_until(time)
+    _ = send("ann", "{line}\n")
+  }
+}
+
+const kelpie_had_enough = "Kelpie has had enough, and is back on full power."
+
+test "two rations spare a span for an hour, and end before its alarm" with scenarios {
+  with_server(() => {
+    start_with_ann_at_the_desk()
+    _ = send("ann", "off KP\nration kelpie 50\nration L 75%\n")
+    loads = send("ann", "spans\n").lines().map(row => "{row[..2]} {row.words().list()[5]}")
+    expect loads.has("KL 90") and loads.has("IL 265")
+
+    wait_until("15:00")
+    expect receive("ann").lines().filter(line => line.starts_with("[15:00]"))[..3] == [
+      "[15:00] {kelpie_had_enough}",
+      "[15:00] Lantern has had enough, and is back on full power.",
+      "[15:00] IL is OVERLOADED. At 103% load, it trips in 100 min.",
+    ]
+    expect reply_to("ann", "ration kelpie 90") == "No: Kelpie has had enough for today."
+    expect reply_to("ann", "ration kelpie 100") == "No: Kelpie is already at 100%."
+  })
+}
+
+test "a village's 60 minutes add up over its rations" with scenarios {
+  with_server(() => {
+    start_with_ann_at_the_desk()
+    give_orders([
+      ("14:00", "ration kelpie 50"),
+      ("14:20", "ration kelpie 100"),
+      ("14:30", "ration kelpie 80"),
+      ("14:40", "ration kelpie 60"),
+    ])
+    wait_until("15:10")
+    expect receive("ann").contains("[15:10] {kelpie_had_enough}\n")
+  })
+}
+
+test "a ration outlasts a blackout, which uses no patience" with scenarios {
+  with_server(() => {
+    start_with_ann_at_the_desk()
+    give_orders([
+      ("14:00", "ration kelpie 50"),
+      ("14:10", "off KL\noff KP"),
+      ("14:25", "ration kelpie 70"),
+    ])
+    wait_until("14:40")
+    board = send("ann", "board\n")
+    expect board.contains("(kelpie)") and board.contains("\nDARK: Kelpie.\n")
+    expect reply_to("ann", "on KP\nspans").words().list() is ["KP", _, _, _, _, "126", ..]
+    wait_until("15:30")
+    expect receive("ann").contains("[15:30] {kelpie_had_enough}\n")
+  })
+}
+
+test "a worker rations for a dispatcher who's away, and it lasts after he leaves" with scenarios {
+  with_server(() => {
+    start_with_ann_at_the_desk()
+    _ = send("ann", "ration kelpie 60\n")
+    sign_on(["bo"])
+    expect reply_to("bo", "ration kelpie 80") == "No: you're only watching, so take a role first."
+    _ = send("bo", "role worker\n")
+    wait_until("14:29")
+    expect reply_to("bo", "ration kelpie 80") == "No: that's ann's job, so ask them."
+    wait_until("14:30")
+    expect reply_to("bo", "ration kelpie 80") == "[14:30] bo rations Kelpie to 80%."
+    expect receive("ann").ends_with("[14:30] bo rations Kelpie to 80%.\n")
+    wait_until("14:40")
+    _ = send("bo", "quit\n")
+    wait_until("15:00")
+    expect receive("ann").starts_with("[14:40] bo leaves the crew.\n[15:00] {kelpie_had_enough}\n")
+  })
+}
+
+test "only one of the players who give the same ration at once is obeyed" with scenarios {
+  with_server(() => {
+    start_with_ann_as("pilot")
+    replies =
+      simulate(only: [], () => tasks.map(["ann", "bo"], name => send(name, "ration k 60\n")))
+    expect replies.count(reply => reply.contains("No: Kelpie is already at 60%.")) == 1
+    expect receive("val").count("rations Kelpie to 60%.") == 1
+  })
+}

@@ -13,6 +13,7 @@ pub type Refusal =
   | snapped
   | span_is_live
   | already_at(village: Place, share: Int)
+  | had_enough(village: Place)
   | not_aircrew
   | no_fuel(minutes: Int)
   | already_there
@@ -39,6 +40,7 @@ pub fn Refusal.reason(self) -> Text {
     :snapped => "that span has snapped, and has to be mended first"
     :span_is_live => "that span is live, so have it switched off first"
     :already_at(village, share) => "{village.title} is already at {share}%"
+    :had_enough(village) => "{village.title} has had enough for today"
     :not_aircrew => "you have no helicopter"
     :no_fuel(minutes) => "the tank is dry, and the fuel truck is {minutes} min away"
     :already_there => "you're already there"

@@ -152,8 +152,14 @@ pub fn Shift.pass_minute(edit self, edit news: News) {
     invariant @wanted_kw_minutes == old @wanted_kw_minutes + (old self).wanted_kw(Place.all[..at])
     invariant @lost_kw_minutes == old @lost_kw_minutes + (old self).lost_kw(Place.all[..at])
 
+    place = Place.all[at]
+    is_lit = flowing.lit.has(place)
     @wanted_kw_minutes += kw
-    @lost_kw_minutes += @supplies[at].short_kw(kw, flowing.lit.has(Place.all[at]))
+    @lost_kw_minutes += @supplies[at].short_kw(kw, is_lit)
+    has_had_enough = @supplies[at].pass_minute(is_lit)
+    if has_had_enough {
+      news.push("{place.title} has had enough, and is back on full power.")
+    }
   }
 
   minute = @minute
