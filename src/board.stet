@@ -29,15 +29,20 @@ fn overview(state: Game) -> Text {
   today = state.shift
   time = if state.is_running { day.clock(today.minute) } else { "waiting to start" }
   dark = today.alarms().dark
-  worst = today.lines.sorted_by(each => -each.wear)
-  [
+  rations = today.supplies
+    .filter(each => each.is_rationed())
+    .map(each => "{each.place.title} {each.share}% ({each.minutes_left()} min left)")
+  worst = today.lines.sorted_by(each => -each.wear).first_items(6)
+  var rows: List<Text> = [
     "SKERROW, day {state.day_number}, level {today.level}, {time}",
     today.bulletin(),
     chart.draw(today),
     chart.legend,
     if dark.is_empty() { "Every village has light." } else { "DARK: {titles(dark)}." },
-    "Most worn: {worst.first_items(6).map(each => "{each.span.code()} {each.wear}%").join(", ")}.",
-  ].join("\n")
+  ]
+  if not rations.is_empty() { rows.push("Rationed: {rations.join(", ")}.") }
+  rows.push("Most worn: {worst.map(each => "{each.span.code()} {each.wear}%").join(", ")}.")
+  rows.join("\n")
 }
 
 fn roster(state: Game) -> Text {
@@ -66,7 +71,7 @@ fn names_at(state: Game, post: Post) -> Text {
 
 fn span_table(today: Shift) -> Text {
   flowing = today.power()
-  at_peak = power.solve(today.live_spans(), day.demand(day.peak_minute))
+  at_peak = power.solve(today.live_spans(), today.rationed_demand(day.peak_minute))
   var rows: List<List<Text>> = [
     ["span", "lies on", "wind", "wear", "salt", "kW", "limit", "load", "peak", "heat", "state"],
   ]
@@ -124,7 +129,7 @@ fn what_if(today: Shift, spans: [Span]) -> Text {
 }
 
 fn outlook(today: Shift, live: Set<Span>, minute: Minute) -> Text {
-  flowing = power.solve(live, day.demand(minute))
+  flowing = power.solve(live, today.rationed_demand(minute))
   dark = Place.all.filter(place => not flowing.lit.has(place))
   loads = today.lines
     .map(each => (each.span, each.load_percent(flowing.load_kw(each.span))))

@@ -1,5 +1,7 @@
+import ./island { Village }
 import ./model
 import ./shift { News }
+import ./supply { Share }
 
 fn game_without(spans: [Span], seed: Int = 1) -> Game {
   var state = Game(seed), news = News()
@@ -13,6 +15,17 @@ fn game_without(spans: [Span], seed: Int = 1) -> Game {
 fn later(take state: Game, minutes: Int) -> Game {
   var news = News()
   for _ in 0..minutes { state.pass_minute(edit news) }
+  state
+}
+
+data Ration { village: Village, share: Share }
+
+fn rationed(take state: Game, rations: [Ration]) -> Game {
+  var news = News()
+  for each in rations {
+    state.obey(edit news, "di", :ration(each.village, each.share)) catch :already_at(_, _) {}
+  }
+
   state
 }
 
@@ -114,11 +127,27 @@ fn live_in(state: Game) -> List<Span> {
   state.shift.lines.filter(each => each.is_on).map(each => each.span)
 }
 
-test "spans agrees with the model all day" (seed: u8, minute: Minute, off: List<Span>) {
-  state = later(game_without(off, seed), minute)
+fn shares_of(rations: [Ration]) -> Map<Place, Int> {
+  var shares = Map<Place, Int>()
+  for each in rations { shares[each.village] = each.share }
+  shares
+}
+
+// A new ration counts at the peak if it's given after 18:00.
+fn peak_shares_of(rations: [Ration], given_at: Minute) -> Map<Place, Int> {
+  if given_at > 240 { shares_of(rations) } else { Map() }
+}
+
+test "spans agrees with the model all day" (
+  seed: u8,
+  minute: Minute,
+  off: List<Span>,
+  rations: List<Ration>,
+) {
+  state = rationed(later(game_without(off, seed), minute), rations)
   text = show(state, :spans)
-  now = model.loads_kw(live_in(state), minute)
-  at_peak = model.loads_kw(live_in(state), 300)
+  now = model.loads_kw(live_in(state), minute, shares_of(rations))
+  at_peak = model.loads_kw(live_in(state), 300, peak_shares_of(rations, minute))
   knots = model.at_minute(state.shift.forecast.knots, minute)
   for at, each in state.shift.lines {
     [wind, wear, salt, kw, limit, load, peak, heat] = row_of(text, each.span.code())[2..10]
@@ -207,12 +236,12 @@ test "whatif gives the percentages that are worked out by hand" {
 }
 
 // Checks one row of a whatif, which has to list every overloaded span, or else the busiest.
-fn expect_outlook(row: Str, state: Game, live: [Span], minute: Minute) {
+fn expect_outlook(row: Str, state: Game, live: [Span], minute: Minute, shares: Map<Place, Int>) {
   (outlook, dark) = row.cut_text("; DARK: ")
   unlit = Place.all.filter(place => not model.lit(live).has(place))
   expect (dark else "") == unlit.map(place => place.title).join(", ")
 
-  loads = model.loads_kw(live, minute)
+  loads = model.loads_kw(live, minute, shares)
   words = outlook.words().map(word => word.trim_suffix(","))
   expect words[0] == day.clock(minute)
   is_overloaded = words[1] == "OVERLOADED"
@@ -236,15 +265,18 @@ test "whatif agrees with the model all day" (
   off: List<Span>,
   first: Span,
   others: List<Span>,
+  rations: List<Ration>,
 ) {
-  state = later(game_without(off, seed), minute)
+  state = rationed(later(game_without(off, seed), minute), rations)
   tried = [first] + others
   live = Span.all.filter(span => live_in(state).has(span) != tried.has(span))
   text = show(state, :what_if(tried))
   rows = text.lines()
   expect rows.size == if minute < 300 { 3 } else { 2 }
-  expect_outlook(rows[1], state, live, minute)
-  if minute < 300 { expect_outlook(rows[2], state, live, 300) }
+  expect_outlook(rows[1], state, live, minute, shares_of(rations))
+  if minute < 300 {
+    expect_outlook(rows[2], state, live, 300, peak_shares_of(rations, minute))
+  }
 }
 
 test "whatif gives the very percentage that spans shows after the switch" {
@@ -301,4 +333,18 @@ test "crew says who's in each seat, who's aboard and who's on a span" {
     Petrel is on the ground at Port, with 500 L. Pilot: nobody.
     On KP, with wear 60% and salt {state.shift.line(:kp).salt}%: wen is mending.
     """
+}
+
+expect chart.legend.contains("~Rationed~")
+  and not show(game_without([]), :board).contains("Rationed:")
+
+test "a ration that's partly spent counts at the peak only if it'll last past 19:00" {
+  (minute, is_counted) = each((289, false), (290, false), (291, true), (300, true), (400, true))
+  ration = [Ration { village: :aldwick, share: 50 }]
+  spent = later(rationed(game_without([:ae]), ration), 50)
+  lifted = later(rationed(spent, [Ration { village: :aldwick, share: 100 }]), minute - 50)
+
+  // AB carries just Aldwick's load, which is 300 kW at the peak.
+  peak = number_in(row_of(show(rationed(lifted, ration), :spans), "AB")[8])
+  expect peak == percent_of(if is_counted { 150 } else { 300 }, lifted.shift.line(:ab))
 }

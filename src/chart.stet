@@ -6,7 +6,7 @@ import ./shift { Shift }
 const width = 78
 const height = 13
 
-pub const legend = "*Lit*  (dark)  [GENERATOR]   A span shows its load, and heats up over 100%."
+pub const legend = "*Lit*  ~Rationed~  (dark)  [GENERATOR]  Spans show load, and heat up over 100%."
 
 pub fn draw(state: Shift) -> Text {
   flowing = state.power()
@@ -16,7 +16,8 @@ pub fn draw(state: Shift) -> Text {
   }
 
   for place in Place.all {
-    write_centered(edit rows[y_of(place)], x_of(place), place_label(place, flowing.lit.has(place)))
+    label = place_label(place, flowing.lit.has(place), state.supply(place).is_rationed())
+    write_centered(edit rows[y_of(place)], x_of(place), label)
   }
 
   rows.map(row => row.trim_end().utf8_lossy()).join("\n")
@@ -26,9 +27,10 @@ fn x_of(place: Place) -> Int { 6 + 21 * place.column }
 
 fn y_of(place: Place) -> Int { 4 * place.row }
 
-fn place_label(place: Place, is_lit: Bool) -> Text {
+fn place_label(place: Place, is_lit: Bool, is_rationed: Bool) -> Text {
   if place.is_generator { return "[{place.name.upper_ascii()}]" }
-  if is_lit { "*{place.title}*" } else { "({place.name})" }
+  if not is_lit { return "({place.name})" }
+  if is_rationed { "~{place.title}~" } else { "*{place.title}*" }
 }
 
 fn span_label(state: Line, load_kw: Int) -> Text {

@@ -1,4 +1,5 @@
 expect Place.all.count(place => not place.is_generator) == 12
+expect Place.all.map(place => place.title).is_sorted()
 
 test "a place is found by its name or its initial" {
   place = each(Place.all)

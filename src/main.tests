@@ -593,6 +593,13 @@ test "two rations spare a span for an hour, and end before its alarm" with scena
     _ = send("ann", "off KP\nration kelpie 50\nration L 75%\n")
     loads = send("ann", "spans\n").lines().map(row => "{row[..2]} {row.words().list()[5]}")
     expect loads.has("KL 90") and loads.has("IL 265")
+    board = send("ann", "board\n")
+    expect board.contains("~Kelpie~") and board.contains("~Lantern~")
+    expect board.contains("""
+      Every village has light.
+      Rationed: Kelpie 50% (60 min left), Lantern 75% (60 min left).
+      Most worn:
+      """)
 
     wait_until("15:00")
     expect receive("ann").lines().filter(line => line.starts_with("[15:00]"))[..3] == [
@@ -614,6 +621,7 @@ test "a village's 60 minutes add up over its rations" with scenarios {
       ("14:30", "ration kelpie 80"),
       ("14:40", "ration kelpie 60"),
     ])
+    expect send("ann", "board\n").contains("\nRationed: Kelpie 60% (30 min left).\n")
     wait_until("15:10")
     expect receive("ann").contains("[15:10] {kelpie_had_enough}\n")
   })
@@ -629,7 +637,8 @@ test "a ration outlasts a blackout, which uses no patience" with scenarios {
     ])
     wait_until("14:40")
     board = send("ann", "board\n")
-    expect board.contains("(kelpie)") and board.contains("\nDARK: Kelpie.\n")
+    expect board.contains("(kelpie)")
+      and board.contains("\nDARK: Kelpie.\nRationed: Kelpie 70% (50 min left).\n")
     expect reply_to("ann", "on KP\nspans").words().list() is ["KP", _, _, _, _, "126", ..]
     wait_until("15:30")
     expect receive("ann").contains("[15:30] {kelpie_had_enough}\n")

@@ -49,19 +49,21 @@ pub fn at_minute(hourly: [Int], minute: Int) -> Int {
   }
 }
 
-pub fn demand_at(minute: Int) -> Demand {
+// A village that isn't in `shares` has full power.
+pub fn demand_at(minute: Int, shares: Map<Place, Int>) -> Demand {
   var demand: Demand = [0; place_count]
   for at, place in Place.all {
-    demand[at] = u16(place.peak_kw * at_minute(hourly_demand, minute) / 100)
+    wanted = place.peak_kw * at_minute(hourly_demand, minute) / 100
+    demand[at] = u16(wanted * (shares.get(place) else 100) / 100)
   }
 
   demand
 }
 
 // What each span of the island carries in that minute, to the nearest kW.
-pub fn loads_kw(live: [Span], minute: Int) -> List<Int> {
+pub fn loads_kw(live: [Span], minute: Int, shares: Map<Place, Int>) -> List<Int> {
   var loads = List.filled(Span.all.size, 0)
-  for at, exact in flows(live, demand_at(minute)) {
+  for at, exact in flows(live, demand_at(minute, shares)) {
     loads[Int(live[at])] = exact.abs().round().to_int() else panic("the model settles")
   }
 

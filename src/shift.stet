@@ -70,9 +70,13 @@ spec fn Shift.allowed_kw(self, place: Place) -> Int {
   day.wanted_kw(place, @minute) * @supply(place).share / 100
 }
 
-fn Shift.rationed_demand(self) -> Demand {
-  var loads = day.demand(@minute)
-  for at, each in @supplies { loads[at] = each.allowed_kw(loads[at]) }
+// What each place would use with light in that minute, leaving out rations that are spent by then.
+pub fn Shift.rationed_demand(self, minute: Minute) -> Demand {
+  var loads = day.demand(minute)
+  for at, each in @supplies {
+    if each.minutes_left() > minute - @minute { loads[at] = each.allowed_kw(loads[at]) }
+  }
+
   loads
 }
 
@@ -94,7 +98,7 @@ pub fn Shift.power(self) -> Power {
     if not @line(span).is_on or not result.lit.has(span.from) { result.flows[Int(span)] == 0 }
   }
 
-  power.solve(@live_spans(), @rationed_demand())
+  power.solve(@live_spans(), @rationed_demand(@minute))
 }
 
 pub spec fn Shift.is_connected(self, place: Place) -> Bool {
