@@ -4,12 +4,13 @@ import ./chart
 import ./day { Minute }
 import ./game { Game, Post }
 import ./helicopter { Craft }
-import ./island { Place, Span }
+import ./island { Place, Span, Village }
 import ./line { Line }
 import ./power
 import ./shift { Shift, titles }
+import ./supply { Share }
 
-pub type View = help | board | crew | spans | forecast | what_if(List<Span>)
+pub type View = help | board | crew | spans | forecast | what_if(List<Span>, Map<Village, Share>)
 
 pub const no_name = "nobody"  // It's shown for an empty post, so no player may have it.
 const help_text: [u8] = embed "help.txt"
@@ -21,7 +22,7 @@ pub fn show(state: Game, view: View) -> Text {
     :crew => roster(state)
     :spans => span_table(state.shift)
     :forecast => forecast(state.shift)
-    :what_if(spans) => what_if(state.shift, spans)
+    :what_if(spans, shares) => what_if(state.shift, spans, shares)
   }
 }
 
@@ -119,12 +120,23 @@ fn forecast(today: Shift) -> Text {
     + "\nNobody gets on or off a span in over {game.max_winch_knots} kt."
 }
 
-// Tries the grid with each of these spans switched the other way.
-fn what_if(today: Shift, spans: [Span]) -> Text {
+// Tries the grid with each of these spans switched the other way, and these villages' shares.
+fn what_if(today: Shift, spans: [Span], shares: Map<Village, Share>) -> Text {
   live = Set.of(Span.all.filter(span => today.line(span).is_on != spans.has(span)))
-  changes = Set.of(spans).map(span => "{span.code()} {if live.has(span) { "on" } else { "off" }}")
-  var text = "With {changes.join(", ")}, at the present wear:\n{outlook(today, live, today.minute)}"
-  if today.minute < day.peak_minute { text += "\n{outlook(today, live, day.peak_minute)}" }
+  var changes =
+    Set.of(spans).map(span => "{span.code()} {if live.has(span) { "on" } else { "off" }}")
+  var trial = copy today
+  for village in shares.keys().sorted_by(each => each.title) {
+    share = shares[village]
+    if share != today.supply(village).share {
+      trial.ration(village, share) catch refusal { return refusal.reply() }
+    }
+
+    changes.push("{village.title} at {share}%")
+  }
+
+  var text = "With {changes.join(", ")}, at the present wear:\n{outlook(trial, live, today.minute)}"
+  if today.minute < day.peak_minute { text += "\n{outlook(trial, live, day.peak_minute)}" }
   text
 }
 

@@ -66,15 +66,15 @@ expect show(game_without([]), :help).contains("nothing for 30 minutes of a runni
 
 test "whatif foretells what a switch then does" {
   span = each(Span.all)
-  foretold = show(game_without([]), :what_if([span, span])).lines().map(row => "{row}")
+  foretold = show(game_without([]), :what_if([span, span], Map())).lines().map(row => "{row}")
   overloaded = game_without([span]).shift.alarms().overloaded
   expect foretold[0].starts_with("With {span.code()} off, at")
   expect foretold[1].contains("OVERLOADED") != overloaded.is_empty()
   expect overloaded.all(hot => foretold[1].contains("{hot.code()} "))
 }
 
-expect show(game_without([:kl]), :what_if([:kp])).contains("DARK: Kelpie")
-expect not show(game_without([:kl, :kp]), :what_if([:kp])).contains("DARK")
+expect show(game_without([:kl]), :what_if([:kp], Map())).contains("DARK: Kelpie")
+expect not show(game_without([:kl, :kp]), :what_if([:kp], Map())).contains("DARK")
 
 // At 15:30, with 47% demand. Each village has just one path, so the loads can be added up by hand.
 // For instance, BT feeds 141 + 197 + 112 kW now, and 300 + 420 + 240 kW at the peak.
@@ -228,7 +228,7 @@ test "the forecast comes true, hour by hour" (seed: u8) {
 
 test "whatif gives the percentages that are worked out by hand" {
   // KP takes Lantern over from IL, so at the peak it carries 920 kW, against a limit of 726.
-  expect show(branching_grid(), :what_if([:kl, :il])) == """
+  expect show(branching_grid(), :what_if([:kl, :il], Map())) == """
     With KL on, IL off, at the present wear:
       15:30  no overload, busiest GH 72%
       19:00  OVERLOADED GH 152%, KP 127%, GP 115%
@@ -266,22 +266,23 @@ test "whatif agrees with the model all day" (
   first: Span,
   others: List<Span>,
   rations: List<Ration>,
+  planned: List<Ration>,
 ) {
   state = rationed(later(game_without(off, seed), minute), rations)
   tried = [first] + others
   live = Span.all.filter(span => live_in(state).has(span) != tried.has(span))
-  text = show(state, :what_if(tried))
+  text = show(state, :what_if(tried, Map.of(planned, each => (each.village, each.share))))
   rows = text.lines()
   expect rows.size == if minute < 300 { 3 } else { 2 }
-  expect_outlook(rows[1], state, live, minute, shares_of(rations))
+  expect_outlook(rows[1], state, live, minute, shares_of(rations + planned))
   if minute < 300 {
-    expect_outlook(rows[2], state, live, 300, peak_shares_of(rations, minute))
+    expect_outlook(rows[2], state, live, 300, peak_shares_of(rations + planned, minute))
   }
 }
 
 test "whatif gives the very percentage that spans shows after the switch" {
   span = each(Span.all)
-  foretold = row_of(show(game_without([]), :what_if([span])), "  14:00")
+  foretold = row_of(show(game_without([]), :what_if([span], Map())), "  14:00")
   [.., code, percent] = foretold else panic("it names a span")
   expect row_of(show(game_without([span]), :spans), code)[7] == percent
 }

@@ -36,10 +36,24 @@ pub fn parse(line: [u8]) -> Command {
     ["crew"] => :look(:crew)
     ["spans"] => :look(:spans)
     ["forecast"] => :look(:forecast)
-    ["whatif", _, ..] => :look(:what_if(words[1..].map(parse_span)))
+    ["whatif", _, ..] => :look(parse_what_if(words[1..]))
     ["quit"] => :quit
     else => :order(parse_order(words))
   }
+}
+
+fn parse_what_if(words: [Str]) -> View {
+  var spans = List<Span>(), shares = Map<Village, Share>()
+  for word in words {
+    if word.cut('=') is (name, some(share)) {
+      village = parse_village(name)
+      shares[village] = parse_share(share)
+    } else {
+      spans.push(parse_span(word))
+    }
+  }
+
+  :what_if(spans, shares)
 }
 
 fn parse_order(words: [Str]) -> Order {

@@ -33,7 +33,7 @@ test parse {
   "crew"               => :look(:crew)
   "spans"              => :look(:spans)
   "forecast"           => :look(:forecast)
-  "whatif KP lk"       => :look(:what_if([:kp, :kl]))
+  "whatif KP lk"       => :look(:what_if([:kp, :kl], Map()))
   "quit"               => :quit
   "role watcher"       => :order(:take_post(:watcher))
   "role dispatcher"    => :order(:take_post(:dispatcher))
@@ -53,6 +53,12 @@ test parse {
 }
 
 expect parse(each("whatif", "whatif kp az")) fails Misheard { .. }
+expect parse("whatif hi=60 hi H=70%") == :look(:what_if([:hi], Map.of_pairs([(:highcairn, 70)])))
+expect parse("whatif {each("=60", "zz=10", "kp=60")}") fails Misheard { advice: "No such village." }
+
+expect parse("whatif {each("k=60=70", "k=49 k=60")}") fails Misheard {
+  advice: "A ration is 50 to 100 percent.",
+}
 
 test "any line is a command or gets advice" (line: List<u8>) {
   _ = parse(line) catch misheard { expect misheard.advice != "" }

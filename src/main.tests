@@ -565,7 +565,7 @@ test "a ration needs a village, and a new share from 50 to 100" with scenarios {
     start_with_ann_at_the_desk()
     expect send("ann", "ration hi 60\n") == "[14:00] ann rations Highcairn to 60%.\n"
     expect send("ann", "ration hi 60\n") == "No: Highcairn is already at 60%.\n"
-    for line in ["ration port 60", "ration zz 10"] {
+    for line in ["ration port 60", "ration zz 10", "whatif tarn=60"] {
       expect send("ann", "{line}\n") == "No such village.\n"
     }
 
@@ -573,6 +573,7 @@ test "a ration needs a village, and a new share from 50 to 100" with scenarios {
       expect send("ann", "ration kelpie {share}\n") == "A ration is 50 to 100 percent.\n"
     }
 
+    expect send("ann", "whatif KP kelpie=\n") == "A ration is 50 to 100 percent.\n"
     expect send("ann", "ration kelpie\n") == "Say again? Type help for the commands.\n"
   })
 }
@@ -609,6 +610,10 @@ test "two rations spare a span for an hour, and end before its alarm" with scena
     ]
     expect reply_to("ann", "ration kelpie 90") == "No: Kelpie has had enough for today."
     expect reply_to("ann", "ration kelpie 100") == "No: Kelpie is already at 100%."
+    expect send("ann", "whatif kelpie=90\n") == "No: Kelpie has had enough for today.\n"
+    expect send("ann", "whatif l=90 k=90\n") == "No: Kelpie has had enough for today.\n"
+    expect send("ann", "whatif k=90 k=100\n")
+      .starts_with("With Kelpie at 100%, at the present wear:")
   })
 }
 
@@ -671,5 +676,34 @@ test "only one of the players who give the same ration at once is obeyed" with s
       simulate(only: [], () => tasks.map(["ann", "bo"], name => send(name, "ration k 60\n")))
     expect replies.count(reply => reply.contains("No: Kelpie is already at 60%.")) == 1
     expect receive("val").count("rations Kelpie to 60%.") == 1
+  })
+}
+
+test "a watcher tries shares before the day starts, and changes nothing" with scenarios {
+  with_server(() => {
+    sign_on(["ann"])
+    before = send("ann", "board\nspans\n")
+    expect send("ann", "whatif lantern=80 KP kelpie=90 kelpie=50\n").lines() == [
+      "With KP off, Kelpie at 50%, Lantern at 80%, at the present wear:",
+      "  14:00  no overload, busiest IL 67%",
+      "  19:00  OVERLOADED IL 223%, IT 163%",
+    ]
+    expect send("ann", "board\nspans\n") == before
+    expect reply_to("ann", "role dispatcher\nration kelpie 50")
+      == "No: the shift hasn't begun, so type start when the crew is ready."
+  })
+}
+
+test "a new ration counts at the peak from 18:01" with scenarios {
+  with_server(() => {
+    start_with_ann_at_the_desk()
+    wait(470s)
+    wait_until("18:00")
+    expect reply_to("ann", "whatif ironwell=60").starts_with("  19:00  OVERLOADED IT 135%")
+    wait_until("18:01")
+    expect reply_to("ann", "whatif ironwell=60").starts_with("  19:00  OVERLOADED IT 116%")
+    expect send("ann", "ration ironwell 60\nspans\n")
+      .lines()
+      .any(row => row.words().list() is ["IT", _, _, _, _, _, _, _, "116%", ..])
   })
 }

@@ -27,6 +27,8 @@ pub type Refusal =
   | nobody_overhead
   | nobody_below
 
+pub fn Refusal.reply(self) -> Text { "No: {@reason()}." }
+
 pub fn Refusal.reason(self) -> Text {
   match self {
     :only_watching => "you're only watching, so take a role first"

@@ -119,7 +119,7 @@ pub fn Room.run(edit self, edit tx: Tx, name: Str, line: [u8]) {
 
 fn Room.give_order(edit self, edit tx: Tx, name: Str, order: Order) {
   @play(edit tx, (state, news) => state.obey(edit news, name, order)) catch refusal {
-    @tell(edit tx, name, "No: {refusal.reason()}.")
+    @tell(edit tx, name, refusal.reply())
   }
 }
 
