@@ -8,9 +8,16 @@ import ./island { Place, Span, Village }
 import ./line { Line }
 import ./power
 import ./shift { Shift, titles }
-import ./supply { Share }
+import ./supply { Share, Supply }
 
-pub type View = help | board | crew | spans | forecast | what_if(List<Span>, Map<Village, Share>)
+pub type View =
+  | help
+  | board
+  | crew
+  | spans
+  | forecast
+  | report
+  | what_if(List<Span>, Map<Village, Share>)
 
 pub const no_name = "nobody"  // It's shown for an empty post, so no player may have it.
 const help_text: [u8] = embed "help.txt"
@@ -22,6 +29,10 @@ pub fn show(state: Game, view: View) -> Text {
     :crew => roster(state)
     :spans => span_table(state.shift)
     :forecast => forecast(state.shift)
+    :report => match state.ended_shift {
+      some(yesterday) => report(yesterday, state.day_number - 1)
+      none => report(state.shift, state.day_number)
+    }
     :what_if(spans, shares) => what_if(state.shift, spans, shares)
   }
 }
@@ -119,6 +130,22 @@ fn forecast(today: Shift) -> Text {
     + "That's on the coast, from the {today.forecast.from.name}. Ridges get more, and valleys less."
     + "\nNobody gets on or off a span in over {game.max_winch_knots} kt."
 }
+
+fn report(shown: Shift, day_number: Int) -> Text {
+  rows = shown.supplies
+    .filter(each => each.short_kw_minutes > 0)
+    .sorted_by(each => (-short_kwh(each), each.place.title))
+    .map(report_row)
+  "Day {day_number}: {shown.score_text()} of the demand met.\n"
+    + if rows.is_empty() { "No village has gone short." } else { rows.join("\n") }
+}
+
+fn report_row(village: Supply) -> Text {
+  "{village.place.title}: dark {village.dark_minutes} min, "
+    + "rationed {village.rationed_minutes} min, {short_kwh(village)} kWh short."
+}
+
+fn short_kwh(village: Supply) -> Int { village.short_kw_minutes / 60 }
 
 // Tries the grid with each of these spans switched the other way, and these villages' shares.
 fn what_if(today: Shift, spans: [Span], shares: Map<Village, Share>) -> Text {

@@ -58,7 +58,8 @@ test "the board shows the whole island dark once the generators are cut off" {
 expect show(game_without([:kp, :il]), :board).contains("DARK: Kelpie, Lantern.")
 
 test "every view fits a plain terminal" {
-  text = show(game_without([:kp, :gp, :it, :ft]), each(View.help, :board, :spans, :forecast))
+  text =
+    show(game_without([:kp, :gp, :it, :ft]), each(View.help, :board, :spans, :forecast, :report))
   expect text.is_ascii() and text.lines().all(row => row.size <= 80)
 }
 
@@ -348,4 +349,22 @@ test "a ration that's partly spent counts at the peak only if it'll last past 19
   // AB carries just Aldwick's load, which is 300 kW at the peak.
   peak = number_in(row_of(show(rationed(lifted, ration), :spans), "AB")[8])
   expect peak == percent_of(if is_counted { 150 } else { 300 }, lifted.shift.line(:ab))
+}
+
+test "the report goes by the figure shown and then by name, and lists less than a kWh" {
+  // In two minutes these go short by 270, 108, 62 and 4 kW-minutes.
+  rations = [
+    Ration { village: :ironwell, share: 50 },
+    Ration { village: :corrie, share: 50 },
+    Ration { village: :brindle, share: 84 },
+    Ration { village: :aldwick, share: 99 },
+  ]
+  state = rationed(game_without([]), rations)
+  expect show(state, :report).ends_with("No village has gone short.")
+  expect show(later(state, 2), :report).lines()[1..] == [
+    "Ironwell: dark 0 min, rationed 2 min, 4 kWh short.",
+    "Brindle: dark 0 min, rationed 2 min, 1 kWh short.",
+    "Corrie: dark 0 min, rationed 2 min, 1 kWh short.",
+    "Aldwick: dark 0 min, rationed 2 min, 0 kWh short.",
+  ]
 }

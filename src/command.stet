@@ -36,6 +36,7 @@ pub fn parse(line: [u8]) -> Command {
     ["crew"] => :look(:crew)
     ["spans"] => :look(:spans)
     ["forecast"] => :look(:forecast)
+    ["report"] => :look(:report)
     ["whatif", _, ..] => :look(parse_what_if(words[1..]))
     ["quit"] => :quit
     else => :order(parse_order(words))

@@ -33,6 +33,7 @@ test parse {
   "crew"               => :look(:crew)
   "spans"              => :look(:spans)
   "forecast"           => :look(:forecast)
+  "report"             => :look(:report)
   "whatif KP lk"       => :look(:what_if([:kp, :kl], Map()))
   "quit"               => :quit
   "role watcher"       => :order(:take_post(:watcher))

@@ -27,6 +27,7 @@ pub type Order =
 
 pub type Game {
   pub readonly shift: Shift,
+  pub readonly ended_shift: Shift? = none,  // yesterday's, until today's is started
   pub readonly day_number: Int = 1,
   pub readonly is_running: Bool = false,
   pub readonly crew: Map<Text, Post> = Map(),
@@ -301,6 +302,7 @@ fn Game.start(edit self, edit news: News, name: Str) {
   if @post(name) is :watcher { fail Refusal.only_watching }
   if @is_running { fail Refusal.already_started }
   @is_running = true
+  @ended_shift = none
   news.push("{name} starts day {@day_number}. Meet {target_percent}% of the demand until 22:00.")
 }
 
@@ -457,6 +459,7 @@ fn Game.end_day(edit self, edit news: News) {
   news.push("Day {@day_number} is over, with {@shift.score_text()} of the demand met. {verdict}")
 
   level = if is_won { min(@shift.level + 1, day.hardest_level) } else { @shift.level }
+  @ended_shift = @shift
   @shift = Shift(@rng.below(Int.max_value()), level)
   @fleet = parked_fleet()
   @day_number += 1

@@ -586,6 +586,10 @@ fn give_orders(orders: [(Str, Str)]) {
   }
 }
 
+fn report_for(name: Str) -> Text {
+  send(name, "report\n").lines().filter(line => not line.starts_with("[")).join("\n")
+}
+
 const kelpie_had_enough = "Kelpie has had enough, and is back on full power."
 
 test "two rations spare a span for an hour, and end before its alarm" with scenarios {
@@ -614,6 +618,11 @@ test "two rations spare a span for an hour, and end before its alarm" with scena
     expect send("ann", "whatif l=90 k=90\n") == "No: Kelpie has had enough for today.\n"
     expect send("ann", "whatif k=90 k=100\n")
       .starts_with("With Kelpie at 100%, at the present wear:")
+    expect report_for("ann") == """
+      Day 1: 93.0% of the demand met.
+      Kelpie: dark 0 min, rationed 60 min, 90 kWh short.
+      Lantern: dark 0 min, rationed 60 min, 59 kWh short.
+      """
   })
 }
 
@@ -629,6 +638,10 @@ test "a village's 60 minutes add up over its rations" with scenarios {
     expect send("ann", "board\n").contains("\nRationed: Kelpie 60% (30 min left).\n")
     wait_until("15:10")
     expect receive("ann").contains("[15:10] {kelpie_had_enough}\n")
+    expect report_for("ann") == """
+      Day 1: 97.1% of the demand met.
+      Kelpie: dark 0 min, rationed 60 min, 72 kWh short.
+      """
   })
 }
 
@@ -644,6 +657,10 @@ test "a ration outlasts a blackout, which uses no patience" with scenarios {
     board = send("ann", "board\n")
     expect board.contains("(kelpie)")
       and board.contains("\nDARK: Kelpie.\nRationed: Kelpie 70% (50 min left).\n")
+    expect report_for("ann") == """
+      Day 1: 92.6% of the demand met.
+      Kelpie: dark 30 min, rationed 10 min, 105 kWh short.
+      """
     expect reply_to("ann", "on KP\nspans").words().list() is ["KP", _, _, _, _, "126", ..]
     wait_until("15:30")
     expect receive("ann").contains("[15:30] {kelpie_had_enough}\n")
@@ -682,6 +699,7 @@ test "only one of the players who give the same ration at once is obeyed" with s
 test "a watcher tries shares before the day starts, and changes nothing" with scenarios {
   with_server(() => {
     sign_on(["ann"])
+    expect report_for("ann") == "Day 1: 100.0% of the demand met.\nNo village has gone short."
     before = send("ann", "board\nspans\n")
     expect send("ann", "whatif lantern=80 KP kelpie=90 kelpie=50\n").lines() == [
       "With KP off, Kelpie at 50%, Lantern at 80%, at the present wear:",
@@ -705,5 +723,33 @@ test "a new ration counts at the peak from 18:01" with scenarios {
     expect send("ann", "ration ironwell 60\nspans\n")
       .lines()
       .any(row => row.words().list() is ["IT", _, _, _, _, _, _, _, "116%", ..])
+  })
+}
+
+test "the report shows the day that ended, even to a newcomer, until the next is started"
+    with scenarios {
+  with_server(() => {
+    start_with_ann_at_the_desk()
+    for _ in 0..2 { wait(445s) }
+    give_orders([("21:30", "ration aldwick 50")])
+    wait_until("waiting to start")
+    expect receive("ann").contains("67.3% of the demand met. Too many suppers went cold: you LOSE.")
+    board = send("bo", "bo\n")
+    expect board.contains("*Aldwick*") and not board.contains("Rationed:")
+    expect reply_to("bo", "start") == "No: you're only watching, so take a role first."
+    expect report_for("bo") == """
+      Day 1: 67.3% of the demand met.
+      Ironwell: dark 207 min, rationed 0 min, 1753 kWh short.
+      Lantern: dark 211 min, rationed 0 min, 1550 kWh short.
+      Eskby: dark 203 min, rationed 0 min, 1371 kWh short.
+      Kelpie: dark 211 min, rationed 0 min, 1193 kWh short.
+      Dunlin: dark 203 min, rationed 0 min, 1028 kWh short.
+      Juniper: dark 207 min, rationed 0 min, 992 kWh short.
+      Highcairn: dark 203 min, rationed 0 min, 742 kWh short.
+      Aldwick: dark 0 min, rationed 30 min, 45 kWh short.
+      """
+    expect send("ann", "start\nreport\n")
+      .ends_with("\nDay 2: 100.0% of the demand met.\nNo village has gone short.\n")
+    expect send("ann", "ration aldwick 50\nboard\n").contains("Aldwick 50% (60 min left).")
   })
 }

@@ -160,7 +160,7 @@ pub fn Shift.pass_minute(edit self, edit news: News) {
     is_lit = flowing.lit.has(place)
     @wanted_kw_minutes += kw
     @lost_kw_minutes += @supplies[at].short_kw(kw, is_lit)
-    has_had_enough = @supplies[at].pass_minute(is_lit)
+    has_had_enough = @supplies[at].pass_minute(kw, is_lit)
     if has_had_enough {
       news.push("{place.title} has had enough, and is back on full power.")
     }

@@ -1,4 +1,4 @@
-// One village's supply over a day: its ration, and its patience.
+// One village's supply over a day: its ration, its patience, and what it has gone without.
 import ./island { Place }
 import ./refusal { Refusal }
 
@@ -13,6 +13,8 @@ pub type Supply {
   pub readonly place: Place,
   pub readonly share: Share = full_share,
   pub readonly rationed_minutes: Int = 0,  // that it began both rationed and lit
+  pub readonly dark_minutes: Int = 0,
+  pub readonly short_kw_minutes: Int = 0,
 }
 
 pub fn Supply.new(place: Place) -> Supply { Supply { place } }
@@ -36,7 +38,9 @@ pub fn Supply.short_kw(self, wanted_kw: u16, is_lit: Bool) -> Int {
 }
 
 // Returns true if that minute used up its patience, which ends the ration.
-pub fn Supply.pass_minute(edit self, is_lit: Bool) -> Bool {
+pub fn Supply.pass_minute(edit self, wanted_kw: u16, is_lit: Bool) -> Bool {
+  @short_kw_minutes += @short_kw(wanted_kw, is_lit)
+  if not is_lit { @dark_minutes += 1 }
   if not is_lit or not @is_rationed() { return false }
   @rationed_minutes += 1
   if @minutes_left() > 0 { return false }
