@@ -4,7 +4,7 @@ part away, workers
 import random { Rng }
 import ./day
 import ./helicopter { Craft, Destination, Helicopter, keeps_course }
-import ./island { Span, Village }
+import ./island { Place, Span, Village }
 import ./line { Job }
 import ./refusal { Refusal }
 import ./shift { News, Shift }
@@ -62,6 +62,12 @@ pub type Game {
       and @fleet == old @fleet
       and @is_running == old @is_running
   }
+  // Nor do they touch a ration, a village's patience or the report.
+  claim every pub method except [obey, pass_minute] {
+    @shift.supplies == (old @shift).supplies and identical(@ended_shift, old @ended_shift)
+  }
+  // The day that ended is kept for just as long as the next is waiting to start.
+  claim @day_number >= 1 and (@ended_shift is none) == (@is_running or @day_number == 1)
   // Only the clock changes the time, the score or the level.
   claim every pub method except [pass_minute] {
     @shift.minute == (old @shift).minute
@@ -189,6 +195,30 @@ pub fn Game.obey(edit self, edit news: News, name: Str, order: Order) {
     }
   }
 
+  // A ration is obeyed whenever it's fair, and never changes who has light.
+  claim if order is :ration(village, share) {
+    was = (old @shift).supply(village)
+    succeeds == (may_switch(old self, name) and share != was.share and was.rationed_minutes < 60)
+  }
+
+  claim if order is :ration(_, _) {
+    every place: Place {
+      @shift.is_connected(place) == (old @shift).is_connected(place)
+    }
+  }
+
+  // It sets that one share. No other order sets any, and none changes patience or the report.
+  claim every at, now in @shift.supplies {
+    was = (old @shift).supplies[at]
+    now.has_counts_of(was)
+      and now.share == match order {
+        :ration(village, share) if succeeds and Int(village) == at => share
+        else => was.share
+      }
+  }
+
+  claim @is_running or identical(@ended_shift, old @ended_shift)
+
   // A pilot with fuel can always leave for somewhere else, and goes where they said.
   claim if order is :fly(goal) and (old @crew).get(name) is some(:pilot(craft)) {
     (succeeds == (old @is_running and (old @fleet)[Int(craft)].can_leave_for(goal)))
@@ -312,6 +342,8 @@ fn Game.check_on_duty(self, name: Str) {
 }
 
 fn Game.check_may_switch(self, name: Str) {
+  claim succeeds == may_switch(self, name)
+
   @check_on_duty(name)
   @check_may_act_as(name, :dispatcher)
 }
@@ -421,6 +453,13 @@ pub fn Game.pass_minute(edit self, edit news: News) {
 
   // The next day is scored afresh.
   claim if is_ticking and not is_daytime { @shift.minute == 0 and @shift.wanted_kw_minutes == 0 }
+
+  // It has no rations and full patience, and the report keeps the day that ended.
+  claim if is_ticking and not is_daytime {
+    (every each in @shift.supplies { each.is_fresh() })
+      and @ended_shift is some(ended)
+      and identical(ended, old @shift)
+  }
 
   // A day with at most 5% of its demand lost is won, which raises the level as far as 5.
   claim if is_ticking and not is_daytime {

@@ -131,5 +131,7 @@ pub fn Room.refuse_long_line(edit self, edit tx: Tx, name: Str) {
 }
 
 fn Room.hear(edit self, edit tx: Tx, name: Str) {
+  claim @game.has_just_heard(old @game, name)
+
   @play(edit tx, (state, news) => state.hear(edit news, name))
 }

@@ -26,7 +26,10 @@ pub type Shift {
 } where lines.size == island.span_count and supplies.size == island.place_count
   // The views go by a line's `span`, and the rules go by its position, so the two have to agree.
   claim every at, state in @lines { Int(state.span) == at }
+  claim every at, each in @supplies { Int(each.place) == at }
   claim 0 <= @lost_kw_minutes <= @wanted_kw_minutes
+  // The report accounts for just what the score has lost.
+  claim @lost_kw_minutes == @supplies.sum(each => each.short_kw_minutes)
 
 // Last night's gale has left a few spans badly worn, and more of them at each level.
 pub fn Shift.new(seed: Int, level: Level) -> Shift {
@@ -72,6 +75,10 @@ spec fn Shift.allowed_kw(self, place: Place) -> Int {
 
 // What each place would use with light in that minute, leaving out rations that are spent by then.
 pub fn Shift.rationed_demand(self, minute: Minute) -> Demand {
+  claim if minute == @minute {
+    every place: Place { result[Int(place)] == @allowed_kw(place) }
+  }
+
   var loads = day.demand(minute)
   for at, each in @supplies {
     if each.minutes_left() > minute - @minute { loads[at] = each.allowed_kw(loads[at]) }
@@ -144,6 +151,12 @@ pub spec fn Shift.is_a_minute_after(self, before: Shift) -> Bool {
     and @level == before.level
     and @wanted_kw_minutes == before.wanted_kw_minutes + before.wanted_kw(Place.all)
     and @lost_kw_minutes == before.lost_kw_minutes + before.lost_kw(Place.all)
+    and every place: Place { @has_counted(before, place) }
+}
+
+spec fn Shift.has_counted(self, before: Shift, place: Place) -> Bool {
+  @supply(place)
+    .is_a_minute_after(before.supply(place), before.is_connected(place), before.short_kw(place))
 }
 
 pub fn Shift.pass_minute(edit self, edit news: News) {
@@ -155,12 +168,23 @@ pub fn Shift.pass_minute(edit self, edit news: News) {
   for at, kw in day.demand(@minute) {
     invariant @wanted_kw_minutes == old @wanted_kw_minutes + (old self).wanted_kw(Place.all[..at])
     invariant @lost_kw_minutes == old @lost_kw_minutes + (old self).lost_kw(Place.all[..at])
+    invariant every each: Place {
+      if Int(each) < at {
+        @has_counted(old self, each)
+      } else {
+        @supply(each) == (old self).supply(each)
+      }
+    }
 
     place = Place.all[at]
     is_lit = flowing.lit.has(place)
+    prove is_lit == (old self).is_connected(place)
+    prove @supplies[at] == (old self).supply(place)
+    prove @supplies[at].short_kw(kw, is_lit) == (old self).short_kw(place)
     @wanted_kw_minutes += kw
     @lost_kw_minutes += @supplies[at].short_kw(kw, is_lit)
     has_had_enough = @supplies[at].pass_minute(kw, is_lit)
+    prove @has_counted(old self, place)
     if has_had_enough {
       news.push("{place.title} has had enough, and is back on full power.")
     }

@@ -16,8 +16,21 @@ pub type Supply {
   pub readonly dark_minutes: Int = 0,
   pub readonly short_kw_minutes: Int = 0,
 }
+  // No village is rationed below half, or for more than 60 lit minutes.
+  claim 50 <= @share <= 100 and 0 <= @rationed_minutes <= 60
+  claim @share == 100 or @rationed_minutes < 60
 
 pub fn Supply.new(place: Place) -> Supply { Supply { place } }
+
+pub spec fn Supply.is_fresh(self) -> Bool {
+  @share == 100 and @rationed_minutes == 0 and @dark_minutes == 0 and @short_kw_minutes == 0
+}
+
+pub spec fn Supply.has_counts_of(self, other: Supply) -> Bool {
+  @rationed_minutes == other.rationed_minutes
+    and @dark_minutes == other.dark_minutes
+    and @short_kw_minutes == other.short_kw_minutes
+}
 
 pub fn Supply.is_rationed(self) -> Bool { @share < full_share }
 
@@ -37,13 +50,24 @@ pub fn Supply.short_kw(self, wanted_kw: u16, is_lit: Bool) -> Int {
   if is_lit { wanted_kw - @allowed_kw(wanted_kw) } else { wanted_kw }
 }
 
+// The minute is counted as it began, and the share stands unless it was the 60th rationed one.
+pub spec fn Supply.is_a_minute_after(self, before: Supply, is_lit: Bool, short_kw: Int) -> Bool {
+  @short_kw_minutes == before.short_kw_minutes + short_kw
+    and @dark_minutes == before.dark_minutes + (if is_lit { 0 } else { 1 })
+    and @rationed_minutes
+      == before.rationed_minutes + (if is_lit and before.share < 100 { 1 } else { 0 })
+    and @share == if @rationed_minutes == 60 { 100 } else { before.share }
+}
+
 // Returns true if that minute used up its patience, which ends the ration.
 pub fn Supply.pass_minute(edit self, wanted_kw: u16, is_lit: Bool) -> Bool {
+  claim @is_a_minute_after(old self, is_lit, (old self).short_kw(wanted_kw, is_lit))
+
   @short_kw_minutes += @short_kw(wanted_kw, is_lit)
   if not is_lit { @dark_minutes += 1 }
   if not is_lit or not @is_rationed() { return false }
   @rationed_minutes += 1
-  if @minutes_left() > 0 { return false }
+  if @rationed_minutes < patience_minutes { return false }
   @share = full_share
   true
 }
