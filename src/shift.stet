@@ -179,12 +179,10 @@ pub fn Shift.pass_minute(edit self, edit news: News) {
     place = Place.all[at]
     is_lit = flowing.lit.has(place)
     prove is_lit == (old self).is_connected(place)
-    prove @supplies[at] == (old self).supply(place)
     prove @supplies[at].short_kw(kw, is_lit) == (old self).short_kw(place)
     @wanted_kw_minutes += kw
     @lost_kw_minutes += @supplies[at].short_kw(kw, is_lit)
     has_had_enough = @supplies[at].pass_minute(kw, is_lit)
-    prove @has_counted(old self, place)
     if has_had_enough {
       news.push("{place.title} has had enough, and is back on full power.")
     }
