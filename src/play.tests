@@ -6,8 +6,9 @@ import ./game { Game, Order, Post }
 import ./helicopter { Craft }
 import ./island { Place, Span }
 import ./line { Job, Line }
+import ./model
 import ./power
-import ./shift { News }
+import ./shift { News, Shift }
 
 const names: List<Text> = ["ann", "bo", "cy", "di"]
 
@@ -24,6 +25,7 @@ fn random_order(edit rng: Rng) -> Order {
     :take_post(post),
     :switch_on(span),
     :switch_off(span),
+    :ration(pick(edit rng, [Place.kelpie, :lantern]), pick(edit rng, [50, 77, 100])),
     :fly(:span(span)),
     :fly(:place(:port)),
     :hoist,
@@ -48,7 +50,8 @@ fn expect_rules(state: Game) {
   }
 
   for at, place in Place.all {
-    used = if flowing.lit.has(place) { Int(day.demand(state.shift.minute)[at]) } else { 0 }
+    wanted = Int(day.demand(state.shift.minute)[at])
+    used = if flowing.lit.has(place) { wanted * state.shift.supply(place).share / 100 } else { 0 }
     expect if place.is_generator { kept[at] <= 0 } else { kept[at] == used }
   }
 }
@@ -68,6 +71,7 @@ test "the rules hold whatever a crew does" {
         state.obey(edit news, name, random_order(edit rng)) catch refusal {
           if refusal is :locked_out(_) { lockouts += 1 }
           expect state.shift.lines == before.shift.lines
+          expect state.shift.supplies == before.shift.supplies
           expect state.fleet == before.fleet and state.crew == before.crew
         }
       }
@@ -121,6 +125,7 @@ test "a seat is its holder's while they type, and the crew's once they've been q
         for other, post in before.crew {
           is_overruled = match post {
             :dispatcher => state.shift.live_spans() != before.shift.live_spans()
+              or state.shift.supplies != before.shift.supplies
             :pilot(craft) => state.fleet[Int(craft)] != before.fleet[Int(craft)]
             :watcher | :worker(_) => continue
           }
@@ -144,6 +149,81 @@ test "a seat is its holder's while they type, and the crew's once they've been q
   }
 
   expect covered > 0 and replaced > 0
+}
+
+// A test's own account of a village's day.
+data Tally {
+  village: Place,
+  share: Int = 100,
+  dark: Int = 0,
+  rationed: Int = 0,
+  wanted: Int = 0,
+  short: Int = 0,
+}
+
+// Returns true if the village has just had enough.
+fn Tally.count_minute(edit self, today: Shift) -> Bool {
+  wanted = Int(model.demand_at(today.minute, Map())[Int(@village)])
+  is_lit = model.lit(today.live_spans().keys()).has(@village)
+  @wanted += wanted
+  @short += if is_lit { wanted - wanted * @share / 100 } else { wanted }
+  if not is_lit { @dark += 1 } else if @share < 100 { @rationed += 1 }
+  has_had_enough = @share < 100 and @rationed == 60
+  if has_had_enough { @share = 100 }
+  has_had_enough
+}
+
+fn report_of(tallies: [Tally], day_number: Int) -> Text {
+  wanted = tallies.sum(tally => tally.wanted)
+  met = 1000 - (1000 * tallies.sum(tally => tally.short)).ceil_div(wanted)
+  short = tallies.filter(tally => tally.short > 0).sorted_by(tally => -(tally.short / 60))
+  var text = "Day {day_number}: {met / 10}.{met % 10}% of the demand met."
+  for tally in short {
+    text += "\n{tally.village.title}: dark {tally.dark} min, rationed {tally.rationed} min, "
+    text += "{tally.short / 60} kWh short."
+  }
+
+  if short.is_empty() { "{text}\nNo village has gone short." } else { text }
+}
+
+test "patience and the report match a tally, whatever is switched and rationed" {
+  seed = each(0..4)
+  var rng = random.new(seed), state = crew_of(1, seed)
+  for day_number in 1..=2 {
+    var tallies =
+      Place.all.filter(place => not place.is_generator).map(village => Tally { village })
+    var news = News()
+    state.obey(edit news, "ann", :start)
+    for _ in 0..day.last_minute {
+      span = pick(edit rng, Span.all)
+      switch = pick(edit rng, [Order.switch_on(span), :switch_on(span), :switch_off(span)])
+      state.obey(edit news, "ann", switch) catch _ {}
+
+      edit chosen = tallies[rng.below(tallies.size)]
+      share = pick(edit rng, [50, 50 + rng.below(50), 99, 100])
+      var is_obeyed = true
+      state.obey(edit news, "ann", :ration(chosen.village, share)) catch _ { is_obeyed = false }
+      expect is_obeyed == (share != chosen.share and chosen.rationed < 60)
+      if is_obeyed { chosen.share = share }
+
+      var expected = News()
+      for edit tally in tallies {
+        if tally.count_minute(state.shift) {
+          expected.push("{tally.village.title} has had enough, and is back on full power.")
+        }
+      }
+
+      news.clear()
+      state.pass_minute(edit news)
+      expect news.filter(line => line.contains("had enough")) == expected
+      expect board.show(state, :report) == report_of(tallies, day_number)
+      expect_rules(state)
+    }
+
+    state.pass_minute(edit news)
+    expect not state.is_running and board.show(state, :report) == report_of(tallies, day_number)
+    expect tallies.any(tally => tally.rationed == 60 and tally.dark > 0)
+  }
 }
 
 // Whether a helicopter is at the span, or on its way there.
