@@ -27,11 +27,11 @@ The game is for people who trust each other. There's no limit on typing for each
 
 ## Playing
 
-- The **dispatcher** tries a switch with `whatif`, and then switches spans `off` and `on`.
+- The **dispatcher** tries a switch with `whatif`, and then switches spans `off` and `on`. They can also `ration` a village.
 - A **pilot** can `fly` one of three helicopters, and `hoist` workers. Hovering doubles the pace of work, but burns fuel, and only the Port has more.
 - A **worker** is winched onto a dead span to `mend` it and `wash` its salt off, and has to `detach` before it can come back on. The winch stops in winds over 30 knots, so a storm can strand a worker, with the span locked out.
 
-Everyone has `board`, `spans`, `forecast`, `crew`, `say` and `help`. Meet 95% of the day's demand to win, and the next day is harder. Empty seats are covered, so you can learn alone. Type these in turn, and wait for the radio after `fly` and `mend`:
+Everyone has `board`, `spans`, `forecast`, `crew`, `report`, `say` and `help`. Meet 95% of the day's demand to win, and the next day is harder. Empty seats are covered, so you can learn alone. Type these in turn, and wait for the radio after `fly` and `mend`:
 
     role worker
     start
@@ -42,7 +42,17 @@ Everyone has `board`, `spans`, `forecast`, `crew`, `say` and `help`. Meet 95% of
     detach
     on KP
 
-A dispatcher or a pilot who types nothing for 30 island minutes is **away**. That's one real minute at the usual pace, and only a running day counts. The radio says so, and the board and `crew` show "(away)". The seat is then covered like an empty one: any pilot or worker may switch, and a helicopter's own workers may `fly` and `hoist`. Another player may also take the seat with `role`, which makes its holder a watcher. Any line, even a blank one, keeps you from being away, or brings you back. What the others did meanwhile stands, and a helicopter doesn't fly home by itself while its pilot is away.
+A dispatcher or a pilot who types nothing for 30 island minutes is **away**. That's one real minute at the usual pace, and only a running day counts. The radio says so, and the board and `crew` show "(away)". The seat is then covered like an empty one: any pilot or worker may switch and ration, and a helicopter's own workers may `fly` and `hoist`. Another player may also take the seat with `role`, which makes its holder a watcher. Any line, even a blank one, keeps you from being away, or brings you back. What the others did meanwhile stands, and a helicopter doesn't fly home by itself while its pilot is away.
+
+### Rations and the report
+
+To spare a span without blacking a village out, type `ration kelpie 60`, or `ration k 60%`. Whoever may switch may ration. A share is a whole number from 50 to 100, and 100 lifts the ration. The village keeps its light, and uses that share of what it wants, rounded down to a kW. The rest counts as demand not met. A ration outlasts a blackout, and its giver's leaving or being away.
+
+A village puts up with 60 rationed minutes a day in all, counting those that it begins rationed and lit. Then it goes back on full power, and can't be rationed again that day. Each new day has no rations, and full patience. The map draws a lit, rationed village as `~Kelpie~`, and the board lists each ration with its minutes left.
+
+`whatif` takes shares too, with or without spans, as in `whatif KP kelpie=50 lantern=75`. Other rations stand. Its 19:00 line, and the peak column of `spans`, count a ration only if its minutes left exceed the minutes until 19:00. From 19:00 on, that column counts every ration.
+
+`report` gives the day's score, and then each village that has gone short, worst first, with its dark minutes, its rationed minutes and the kWh that it missed. From the end of a day until the next is started, it shows the day that ended.
 
 ## What's proved, and what's tested
 
@@ -50,14 +60,16 @@ Proved of the game's rules, for every call that returns:
 
 - **Lockout.** No span is ever on with a worker attached, and no order switches on a span that had one. Whoever locks a span out is a worker who's still in the game, and is on no other span. A worker who's given a job is locking a span out.
 - **The winch.** It works at a span where a helicopter is hovering, in a wind there of at most 30 kt. Nobody gets onto a span otherwise. Where it works, a detach takes that worker off, and a hoist takes everyone off the span below that helicopter. Until the day ends, nothing else takes a worker off a span, except their leaving the game.
-- **Balance.** At every village, the power arriving equals the power leaving and what it uses in that minute, to the kW. The generators together put out just what the villages use.
+- **Balance.** At every village, the power arriving equals the power leaving and what it uses in that minute, to the kW. With light, that's its share of what it wants, rounded down. The generators together put out just what the villages use.
 - **Light.** A village has light exactly when the spans that are on at that moment connect it to a generator, and the list of dark villages has just the others. A span that's off carries nothing.
-- **Seats.** There's at most one dispatcher, and one pilot to a helicopter, and unless they're away, nobody else can put them out of the seat, and nobody else's order switches a span or moves that helicopter. A watcher, a dispatcher or a pilot can take any seat that's empty or whose holder is away. That holder is then a watcher.
+- **Seats.** There's at most one dispatcher, and one pilot to a helicopter, and unless they're away, nobody else can put them out of the seat, and nobody else's order switches a span, rations a village or moves that helicopter. A watcher, a dispatcher or a pilot can take any seat that's empty or whose holder is away. That holder is then a watcher.
 - **Being away.** A dispatcher or a pilot is away exactly when their count of quiet minutes has reached 30, and nobody else ever is. Each minute of a running day adds one to everyone's count, and no other time does. Joining, and any line that reaches the room, set that player's count to 0. Nothing else changes it, not even a new day. Coming back changes nothing else in the game.
-- **The clock, joining and leaving.** Joining and leaving touch no switch and no helicopter, and neither start nor end a day. During a day, the clock switches no span on, and a helicopter with a pilot, even one who's away, keeps its course unless it runs dry. When the day ends, the grid is replaced, with nobody on a span and every helicopter at the Port.
+- **The clock, joining and leaving.** Joining and leaving touch no switch, ration or helicopter, and neither start nor end a day. During a day, the clock switches no span on, and a helicopter with a pilot, even one who's away, keeps its course unless it runs dry. When the day ends, the grid is replaced, with nobody on a span and every helicopter at the Port.
 - **Orders.** Once the day has started, the dispatcher can switch off any span that's on, and switch on any that's off, clear and not snapped. So can any pilot or worker, exactly when there's no dispatcher or the dispatcher is away. That moves the one switch, and no other order moves any. A pilot with fuel can always set off for somewhere else, and so can a helicopter's workers, exactly when it has no pilot or the pilot is away. An order that's refused changes nothing.
+- **Rations.** No village is rationed below half, or for more than 60 lit minutes in a day. Each minute that it begins rationed and lit counts, no other does, and the 60th ends the ration. A ration is obeyed exactly when its giver may switch, the share is a new one and the village has patience left. It sets that one share, and never changes who has light. Until the day ends, nothing else changes a share, and nothing gives patience back. The next day has no rations, and full patience.
 - **Fuel.** A helicopter is never in the air with an empty tank, and every minute in the air costs fuel.
-- **Winning.** Each minute of a day counts all the demand as wanted, and that of the villages with no path as lost. The level rises, as far as 5, exactly when a day ends with at most 5% lost.
+- **Winning.** Each minute of a day counts all the demand as wanted, and as lost, all that the villages with no path wanted and what rations kept from the others. The level rises, as far as 5, exactly when a day ends with at most 5% lost.
+- **Going short.** Each minute adds to a village's account just what it wanted and didn't get, and a dark minute if it had no path. The accounts always add up to what the score has lost. A day's accounts are kept as it ended, until the next is started. Printing them in `report` is only tested.
 - **Staying connected.** The room never hangs up on a player because of the clock, or of what somebody else says or does. The network's own time limits are outside this proof.
 
 But for that last rule, and that every line counts, the proofs stop at `Game` and `Shift`. They don't cover how a typed line reaches the room or becomes an order, or any text that comes back. They take the map, the demand curve, the length of a day and the wind at each span as given, and don't say that a call never panics. The winch's rules are proved of the three functions that work it. That a job, a detach or a hoist calls just the right one is only tested.
@@ -65,8 +77,8 @@ But for that last rule, and that every line counts, the proofs stop at `Game` an
 Only tested:
 
 - That load divides by resistance, to within 3 kW. It's checked for all 262,144 ways to set the switches at the evening peak, and against a slow model at other demands.
-- That the board, `spans`, `forecast` and `whatif` tell the truth. Their lights and numbers are compared with that model, and with figures worked out by hand.
-- The radio's words, including the score that it reads out, WIN or LOSE, the fuel warning, and who's away or back. So is "(away)" on the board and in `crew`.
+- That the board, `spans`, `forecast`, `whatif` and `report` tell the truth, including which rations count at 19:00. Their lights and numbers are compared with that model, and with figures worked out by hand.
+- The radio's words, including the score that it reads out, WIN or LOSE, the fuel warning, which village has had enough, and who's away or back. So is "(away)" on the board and in `crew`.
 - That a command is read as the right order and given in the right player's name, and that fair orders are accepted for starting, the winch (a stand-in's `hoist` too) and the changes of role that "Seats" leaves out, such as a worker's.
 - That nobody else may `hoist` for a helicopter's pilot who isn't away.
 - Heat, wear, wind, debris, flight times, the demand curve, and that the game can be won: the first day by one careful player, and all five levels by three. That's shown for chosen seeds, and not for every day.
@@ -76,4 +88,4 @@ Checked at run time: that a player who joins has a new name, that one who's winc
 
 ## Where things are
 
-In src/, `island` is the map, and `routes`, `resistance` and `power` work out the flows. `line` is one span with its lockout, `day` and `shift` are a day on the grid, and `helicopter`, `game`, `workers` and `away` are the crew. `board` and `chart` draw the views. `command`, `room`, `talk` and `main` are the server. Tests are beside their modules, with the slow model in `model.tests` and whole days in `play.tests`. The scripts in test/ try every grid, and fill the built server with players.
+In src/, `island` is the map, and `routes`, `resistance` and `power` work out the flows. `line` is one span with its lockout, `supply` is one village's ration and account, `day` and `shift` are a day on the grid, and `helicopter`, `game`, `workers` and `away` are the crew. `board` and `chart` draw the views. `command`, `room`, `talk` and `main` are the server. Tests are beside their modules, with the slow model in `model.tests` and whole days in `play.tests`. The scripts in test/ try every grid, and fill the built server with players.

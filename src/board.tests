@@ -65,6 +65,9 @@ test "every view fits a plain terminal" {
 
 expect show(game_without([]), :help).contains("nothing for 30 minutes of a running day is away")
 
+expect show(game_without([]), :help)
+  .contains(each("ration VILLAGE PERCENT", "whatif VILLAGE=PERCENT", " report ", "60 lit minutes"))
+
 test "whatif foretells what a switch then does" {
   span = each(Span.all)
   foretold = show(game_without([]), :what_if([span, span], Map())).lines().map(row => "{row}")
