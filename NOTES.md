@@ -1,5 +1,9 @@
 # Notes
 
+## Open question
+
+- What should `ration all` do about a village that has had enough? It was asked to give the island's villages the share, but rule 10 forbids that for such a village. For now it leaves that village on full power and rations the rest, since refusing the whole order would make it useless in a storm. `whatif all=` does the same. Both still say "the island", and neither names who's left out.
+
 ## Rules that must always hold
 
 1. A span is never switched on while a worker is attached to it, whoever is covering, and nobody attaches to a span that's on.
@@ -28,10 +32,12 @@
 - A minute is played with the switches and shares that stand when the clock moves on from it. So a ration that's given at 14:00 counts for that minute, and one that's given and lifted within a minute costs nothing and saves no heat.
 - A village that's dark loses all that it wanted, whatever its share. That minute counts as dark and not as rationed, and uses no patience.
 - A share is plain digits, with at most one `%` straight after them. A bad name or share is answered before any refusal, as a bad span is.
+- A `ration all` that would change no share is refused. "The island is already at" that share only if all twelve villages are. Otherwise the answer is "No: the island has had enough for today." if all twelve have, or else it names the first in the alphabet that has.
 - Villages that have had enough in the same minute are announced alphabetically, before that minute's other news.
 - `whatif` accepts the share that a village already has, even 100 for one that has had enough. It answers the first bad word, even if that village is named again. If several of the villages have had enough, it names the first in the alphabet.
+- `whatif all=` accepts the share that the island already has. It's refused only for a share under 100 once all twelve villages have had enough.
 - Looking ahead to 19:00 goes by a ration's minutes left, even if its village is dark and isn't using them up.
-- The board's list of rations is one line, however long, as its list of dark villages is.
+- The board's list of rations has as many whole entries on each line as fit in 80 columns, counting the comma or full stop, and its later lines are indented by two spaces. Its list of dark villages is one line, however long.
 - The report lists a village that's short by less than a kWh, as "0 kWh short".
 - Both generators can supply any load. Only the spans limit what gets through.
 - Wear takes up to half of a span's limit, and doesn't change its resistance. Salt, wind over 25 kt and flying debris add wear.
