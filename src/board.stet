@@ -20,6 +20,7 @@ pub type View =
   | what_if(List<Span>, Map<Village, Share>)
 
 pub const no_name = "nobody"  // It's shown for an empty post, so no player may have it.
+const max_columns = 80
 const help_text: [u8] = embed "help.txt"
 
 pub fn show(state: Game, view: View) -> Text {
@@ -52,9 +53,25 @@ fn overview(state: Game) -> Text {
     chart.legend,
     if dark.is_empty() { "Every village has light." } else { "DARK: {titles(dark)}." },
   ]
-  if not rations.is_empty() { rows.push("Rationed: {rations.join(", ")}.") }
+  if not rations.is_empty() { rows += wrapped_list("Rationed:", rations) }
   rows.push("Most worn: {worst.map(each => "{each.span.code()} {each.wear}%").join(", ")}.")
   rows.join("\n")
+}
+
+// Puts as many whole entries on each row as fit, and indents the rows after the first.
+fn wrapped_list(label: Str, entries: [Text]) -> List<Text> {
+  var rows = List<Text>(), row: Text = label
+  for at, entry in entries {
+    piece = entry + if at == entries.size - 1 { "." } else { "," }
+    if row.size + 1 + piece.size <= max_columns {
+      row += " {piece}"
+    } else {
+      rows.push(row)
+      row = "  {piece}"
+    }
+  }
+
+  rows + [row]
 }
 
 fn roster(state: Game) -> Text {

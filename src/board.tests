@@ -371,3 +371,26 @@ test "the report goes by the figure shown and then by name, and lists less than 
     "Aldwick: dark 0 min, rationed 2 min, 0 kWh short.",
   ]
 }
+
+test "a row of a list may fill 80 columns, counting its comma or full stop" {
+  fits = "x".repeat(70)
+  expect wrapped_list("List:", ["a", fits]) == ["List: a, {fits}."]
+  expect wrapped_list("List:", ["a", fits, "b"]) == ["List: a, {fits},", "  b."]
+  expect wrapped_list("List:", ["ab", fits]) == ["List: ab,", "  {fits}."]
+  expect wrapped_list("List:", ["ab", fits, "cdefg"]) == ["List: ab,", "  {fits}, cdefg."]
+  expect wrapped_list("List:", ["ab", fits, "cdefgh"]) == ["List: ab,", "  {fits},", "  cdefgh."]
+}
+
+test "the board wraps its list of rations" {
+  rations = [
+    Ration { village: :lantern, share: 75 },
+    Ration { village: :kelpie, share: 50 },
+    Ration { village: :eskby, share: 99 },
+  ]
+  expect show(rationed(game_without([]), rations), :board).contains("""
+    Every village has light.
+    Rationed: Eskby 99% (60 min left), Kelpie 50% (60 min left),
+      Lantern 75% (60 min left).
+    Most worn:
+    """)
+}
