@@ -68,6 +68,7 @@ fn parse_order(words: [Str]) -> Order {
     ["start"] => :start
     ["on", span] => :switch_on(parse_span(span))
     ["off", span] => :switch_off(parse_span(span))
+    ["ration", "all", share] => :ration_island(parse_share(share))
     ["ration", village, share] => :ration(parse_village(village), parse_share(share))
     ["fly", destination] => :fly(parse_destination(destination))
     ["hoist"] => :hoist

@@ -17,6 +17,7 @@ expect parse([0xff]) fails Misheard { .. }
 
 expect parse("RATION L 50%") == :order(:ration(:lantern, 50))
 expect parse("ration hi 100") == :order(:ration(:highcairn, 100))
+expect parse("ration {each("a", "al", "ald")} 60") == :order(:ration(:aldwick, 60))
 
 expect parse(
   "ration {each("port", "t", "zz", "kp", "kelpies")} {each("60", "10")}"
@@ -45,6 +46,7 @@ test parse {
   "on it"              => :order(:switch_on(:it))
   "off it"             => :order(:switch_off(:it))
   "ration kelpie 60"   => :order(:ration(:kelpie, 60))
+  "ration all 80"      => :order(:ration_island(80))
   "fly port"           => :order(:fly(:place(:port)))
   "hoist"              => :order(:hoist)
   "attach"             => :order(:work(:waiting))

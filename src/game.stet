@@ -20,6 +20,7 @@ pub type Order =
   | switch_on(Span)
   | switch_off(Span)
   | ration(Village, Share)
+  | ration_island(Share)
   | fly(Destination)
   | hoist
   | work(Job)
@@ -284,6 +285,7 @@ pub fn Game.obey(edit self, edit news: News, name: Str, order: Order) {
       news.push("{name} switches {span.code()} OFF.")
     }
     :ration(village, share) => @ration(edit news, name, village, share)
+    :ration_island(share) => @ration_island(edit news, name, share)
     :fly(destination) => @fly(edit news, @craft_flown_by(name), destination)
     :hoist => @hoist(edit news, @craft_flown_by(name))
     :work(job) => @begin_job(edit news, name, job)
@@ -356,6 +358,18 @@ fn Game.ration(edit self, edit news: News, name: Str, village: Village, share: S
       "{name} puts {village.title} back on full power."
     } else {
       "{name} rations {village.title} to {share}%."
+    }
+  )
+}
+
+fn Game.ration_island(edit self, edit news: News, name: Str, share: Share) {
+  @check_may_switch(name)
+  @shift.ration_island(share)
+  news.push(
+    if share == full_share {
+      "{name} puts the island back on full power."
+    } else {
+      "{name} rations the island to {share}%."
     }
   )
 }

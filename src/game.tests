@@ -465,3 +465,39 @@ test "each new day has no rations, and full patience" {
   _ = game.pass(1)
   expect game.shift.supplies.all(each => each.share == 100 and each.minutes_left() == 60)
 }
+
+fn Game.village_shares(self) -> List<Int> {
+  @shift.supplies.filter(each => not each.place.is_generator).map(each => Int(each.share))
+}
+
+test "whoever may switch may ration the island" {
+  var game = game_with([("di", :dispatcher), ("bo", each(Post.pilot(:osprey), :worker(:kestrel)))])
+  expect game.order("di", :ration_island(80)) fails :not_started
+  _ = game.order("di", :start)
+  _ = game.pass(29)
+  expect game.order("bo", :ration_island(each(80, 100))) fails :not_your_job("di")
+  _ = game.pass(1)
+  expect game.order("bo", :ration_island(80)) == ["bo rations the island to 80%."]
+}
+
+test "rationing the island leaves out the villages that have had enough" {
+  var game = started_with([("di", :dispatcher)])
+  _ = game.order("di", :ration(:kelpie, 50))
+  _ = game.order("di", :ration(:corrie, 50))
+  _ = game.pass(60)
+  expect game.order("di", :ration_island(80)) == ["di is back.", "di rations the island to 80%."]
+  expect game.village_shares() == [80, 80, 100, 80, 80, 80, 80, 80, 80, 80, 100, 80]
+  expect game.order("di", :ration_island(80)) fails :had_enough(:corrie)
+  expect game.order("di", :ration_island(100)) == ["di puts the island back on full power."]
+  expect game.village_shares() == List.filled(12, 100)
+}
+
+test "the island can't be rationed once every village has had enough" {
+  var game = started_with([("di", :dispatcher)])
+  _ = game.order("di", :ration_island(80))
+  _ = game.pass(59)
+  _ = game.order("di", :ration_island(70))
+  expect game.pass(1).count(line => line.contains("has had enough")) == 12
+  expect game.order("di", :ration_island(70)) fails :island_had_enough
+  expect game.order("di", :ration_island(100)) fails :island_already_at(100)
+}

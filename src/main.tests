@@ -2,6 +2,7 @@
 import net
 import tasks
 import server/scenarios { checkpoint, close, send_sigterm, wait, write_bytes }
+import ./island { Place }
 
 fn with_server(scenario: fn()) {
   scenarios.run(main, settings: ["--listen", "127.0.0.1:8090", "--seed", "1"], scenario)
@@ -751,5 +752,117 @@ test "the report shows the day that ended, even to a newcomer, until the next is
     expect send("ann", "start\nreport\n")
       .ends_with("\nDay 2: 100.0% of the demand met.\nNo village has gone short.\n")
     expect send("ann", "ration aldwick 50\nboard\n").contains("Aldwick 50% (60 min left).")
+  })
+}
+
+// What these spans carry together, by the kW column of ann's `spans`.
+fn load_kw(codes: [Str]) -> Int {
+  send("ann", "spans\n")
+    .lines()
+    .filter(row => codes.has(row[..2]))
+    .sum(row => row.words().list()[5].to_int() else panic("that's no number"))
+}
+
+test "one order rations the whole island, and another lifts it" with scenarios {
+  with_server(() => {
+    start_with_ann_at_the_desk()
+    expect send("ann", "ration all 80%\n") == "[14:00] ann rations the island to 80%.\n"
+    expect load_kw(["KP"]) == 268 and load_kw(["BT", "FT", "GP", "IT", "KP"]) == 1702
+    board = send("ann", "board\n")
+    expect Place.all.count(place => board.contains("~{place.title}~")) == 12
+    expect board.contains("""
+      Every village has light.
+      Rationed: Aldwick 80% (60 min left), Brindle 80% (60 min left),
+        Corrie 80% (60 min left), Dunlin 80% (60 min left), Eskby 80% (60 min left),
+        Fellside 80% (60 min left), Gannet 80% (60 min left),
+        Highcairn 80% (60 min left), Ironwell 80% (60 min left),
+        Juniper 80% (60 min left), Kelpie 80% (60 min left),
+        Lantern 80% (60 min left).
+      Most worn:
+      """)
+    expect send("ann", "ration ALL 80\n") == "No: the island is already at 80%.\n"
+
+    wait_until("14:10")
+    expect send("ann", "ration all 100\n") == "[14:10] ann puts the island back on full power.\n"
+    expect send("ann", "ration all 100\n") == "No: the island is already at 100%.\n"
+
+    wait_until("14:20")
+    report = report_for("ann")
+    rows = report.lines()
+    expect rows.size == 13 and rows[0] == "Day 1: 89.8% of the demand met."
+    expect rows[1] == "Ironwell: dark 0 min, rationed 10 min, 9 kWh short."
+    expect rows[12] == "Corrie: dark 0 min, rationed 10 min, 3 kWh short."
+  })
+}
+
+test "the island's share replaces each village's, which can then be changed by itself"
+    with scenarios {
+  with_server(() => {
+    start_with_ann_at_the_desk()
+    _ = send("ann", "ration kelpie 50\nration lantern 80\n")
+    expect reply_to("ann", "ration all 80") == "[14:00] ann rations the island to 80%."
+    expect send("ann", "board\n").count(" 80% (60 min left)") == 12
+
+    board = send("ann", "ration al 60\nration kelpie 100\nboard\n")
+    expect board.contains("Aldwick 60% (60 min left)") and board.contains("*Kelpie*")
+    expect board.count(" 80% (60 min left)") == 10
+    expect reply_to("ann", "ration all 100") == "[14:00] ann puts the island back on full power."
+    expect not send("ann", "board\n").contains("Rationed:")
+  })
+}
+
+test "a dark village is rationed with the island, and stays dark" with scenarios {
+  with_server(() => {
+    start_with_ann_at_the_desk()
+    board = send("ann", "off KL\noff KP\nration all 70\nboard\n")
+    expect board.contains("(kelpie)") and board.contains("\nDARK: Kelpie.\n")
+    expect board.count(" 70% (60 min left)") == 12
+    wait_until("14:10")
+    expect report_for("ann").lines()[..2]
+      == ["Day 1: 63.8% of the demand met.", "Kelpie: dark 10 min, rationed 0 min, 30 kWh short."]
+    _ = send("ann", "on KP\n")
+    expect load_kw(["KP"]) == 126
+  })
+}
+
+test "rationing the island saves the grid when a span snaps in the storm" with scenarios {
+  with_server(() => {
+    start_with_ann_at_the_desk()
+    wait(500s)
+    wait_until("18:18")
+    expect receive("ann").contains("[18:18] IT has SNAPPED.\n")
+    expect send("ann", "ration all 60\n").lines() == [
+      "[18:18] ann is back.",
+      "[18:18] ann rations the island to 60%.",
+      "[18:18] FJ is cooling.",
+      "[18:18] GP is cooling.",
+      "[18:18] KL is cooling.",
+      "[18:18] KP is cooling.",
+    ]
+    wait_until("18:59")
+    heard = receive("ann")
+    expect not heard.contains("TRIPPED") and not heard.contains("SNAPPED")
+  })
+}
+
+test "rationing the island needs a share from 50 to 100, and someone who may switch"
+    with scenarios {
+  with_server(() => {
+    start_with_ann_at_the_desk()
+    expect send("ann", "ration all 49\n") == "A ration is 50 to 100 percent.\n"
+    expect send("ann", "ration all\n") == "Say again? Type help for the commands.\n"
+    sign_on(["bo"])
+    expect reply_to("bo", "ration all 80") == "No: you're only watching, so take a role first."
+    expect reply_to("bo", "role worker\nration all 80") == "No: that's ann's job, so ask them."
+  })
+}
+
+test "only one of the players who ration the island at once is obeyed" with scenarios {
+  with_server(() => {
+    start_with_ann_as("pilot")
+    replies =
+      simulate(only: [], () => tasks.map(["ann", "bo"], name => send(name, "ration all 60\n")))
+    expect replies.count(reply => reply.contains("No: the island is already at 60%.")) == 1
+    expect receive("val").count("rations the island to 60%.") == 1
   })
 }

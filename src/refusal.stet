@@ -14,6 +14,8 @@ pub type Refusal =
   | span_is_live
   | already_at(village: Place, share: Int)
   | had_enough(village: Place)
+  | island_already_at(share: Int)
+  | island_had_enough
   | not_aircrew
   | no_fuel(minutes: Int)
   | already_there
@@ -43,6 +45,8 @@ pub fn Refusal.reason(self) -> Text {
     :span_is_live => "that span is live, so have it switched off first"
     :already_at(village, share) => "{village.title} is already at {share}%"
     :had_enough(village) => "{village.title} has had enough for today"
+    :island_already_at(share) => "the island is already at {share}%"
+    :island_had_enough => "the island has had enough for today"
     :not_aircrew => "you have no helicopter"
     :no_fuel(minutes) => "the tank is dry, and the fuel truck is {minutes} min away"
     :already_there => "you're already there"

@@ -4,6 +4,7 @@ import ./day { Forecast, Level, Minute, Wind }
 import ./island { Place, Span, Village }
 import ./line { Fault, Line }
 import ./power { Power, net_arriving }
+import ./refusal { Refusal }
 import ./resistance { Demand }
 import ./routes { is_route }
 import ./supply { Share, Supply }
@@ -56,6 +57,17 @@ pub fn Shift.supply(self, place: Place) -> Supply { @supplies[Int(place)] }
 
 pub fn Shift.ration(edit self, village: Village, share: Share) {
   @supplies[Int(village)].ration(share)
+}
+
+// Gives the share to every village that has patience left. It fails if that would change nothing.
+pub fn Shift.ration_island(edit self, share: Share) {
+  villages = @supplies.filter(each => not each.place.is_generator)
+  differing = villages.filter(each => each.share != share)
+  if differing.is_empty() { fail Refusal.island_already_at(share) }
+  if villages.all(each => each.has_had_enough()) { fail Refusal.island_had_enough }
+  if differing.all(each => each.has_had_enough()) { fail Refusal.had_enough(differing[0].place) }
+
+  for edit each in @supplies { each.ration_with_island(share) }
 }
 
 pub fn Shift.wind(self) -> Wind { @forecast.wind(@minute) }

@@ -36,10 +36,17 @@ pub fn Supply.is_rationed(self) -> Bool { @share < full_share }
 
 pub fn Supply.minutes_left(self) -> Int { patience_minutes - @rationed_minutes }
 
+pub fn Supply.has_had_enough(self) -> Bool { @minutes_left() == 0 }
+
 pub fn Supply.ration(edit self, share: Share) {
   if share == @share { fail Refusal.already_at(@place, share) }
-  if @minutes_left() == 0 { fail Refusal.had_enough(@place) }
+  if @has_had_enough() { fail Refusal.had_enough(@place) }
   @share = share
+}
+
+// An order for the whole island passes over the generators, and a village that has had enough.
+pub fn Supply.ration_with_island(edit self, share: Share) {
+  if not @place.is_generator and not @has_had_enough() { @share = share }
 }
 
 // What the village uses, if it has light.
