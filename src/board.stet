@@ -17,7 +17,7 @@ pub type View =
   | spans
   | forecast
   | report
-  | what_if(List<Span>, Map<Village, Share>)
+  | what_if(spans: List<Span>, island_share: Share?, shares: Map<Village, Share>)
 
 pub const no_name = "nobody"  // It's shown for an empty post, so no player may have it.
 const max_columns = 80
@@ -34,7 +34,7 @@ pub fn show(state: Game, view: View) -> Text {
       some(yesterday) => report(yesterday, state.day_number - 1)
       none => report(state.shift, state.day_number)
     }
-    :what_if(spans, shares) => what_if(state.shift, spans, shares)
+    :what_if(spans, island_share, shares) => what_if(state.shift, spans, island_share, shares)
   }
 }
 
@@ -164,15 +164,21 @@ fn report_row(village: Supply) -> Text {
 
 fn short_kwh(village: Supply) -> Int { village.short_kw_minutes / 60 }
 
-// Tries the grid with each of these spans switched the other way, and these villages' shares.
-fn what_if(today: Shift, spans: [Span], shares: Map<Village, Share>) -> Text {
+// Tries the grid with each of these spans switched the other way, and these shares. A village's own
+// share comes after the island's, and so replaces it.
+fn what_if(today: Shift, spans: [Span], island_share: Share?, shares: Map<Village, Share>) -> Text {
   live = Set.of(Span.all.filter(span => today.line(span).is_on != spans.has(span)))
   var changes =
     Set.of(spans).map(span => "{span.code()} {if live.has(span) { "on" } else { "off" }}")
   var trial = copy today
+  if island_share is some(share) {
+    try_island_share(edit trial, share) catch refusal { return refusal.reply() }
+    changes.push("the island at {share}%")
+  }
+
   for village in shares.keys().sorted_by(each => each.title) {
     share = shares[village]
-    if share != today.supply(village).share {
+    if share != trial.supply(village).share {
       trial.ration(village, share) catch refusal { return refusal.reply() }
     }
 
@@ -182,6 +188,11 @@ fn what_if(today: Shift, spans: [Span], shares: Map<Village, Share>) -> Text {
   var text = "With {changes.join(", ")}, at the present wear:\n{outlook(trial, live, today.minute)}"
   if today.minute < day.peak_minute { text += "\n{outlook(trial, live, day.peak_minute)}" }
   text
+}
+
+// Unlike an order, this accepts the share that every village with patience left already has.
+fn try_island_share(edit trial: Shift, share: Share) {
+  trial.ration_island(share) catch :island_already_at(_) | :had_enough(_) {}
 }
 
 fn outlook(today: Shift, live: Set<Span>, minute: Minute) -> Text {

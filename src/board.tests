@@ -70,15 +70,15 @@ expect show(game_without([]), :help)
 
 test "whatif foretells what a switch then does" {
   span = each(Span.all)
-  foretold = show(game_without([]), :what_if([span, span], Map())).lines().map(row => "{row}")
+  foretold = show(game_without([]), :what_if([span, span], none, Map())).lines().map(row => "{row}")
   overloaded = game_without([span]).shift.alarms().overloaded
   expect foretold[0].starts_with("With {span.code()} off, at")
   expect foretold[1].contains("OVERLOADED") != overloaded.is_empty()
   expect overloaded.all(hot => foretold[1].contains("{hot.code()} "))
 }
 
-expect show(game_without([:kl]), :what_if([:kp], Map())).contains("DARK: Kelpie")
-expect not show(game_without([:kl, :kp]), :what_if([:kp], Map())).contains("DARK")
+expect show(game_without([:kl]), :what_if([:kp], none, Map())).contains("DARK: Kelpie")
+expect not show(game_without([:kl, :kp]), :what_if([:kp], none, Map())).contains("DARK")
 
 // At 15:30, with 47% demand. Each village has just one path, so the loads can be added up by hand.
 // For instance, BT feeds 141 + 197 + 112 kW now, and 300 + 420 + 240 kW at the peak.
@@ -232,7 +232,7 @@ test "the forecast comes true, hour by hour" (seed: u8) {
 
 test "whatif gives the percentages that are worked out by hand" {
   // KP takes Lantern over from IL, so at the peak it carries 920 kW, against a limit of 726.
-  expect show(branching_grid(), :what_if([:kl, :il], Map())) == """
+  expect show(branching_grid(), :what_if([:kl, :il], none, Map())) == """
     With KL on, IL off, at the present wear:
       15:30  no overload, busiest GH 72%
       19:00  OVERLOADED GH 152%, KP 127%, GP 115%
@@ -263,6 +263,11 @@ fn expect_outlook(row: Str, state: Game, live: [Span], minute: Minute, shares: M
   }
 }
 
+fn island_rations(island_share: Share?) -> List<Ration> {
+  share = island_share else return []
+  Place.all.filter_map(place => Village.of(place)).map(village => Ration { village, share })
+}
+
 test "whatif agrees with the model all day" (
   seed: u8,
   minute: Minute,
@@ -270,23 +275,26 @@ test "whatif agrees with the model all day" (
   first: Span,
   others: List<Span>,
   rations: List<Ration>,
+  island_share: Share?,
   planned: List<Ration>,
 ) {
   state = rationed(later(game_without(off, seed), minute), rations)
   tried = [first] + others
   live = Span.all.filter(span => live_in(state).has(span) != tried.has(span))
-  text = show(state, :what_if(tried, Map.of(planned, each => (each.village, each.share))))
+  text =
+    show(state, :what_if(tried, island_share, Map.of(planned, each => (each.village, each.share))))
   rows = text.lines()
   expect rows.size == if minute < 300 { 3 } else { 2 }
-  expect_outlook(rows[1], state, live, minute, shares_of(rations + planned))
+  in_force = rations + island_rations(island_share) + planned
+  expect_outlook(rows[1], state, live, minute, shares_of(in_force))
   if minute < 300 {
-    expect_outlook(rows[2], state, live, 300, peak_shares_of(rations + planned, minute))
+    expect_outlook(rows[2], state, live, 300, peak_shares_of(in_force, minute))
   }
 }
 
 test "whatif gives the very percentage that spans shows after the switch" {
   span = each(Span.all)
-  foretold = row_of(show(game_without([]), :what_if([span], Map())), "  14:00")
+  foretold = row_of(show(game_without([]), :what_if([span], none, Map())), "  14:00")
   [.., code, percent] = foretold else panic("it names a span")
   expect row_of(show(game_without([span]), :spans), code)[7] == percent
 }
@@ -393,4 +401,34 @@ test "the board wraps its list of rations" {
       Lantern 75% (60 min left).
     Most worn:
     """)
+}
+
+test "in whatif, a village can keep its present share while the island's changes" {
+  // KP carries just Kelpie's 180 kW.
+  var today = copy game_without([:kl]).shift
+  for span in Span.all.filter(span => span is not :kl | :kp) { today.line(span) = Line(span, 0, 0) }
+  expect what_if(today, [], 50, Map.of_pairs([(:kelpie, 100)])).lines()[..2] == [
+    "With the island at 50%, Kelpie at 100%, at the present wear:",
+    "  14:00  no overload, busiest KP 24%",
+  ]
+}
+
+test "whatif leaves a village that has had enough out of the island's share" {
+  var state = later(rationed(game_without([]), [Ration { village: :kelpie, share: 50 }]), 60)
+
+  // IL would carry Kelpie's full 180 kW and Lantern's 117.
+  foretold = show(state, :what_if([:kp], 50, Map()))
+  expect foretold.contains("busiest IL {percent_of(297, state.shift.line(:il))}%\n")
+  expect show(state, :what_if([], 50, Map.of_pairs([(:kelpie, 50)])))
+    == "No: Kelpie has had enough for today."
+
+  var news = News()
+  state.obey(edit news, "di", :ration_island(50))
+  expect show(state, :what_if([:kp], 50, Map())) == foretold
+}
+
+test "whatif tries only full power on an island that has had enough" {
+  state = later(rationed(game_without([]), island_rations(80)), 60)
+  expect show(state, :what_if([], 80, Map())) == "No: the island has had enough for today."
+  expect show(state, :what_if([], 100, Map())).starts_with("With the island at 100%, at the")
 }

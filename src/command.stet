@@ -44,9 +44,11 @@ pub fn parse(line: [u8]) -> Command {
 }
 
 fn parse_what_if(words: [Str]) -> View {
-  var spans = List<Span>(), shares = Map<Village, Share>()
+  var spans = List<Span>(), island_share: Share? = none, shares = Map<Village, Share>()
   for word in words {
-    if word.cut('=') is (name, some(share)) {
+    if word.strip_prefix("all=") is some(share) {
+      island_share = parse_share(share)
+    } else if word.cut('=') is (name, some(share)) {
       village = parse_village(name)
       shares[village] = parse_share(share)
     } else {
@@ -54,7 +56,7 @@ fn parse_what_if(words: [Str]) -> View {
     }
   }
 
-  :what_if(spans, shares)
+  :what_if(spans, island_share, shares)
 }
 
 fn parse_order(words: [Str]) -> Order {

@@ -850,6 +850,7 @@ test "rationing the island needs a share from 50 to 100, and someone who may swi
   with_server(() => {
     start_with_ann_at_the_desk()
     expect send("ann", "ration all 49\n") == "A ration is 50 to 100 percent.\n"
+    expect send("ann", "whatif all=101\n") == "A ration is 50 to 100 percent.\n"
     expect send("ann", "ration all\n") == "Say again? Type help for the commands.\n"
     sign_on(["bo"])
     expect reply_to("bo", "ration all 80") == "No: you're only watching, so take a role first."
@@ -864,5 +865,18 @@ test "only one of the players who ration the island at once is obeyed" with scen
       simulate(only: [], () => tasks.map(["ann", "bo"], name => send(name, "ration all 60\n")))
     expect replies.count(reply => reply.contains("No: the island is already at 60%.")) == 1
     expect receive("val").count("rations the island to 60%.") == 1
+  })
+}
+
+test "a watcher tries a share for the island, and a named village keeps its own" with scenarios {
+  with_server(() => {
+    sign_on(["ann"])
+    before = send("ann", "board\nspans\n")
+    expect send("ann", "whatif kelpie=50 all=90 KP all=80\n").lines() == [
+      "With KP off, the island at 80%, Kelpie at 50%, at the present wear:",
+      "  14:00  no overload, busiest IL 67%",
+      "  19:00  OVERLOADED IL 223%, IT 163%",
+    ]
+    expect send("ann", "board\nspans\n") == before
   })
 }

@@ -64,7 +64,8 @@ test "the rules hold whatever a crew does" {
     match rng.below(100) {
       _ if not state.crew.has(name) => state.join(edit news, name)
       0 => state.leave(edit news, name)
-      1 => _ = board.show(state, pick(edit rng, [board.View.board, :spans, :what_if([:kp], Map())]))
+      1 => _ =
+        board.show(state, pick(edit rng, [board.View.board, :spans, :what_if([:kp], none, Map())]))
       2..=20 => state.pass_minute(edit news)
       else => {
         before = copy state
