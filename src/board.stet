@@ -7,7 +7,7 @@ import ./helicopter { Craft }
 import ./island { Place, Span, Village }
 import ./line { Line }
 import ./power
-import ./shift { Shift, titles }
+import ./shift { News, Shift, titles }
 import ./supply { Share, Supply }
 
 pub type View =
@@ -167,7 +167,7 @@ fn short_kwh(village: Supply) -> Int { village.short_kw_minutes / 60 }
 // Tries the grid with each of these spans switched the other way, and these shares. A village's own
 // share comes after the island's, and so replaces it.
 fn what_if(today: Shift, spans: [Span], island_share: Share?, shares: Map<Village, Share>) -> Text {
-  live = Set.of(Span.all.filter(span => today.line(span).is_on != spans.has(span)))
+  live = live_after_switching(today, spans)
   var changes =
     Set.of(spans).map(span => "{span.code()} {if live.has(span) { "on" } else { "off" }}")
   var trial = copy today
@@ -190,6 +190,10 @@ fn what_if(today: Shift, spans: [Span], island_share: Share?, shares: Map<Villag
   text
 }
 
+fn live_after_switching(today: Shift, spans: [Span]) -> Set<Span> {
+  Set.of(Span.all.filter(span => today.line(span).is_on != spans.has(span)))
+}
+
 // Unlike an order, this accepts the share that every village with patience left already has.
 fn try_island_share(edit trial: Shift, share: Share) {
   trial.ration_island(share) catch :island_already_at(_) | :had_enough(_) {}
@@ -207,4 +211,19 @@ fn outlook(today: Shift, live: Set<Span>, minute: Minute) -> Text {
   verdict = if overloads == 0 { "no overload, busiest" } else { "OVERLOADED" }
   "  {day.clock(minute)}  {verdict} {busiest.join(", ")}"
     + if dark.is_empty() { "" } else { "; DARK: {titles(dark)}" }
+}
+
+// Where `ration all` is accepted, it gives just the loads that `whatif all=` worked out. This is
+// here for its claim, since a lemma can't give an order.
+pub fn foretells_island_ration(take state: Game, name: Str, share: Share) -> Bool {
+  claim result
+
+  var trial = copy state.shift, news = News()
+  live = live_after_switching(trial, [])
+  state.obey(edit news, name, :ration_island(share)) catch _ { return true }
+  try_island_share(edit trial, share) catch _ { return false }
+  prove state.shift.supplies == trial.supplies
+  prove identical(state.shift, trial)
+  prove identical(state.shift.live_spans(), live)
+  state.shift.power().flows == power.solve(live, trial.rationed_demand(trial.minute)).flows
 }

@@ -202,18 +202,24 @@ pub fn Game.obey(edit self, edit news: News, name: Str, order: Order) {
     succeeds == (may_switch(old self, name) and share != was.share and was.rationed_minutes < 60)
   }
 
-  claim if order is :ration(_, _) {
+  claim if order is :ration_island(share) {
+    succeeds == (may_switch(old self, name) and (old @shift).can_ration_island(share))
+  }
+
+  claim if order is :ration(_, _) | :ration_island(_) {
     every place: Place {
       @shift.is_connected(place) == (old @shift).is_connected(place)
     }
   }
 
-  // It sets that one share. No other order sets any, and none changes patience or the report.
+  // It sets that one share, or for the island, that of every village with patience left. No other
+  // order sets any, and none changes patience or the report.
   claim every at, now in @shift.supplies {
     was = (old @shift).supplies[at]
     now.has_counts_of(was)
       and now.share == match order {
         :ration(village, share) if succeeds and Int(village) == at => share
+        :ration_island(share) if succeeds and was.is_patient_village() => share
         else => was.share
       }
   }

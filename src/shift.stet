@@ -59,8 +59,14 @@ pub fn Shift.ration(edit self, village: Village, share: Share) {
   @supplies[Int(village)].ration(share)
 }
 
+pub spec fn Shift.can_ration_island(self, share: Share) -> Bool {
+  any each in @supplies { each.is_patient_village() and each.share != share }
+}
+
 // Gives the share to every village that has patience left. It fails if that would change nothing.
 pub fn Shift.ration_island(edit self, share: Share) {
+  claim succeeds == (old self).can_ration_island(share)
+
   villages = @supplies.filter(each => not each.place.is_generator)
   differing = villages.filter(each => each.share != share)
   if differing.is_empty() { fail Refusal.island_already_at(share) }

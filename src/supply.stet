@@ -32,6 +32,10 @@ pub spec fn Supply.has_counts_of(self, other: Supply) -> Bool {
     and @short_kw_minutes == other.short_kw_minutes
 }
 
+pub spec fn Supply.is_patient_village(self) -> Bool {
+  not @place.is_generator and @rationed_minutes < 60
+}
+
 pub fn Supply.is_rationed(self) -> Bool { @share < full_share }
 
 pub fn Supply.minutes_left(self) -> Int { patience_minutes - @rationed_minutes }
