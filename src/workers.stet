@@ -105,6 +105,7 @@ fn Game.hoist(edit self, edit news: News, craft: Craft) {
   names = @shift.line(span).workers.keys()
   if names.is_empty() { fail Refusal.nobody_below }
   for at, name in names {
+    // Only workers change posts here, so a hoist puts nobody in or out of a seat.
     invariant keeps_seats(old @crew, @crew)
     invariant every each: Span, worker: Text {
       @is_attached(worker, each)
