@@ -432,3 +432,17 @@ test "whatif tries only full power on an island that has had enough" {
   expect show(state, :what_if([], 80, Map())) == "No: the island has had enough for today."
   expect show(state, :what_if([], 100, Map())).starts_with("With the island at 100%, at the")
 }
+
+test "whatif gives the very percentage that spans shows once the island is rationed" (
+  minute: Minute,
+  off: List<Span>,
+  rations: List<Ration>,
+  share: Share,
+) {
+  var state = later(rationed(game_without(off), rations), minute), news = News()
+  foretold = show(state, :what_if([], share, Map()))
+  state.obey(edit news, "di", :ration_island(share)) catch _ { return }
+  (loads, _) = foretold.lines()[1].cut(';')
+  [.., code, percent] = loads.words().list() else panic("it names a span")
+  expect row_of(show(state, :spans), code)[7] == percent
+}

@@ -9,6 +9,7 @@ import ./line { Job, Line }
 import ./model
 import ./power
 import ./shift { News, Shift }
+import ./supply { Share }
 
 const names: List<Text> = ["ann", "bo", "cy", "di"]
 
@@ -26,6 +27,7 @@ fn random_order(edit rng: Rng) -> Order {
     :switch_on(span),
     :switch_off(span),
     :ration(pick(edit rng, [Place.kelpie, :lantern]), pick(edit rng, [50, 77, 100])),
+    :ration_island(pick(edit rng, [50, 77, 100])),
     :fly(:span(span)),
     :fly(:place(:port)),
     :hoist,
@@ -187,6 +189,18 @@ fn report_of(tallies: [Tally], day_number: Int) -> Text {
   if short.is_empty() { "{text}\nNo village has gone short." } else { text }
 }
 
+// Every village that has patience left takes the share, and it has to be new to one of them.
+fn ration_island(edit state: Game, edit tallies: List<Tally>, share: Share) {
+  before = copy tallies
+  for edit tally in tallies {
+    if tally.rationed < 60 { tally.share = share }
+  }
+
+  var news = News(), is_obeyed = true
+  state.obey(edit news, "ann", :ration_island(share)) catch _ { is_obeyed = false }
+  expect is_obeyed == (tallies != before)
+}
+
 test "patience and the report match a tally, whatever is switched and rationed" {
   seed = each(0..4)
   var rng = random.new(seed), state = crew_of(1, seed)
@@ -206,6 +220,7 @@ test "patience and the report match a tally, whatever is switched and rationed" 
       state.obey(edit news, "ann", :ration(chosen.village, share)) catch _ { is_obeyed = false }
       expect is_obeyed == (share != chosen.share and chosen.rationed < 60)
       if is_obeyed { chosen.share = share }
+      if rng.below(10) == 0 { ration_island(edit state, edit tallies, share) }
 
       var expected = News()
       for edit tally in tallies {
