@@ -27,7 +27,7 @@ The game is for people who trust each other. There's no limit on typing for each
 
 ## Playing
 
-- The **dispatcher** tries a switch with `whatif`, and then switches spans `off` and `on`. They can also `ration` a village.
+- The **dispatcher** tries a switch with `whatif`, and then switches spans `off` and `on`. They can also `ration` a village, or the whole island.
 - A **pilot** can `fly` one of three helicopters, and `hoist` workers. Hovering doubles the pace of work, but burns fuel, and only the Port has more.
 - A **worker** is winched onto a dead span to `mend` it and `wash` its salt off, and has to `detach` before it can come back on. The winch stops in winds over 30 knots, so a storm can strand a worker, with the span locked out.
 
@@ -50,7 +50,9 @@ To spare a span without blacking a village out, type `ration kelpie 60`, or `rat
 
 A village puts up with 60 rationed minutes a day in all, counting those that it begins rationed and lit. Then it goes back on full power, and can't be rationed again that day. Each new day has no rations, and full patience. The map draws a lit, rationed village as `~Kelpie~`, and the board lists each ration with its minutes left.
 
-`whatif` takes shares too, with or without spans, as in `whatif KP kelpie=50 lantern=75`. Other rations stand. Its 19:00 line, and the peak column of `spans`, count a ration only if its minutes left exceed the minutes until 19:00. From 19:00 on, that column counts every ration.
+When there's no time to pick villages, `ration all 80` gives them all that share at once, dark ones too, in place of any that they had. A village that has had enough stays on full power. They're then ordinary rations, which can each be changed or lifted, and `ration all 100` lifts them all. `a` and `al` still mean Aldwick.
+
+`whatif` takes shares too, with or without spans, as in `whatif KP kelpie=50 lantern=75`. Other rations stand. `all=80` tries what `ration all 80` would do, except that a village that's also named gets its own share. The 19:00 line of `whatif`, and the peak column of `spans`, count a ration only if its minutes left exceed the minutes until 19:00. From 19:00 on, that column counts every ration.
 
 `report` gives the day's score, and then each village that has gone short, worst first, with its dark minutes, its rationed minutes and the kWh that it missed. From the end of a day until the next is started, it shows the day that ended.
 
@@ -66,13 +68,14 @@ Proved of the game's rules, for every call that returns:
 - **Being away.** A dispatcher or a pilot is away exactly when their count of quiet minutes has reached 30, and nobody else ever is. Each minute of a running day adds one to everyone's count, and no other time does. Joining, and any line that reaches the room, set that player's count to 0. Nothing else changes it, not even a new day. Coming back changes nothing else in the game.
 - **The clock, joining and leaving.** Joining and leaving touch no switch, ration or helicopter, and neither start nor end a day. During a day, the clock switches no span on, and a helicopter with a pilot, even one who's away, keeps its course unless it runs dry. When the day ends, the grid is replaced, with nobody on a span and every helicopter at the Port.
 - **Orders.** Once the day has started, the dispatcher can switch off any span that's on, and switch on any that's off, clear and not snapped. So can any pilot or worker, exactly when there's no dispatcher or the dispatcher is away. That moves the one switch, and no other order moves any. A pilot with fuel can always set off for somewhere else, and so can a helicopter's workers, exactly when it has no pilot or the pilot is away. An order that's refused changes nothing.
-- **Rations.** No village is rationed below half, or for more than 60 lit minutes in a day. Each minute that it begins rationed and lit counts, no other does, and the 60th ends the ration. A ration is obeyed exactly when its giver may switch, the share is a new one and the village has patience left. It sets that one share, and never changes who has light. Until the day ends, nothing else changes a share, and nothing gives patience back. The next day has no rations, and full patience.
+- **Rations.** No village is rationed below half, or for more than 60 lit minutes in a day. Each minute that it begins rationed and lit counts, no other does, and the 60th ends the ration. A ration is obeyed exactly when its giver may switch, the share is a new one and the village has patience left, and it sets that one share. `ration all` is obeyed exactly when that holds for at least one village, and it sets the share of every village with patience left. Neither moves a switch, or changes who has light. Until the day ends, nothing else changes a share, and nothing gives patience back. The next day has no rations, and full patience.
+- **Trying it first.** Where `ration all` is obeyed, every span then carries just the load that the steps behind `whatif all=` work out for that share in that minute. That `whatif` puts those steps together and prints their answer is only tested.
 - **Fuel.** A helicopter is never in the air with an empty tank, and every minute in the air costs fuel.
 - **Winning.** Each minute of a day counts all the demand as wanted, and as lost, all that the villages with no path wanted and what rations kept from the others. The level rises, as far as 5, exactly when a day ends with at most 5% lost.
 - **Going short.** Each minute adds to a village's account just what it wanted and didn't get, and a dark minute if it had no path. The accounts always add up to what the score has lost. A day's accounts are kept as it ended, until the next is started. Printing them in `report` is only tested.
 - **Staying connected.** The room never hangs up on a player because of the clock, or of what somebody else says or does. The network's own time limits are outside this proof.
 
-But for that last rule, and that every line counts, the proofs stop at `Game` and `Shift`. They don't cover how a typed line reaches the room or becomes an order, or any text that comes back. They take the map, the demand curve, the length of a day and the wind at each span as given, and don't say that a call never panics. The winch's rules are proved of the three functions that work it. That a job, a detach or a hoist calls just the right one is only tested.
+But for that last rule, that every line counts, and the steps behind `whatif all=`, the proofs stop at `Game` and `Shift`. They don't cover how a typed line reaches the room or becomes an order, or any text that comes back. They take the map, the demand curve, the length of a day and the wind at each span as given, and don't say that a call never panics. The winch's rules are proved of the three functions that work it. That a job, a detach or a hoist calls just the right one is only tested.
 
 Only tested:
 

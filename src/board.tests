@@ -68,6 +68,8 @@ expect show(game_without([]), :help).contains("nothing for 30 minutes of a runni
 expect show(game_without([]), :help)
   .contains(each("ration VILLAGE PERCENT", "whatif VILLAGE=PERCENT", " report ", "60 lit minutes"))
 
+expect show(game_without([]), :help).contains(each("ration all PERCENT", "whatif all=PERCENT"))
+
 test "whatif foretells what a switch then does" {
   span = each(Span.all)
   foretold = show(game_without([]), :what_if([span, span], none, Map())).lines().map(row => "{row}")

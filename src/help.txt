@@ -4,6 +4,7 @@ A span is named by its ends' initials, so KP joins Kelpie and the Port.
 Anyone      board | spans | forecast     the map, each span's state, the wind
             whatif SPAN...               the loads, if those spans were switched
             whatif VILLAGE=PERCENT...    or with those shares; add spans or not
+            whatif all=PERCENT           or with one for every village not named
             report                       the score, and who has gone short
             crew                         who is where, and the fuel
             role dispatcher | watcher
@@ -12,6 +13,7 @@ Anyone      board | spans | forecast     the map, each span's state, the wind
             start | say TEXT | help | quit
 Dispatcher  off SPAN | on SPAN           its load moves to the other spans
             ration VILLAGE PERCENT       50 to 100, where 100 lifts the ration
+            ration all PERCENT           the same, for the whole island at once
 Pilot       fly SPAN                     hover there, which burns fuel fast
             fly PLACE                    land there; only the Port has fuel
             hoist                        winch everyone off the span below
@@ -26,6 +28,7 @@ Alone, be a worker.
 
 A rationed village keeps its light, and the rest of its demand counts as unmet.
 It puts up with 60 lit minutes of that a day, and then goes back on full power.
+Rationing the whole island leaves out any village that has had enough.
 For 19:00, whatif and spans count only the rations that will last past then.
 
 A dispatcher or pilot who types nothing for 30 minutes of a running day is away.
