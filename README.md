@@ -58,24 +58,29 @@ When there's no time to pick villages, `ration all 80` gives them all that share
 
 ## What's proved, and what's tested
 
-Proved of the game's rules, for every call that returns:
+These rules are proved, within the limits that follow the list:
 
-- **Lockout.** No span is ever on with a worker attached, and no order switches on a span that had one. Whoever locks a span out is a worker who's still in the game, and is on no other span. A worker who's given a job is locking a span out.
-- **The winch.** It works at a span where a helicopter is hovering, in a wind there of at most 30 kt. Nobody gets onto a span otherwise. Where it works, a detach takes that worker off, and a hoist takes everyone off the span below that helicopter. Until the day ends, nothing else takes a worker off a span, except their leaving the game.
+- **Lockout.** No span is ever on with a worker attached, and no order switches on a span that had one. Whoever locks a span out is a worker who's still in the game, and is on no other span. A worker who's told to `attach`, `mend` or `wash`, and isn't refused, is on a span.
+- **The winch.** Nobody gets onto a span unless a helicopter is hovering there, in a wind of at most 30 kt. In those conditions, and no others, `detach` takes a worker off, and `hoist` takes everyone off the span below that helicopter. Until the day ends, nothing else takes a worker off a span, except their leaving the game.
 - **Balance.** At every village, the power arriving equals the power leaving and what it uses in that minute, to the kW. With light, that's its share of what it wants, rounded down. The generators together put out just what the villages use.
 - **Light.** A village has light exactly when the spans that are on at that moment connect it to a generator, and the list of dark villages has just the others. A span that's off carries nothing.
-- **Seats.** There's at most one dispatcher, and one pilot to a helicopter, and unless they're away, nobody else can put them out of the seat, and nobody else's order switches a span, rations a village or moves that helicopter. A watcher, a dispatcher or a pilot can take any seat that's empty or whose holder is away. That holder is then a watcher.
-- **Being away.** A dispatcher or a pilot is away exactly when their count of quiet minutes has reached 30, and nobody else ever is. Each minute of a running day adds one to everyone's count, and no other time does. Joining, and any line that reaches the room, set that player's count to 0. Nothing else changes it, not even a new day. Coming back changes nothing else in the game.
+- **Seats.** There's at most one dispatcher, and one pilot to a helicopter. Unless they're away, nobody else can put them out of the seat, switch or ration in the dispatcher's place, or fly the pilot's helicopter. A watcher, a dispatcher or a pilot can take any seat that's empty or whose holder is away. That holder is then a watcher.
+- **Being away.** A dispatcher or a pilot is away exactly when their count of quiet minutes has reached 30, and nobody else ever is. Each minute of a running day adds one to everyone's count, and no other time does. Joining, and any line of theirs that the game receives, set that player's count to 0. Nothing else changes it, not even a new day. Coming back changes nothing else in the game.
 - **The clock, joining and leaving.** Joining and leaving touch no switch, ration or helicopter, and neither start nor end a day. During a day, the clock switches no span on, and a helicopter with a pilot, even one who's away, keeps its course unless it runs dry. When the day ends, the grid is replaced, with nobody on a span and every helicopter at the Port.
-- **Orders.** Once the day has started, the dispatcher can switch off any span that's on, and switch on any that's off, clear and not snapped. So can any pilot or worker, exactly when there's no dispatcher or the dispatcher is away. That moves the one switch, and no other order moves any. A pilot with fuel can always set off for somewhere else, and so can a helicopter's workers, exactly when it has no pilot or the pilot is away. An order that's refused changes nothing.
+- **Orders.** Once the day has started, the dispatcher can switch off any span that's on, and switch on any that's off, clear and not snapped. So can any pilot or worker, exactly when there's no dispatcher or the dispatcher is away. That moves the one switch, and no other order moves any. During the day, a pilot with fuel can always set off for somewhere else, and so can a helicopter's workers, exactly when it has no pilot or the pilot is away. An order that's refused changes nothing.
 - **Rations.** No village is rationed below half, or for more than 60 lit minutes in a day. Each minute that it begins rationed and lit counts, no other does, and the 60th ends the ration. A ration is obeyed exactly when its giver may switch, the share is a new one and the village has patience left, and it sets that one share. `ration all` is obeyed exactly when that holds for at least one village, and it sets the share of every village with patience left. Neither moves a switch, or changes who has light. Until the day ends, nothing else changes a share, and nothing gives patience back. The next day has no rations, and full patience.
-- **Trying it first.** Where `ration all` is obeyed, every span then carries just the load that the steps behind `whatif all=` work out for that share in that minute. That `whatif` puts those steps together and prints their answer is only tested.
+- **Trying it first.** When `ration all` is obeyed, each span carries just the load that `whatif all=` works out for that share in that minute. This is proved of a copy of `whatif`'s calculation, with no span or village named. That `whatif` itself matches the copy is only tested, and so is its 19:00 line.
 - **Fuel.** A helicopter is never in the air with an empty tank, and every minute in the air costs fuel.
-- **Winning.** Each minute of a day counts all the demand as wanted, and as lost, all that the villages with no path wanted and what rations kept from the others. The level rises, as far as 5, exactly when a day ends with at most 5% lost.
-- **Going short.** Each minute adds to a village's account just what it wanted and didn't get, and a dark minute if it had no path. The accounts always add up to what the score has lost. A day's accounts are kept as it ended, until the next is started. Printing them in `report` is only tested.
-- **Staying connected.** The room never hangs up on a player because of the clock, or of what somebody else says or does. The network's own time limits are outside this proof.
+- **Winning.** The score counts every minute's demand. What's lost is all that dark villages wanted, and what rations kept from the others. The level rises, as far as 5, exactly when a day ends with at most 5% lost.
+- **Going short.** Each minute adds to a village's account just what it wanted and didn't get, and a dark minute if it had no light. The accounts always add up to what the score has lost. A day's accounts are kept as it ended, until the next is started.
+- **Staying connected.** The game never decides to hang up on a player because of the clock, or of what somebody else says or does. The connection's time limits aren't covered: if a player's client stops reading for a minute, somebody else's flood can get them disconnected, which frees their seat and lifts their lockout.
 
-But for that last rule, that every line counts, and the steps behind `whatif all=`, the proofs stop at `Game` and `Shift`. They don't cover how a typed line reaches the room or becomes an order, or any text that comes back. They take the map, the demand curve, the length of a day and the wind at each span as given, and don't say that a call never panics. The winch's rules are proved of the three functions that work it. That a job, a detach or a hoist calls just the right one is only tested.
+The limits of those proofs:
+
+- They're about orders that the game has already understood, and the state that it keeps. They don't cover the network, how a typed line becomes an order, or any text that comes back, such as the board or `report`.
+- They take the map, the demand curve, the length of a day and the wind at each span as given.
+- They don't say that the program never crashes or hangs.
+- What attaching, detaching and hoisting do is proved of each by itself. That `attach`, `mend`, `wash`, `detach` and `hoist` each set off the right one is only tested.
 
 Only tested:
 
@@ -85,7 +90,7 @@ Only tested:
 - That a command is read as the right order and given in the right player's name, and that fair orders are accepted for starting, the winch (a stand-in's `hoist` too) and the changes of role that "Seats" leaves out, such as a worker's.
 - That nobody else may `hoist` for a helicopter's pilot who isn't away.
 - Heat, wear, wind, debris, flight times, the demand curve, and that the game can be won: the first day by one careful player, and all five levels by three. That's shown for chosen seeds, and not for every day.
-- Connections: players acting at once, floods, stalled readers, silent players and a full server. That includes that a line reaches the room even when its player is behind with the radio.
+- Connections: players acting at once, floods, stalled readers, silent players and a full server. That includes that a line reaches the game even when its player is behind with the radio.
 
 Checked at run time: that a player who joins has a new name, that one who's winched aboard is in the game, and any index or arithmetic that the compiler doesn't prove safe.
 
