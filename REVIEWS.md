@@ -26,6 +26,7 @@ README.md or NOTES.md allows each of these, but each could hurt a player.
 - 20,000 callers who joined, gave orders and dropped. None was left in the crew, and the server stayed under 5 MB.
 - 30 callers at once sending what isn't slowed: taken names, lines that are too long, and a line with no end. The clock kept going, and the dispatcher was answered within 14 ms.
 - A shutdown with a worker attached and lines half typed, a restart on the same port, and names such as GET, quit and KP.
+- A real hour at the usual pace. The day took 16 minutes, a silent player was dropped after exactly an hour, and one who sent only blank lines stayed.
 
 ### The bug
 
