@@ -501,3 +501,29 @@ test "the island can't be rationed once every village has had enough" {
   expect game.order("di", :ration_island(70)) fails :island_had_enough
   expect game.order("di", :ration_island(100)) fails :island_already_at(100)
 }
+
+// Lets the clock run to that time, and returns what the radio says, with the time of each line.
+fn Game.pass_until(edit self, time: Str) -> News {
+  var heard = News()
+  while day.clock(@shift.minute) != time {
+    for line in @pass(1) { heard.push("[{day.clock(@shift.minute)}] {line}") }
+  }
+
+  heard
+}
+
+test "the radio warns again when an overload gets much worse" {
+  var game = started_with([("ann", :dispatcher)], seed: 68)
+  _ = game.pass_until("18:43")
+  heard = game.pass_until("18:49")
+  expect heard.filter(line => line.contains("CF")) == [
+    "[18:44] CF is OVERLOADED. At 101% load, it trips in 100 min.",
+    "[18:47] CF is heating FASTER. At 221% load, it trips in 4 min.",
+    "[18:48] CF is heating FASTER. At 654% load, it trips in 1 min.",
+    "[18:49] CF has overheated and TRIPPED off.",
+  ]
+
+  // BC gets much worse too, but just as it starts to glow.
+  about_bc = heard.filter(line => line.starts_with("[18:47] BC"))
+  expect about_bc.size == 1 and about_bc[0].starts_with("[18:47] BC is GLOWING.")
+}
