@@ -13,7 +13,7 @@ import ./supply { Share }
 
 const names: List<Text> = ["ann", "bo", "cy", "di"]
 
-fn pick<T: Copy>(edit rng: Rng, items: [T]) -> T { items[rng.below(items.size)] }
+pub fn pick<T: Copy>(edit rng: Rng, items: [T]) -> T { items[rng.below(items.size)] }
 
 // Most orders are about a few spans, so that switching and working often collide.
 fn random_order(edit rng: Rng) -> Order {
@@ -319,7 +319,7 @@ fn play_a_day(edit state: Game) -> News {
 }
 
 // Each worker has a helicopter of their own.
-fn crew_of(workers: Int, seed: Int) -> Game {
+pub fn crew_of(workers: Int, seed: Int) -> Game {
   var state = Game(seed), news = News()
   for at, name in names[..workers] {
     state.join(edit news, name)
