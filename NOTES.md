@@ -17,6 +17,7 @@
 9. A player who has gone quiet can't keep the crew from a switch, a ration or a helicopter for more than 30 island minutes.
 10. No village is rationed below half, or for more than 60 lit minutes in a day, whatever anyone types.
 11. Every kW that a village wanted and didn't get counts once against the score, and once against that village in the report.
+12. An overloaded span's minutes to its trip, as `spans` shows them, are never under half of what's left of the radio's last warning for it.
 
 ## Other rules that a player would notice
 
@@ -43,6 +44,7 @@
 - Wear takes up to half of a span's limit, and doesn't change its resistance. Salt, wind over 25 kt and flying debris add wear.
 - Debris flies where the wind is over 35 kt, more often in more wind, and a hit adds 15% to 34% of wear.
 - A span over its limit heats up, and trips off at 100% heat, which adds 10% of wear. It can be switched on again at once, but is still hot.
+- The spans' alarms come alphabetically, with at most one for a span after a minute or an order. OVERLOADED is said in place of GLOWING, and either in place of FASTER.
 - At 100% wear a span snaps, and can't be switched on until it's mended to 50%.
 - Valleys get 60% of the forecast wind, and ridges get 130%. The forecast is exact.
 - The wind at the start of a flight sets how long it takes. Hovering burns more fuel in more wind.

@@ -44,6 +44,14 @@ Everyone has `board`, `spans`, `forecast`, `crew`, `report`, `say` and `help`. M
 
 A dispatcher or a pilot who types nothing for 30 island minutes is **away**. That's one real minute at the usual pace, and only a running day counts. The radio says so, and the board and `crew` show "(away)". The seat is then covered like an empty one: any pilot or worker may switch and ration, and a helicopter's own workers may `fly` and `hoist`. Another player may also take the seat with `role`, which makes its holder a watcher. Any line, even a blank one, keeps you from being away, or brings you back. What the others did meanwhile stands, and a helicopter doesn't fly home by itself while its pilot is away.
 
+### Overloads
+
+A span that carries more than its limit heats up, and trips off at 100% heat. The radio gives its minutes to the trip, at the present load, when it's first OVERLOADED, and again when it's GLOWING. More load or wear can cut that time short. So whenever a minute or an order leaves it under half of what's left of the last warning, the radio gives a new one:
+
+    [18:47] CF is heating FASTER. At 221% load, it trips in 4 min.
+
+A smaller change isn't announced, so you may have only half the time that you last heard. `spans` always has the present figure.
+
 ### Rations and the report
 
 To spare a span without blacking a village out, type `ration kelpie 60`, or `ration k 60%`. Whoever may switch may ration. A share is a whole number from 50 to 100, and 100 lifts the ration. The village keeps its light, and uses that share of what it wants, rounded down to a kW. The rest counts as demand not met. A ration outlasts a blackout, and its giver's leaving or being away.

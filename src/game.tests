@@ -527,3 +527,29 @@ test "the radio warns again when an overload gets much worse" {
   about_bc = heard.filter(line => line.starts_with("[18:47] BC"))
   expect about_bc.size == 1 and about_bc[0].starts_with("[18:47] BC is GLOWING.")
 }
+
+test "an order that makes an overload much worse is warned of at once" {
+  var game = started_with([("ann", :dispatcher)])
+  _ = game.order("ann", :switch_off(:kp))
+  expect game.order("ann", :switch_off(:gp))
+    .any(line => line.starts_with("IT is OVERLOADED.") and line.ends_with(" 100 min."))
+  expect game.order("ann", :switch_off(:bt)) == [
+    "ann switches BT OFF.",
+    "HI is OVERLOADED. At 105% load, it trips in 100 min.",
+    "IT is heating FASTER. At 129% load, it trips in 17 min.",
+  ]
+
+  about_it = game.pass_until("14:17").filter(line => line.contains(" IT "))
+  expect about_it[0].starts_with("[14:10] IT is GLOWING.")
+  expect about_it[1..] == ["[14:17] IT has overheated and TRIPPED off."]
+}
+
+test "rising demand brings a new warning each time that the last has become twice too long" {
+  var game = started_with([("ann", :dispatcher)])
+  expect game.pass_until("18:18").filter(line => line.contains("FASTER")) == [
+    "[17:52] IT is heating FASTER. At 107% load, it trips in 46 min.",
+    "[18:04] IT is heating FASTER. At 117% load, it trips in 15 min.",
+    "[18:17] KP is heating FASTER. At 106% load, it trips in 43 min.",
+    "[18:18] KP is heating FASTER. At 157% load, it trips in 7 min.",
+  ]
+}

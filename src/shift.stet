@@ -23,6 +23,8 @@ pub type Shift {
   pub readonly supplies: List<Supply> = Place.all.map(place => Supply(place)),
   pub readonly wanted_kw_minutes: Int = 0,
   pub readonly lost_kw_minutes: Int = 0,
+  // The minute at which each span would trip, going by the radio's last warning for it.
+  foretold_trips: [Int; island.span_count] = [0; island.span_count],
   rng: Rng,
 } where lines.size == island.span_count and supplies.size == island.place_count
   // The views go by a line's `span`, and the rules go by its position, so the two have to agree.
@@ -244,7 +246,7 @@ pub fn Shift.alarms(self) -> Alarms {
   }
 }
 
-pub fn Shift.report_changes(self, edit news: News, before: Alarms) {
+pub fn Shift.report_changes(edit self, edit news: News, before: Alarms) {
   now = @alarms()
   darkened = now.dark.filter(place => not before.dark.has(place))
   relit = before.dark.filter(place => not now.dark.has(place))
@@ -253,20 +255,40 @@ pub fn Shift.report_changes(self, edit news: News, before: Alarms) {
 
   flowing = @power()
   for span in Span.all {
-    state = @line(span)
-    load_kw = flowing.load_kw(span)
-    minutes = state.minutes_to_trip(load_kw) else {
-      if state.is_on and before.overloaded.has(span) { news.push("{span.code()} is cooling.") }
-      continue
-    }
-
-    warning = "At {state.load_percent(load_kw)}% load, it trips in {minutes} min."
-    if not before.overloaded.has(span) {
-      news.push("{span.code()} is OVERLOADED. {warning}")
-    } else if now.glowing.has(span) and not before.glowing.has(span) {
-      news.push("{span.code()} is GLOWING. {warning}")
-    }
+    @report_load(edit news, span, flowing.load_kw(span), before, now)
   }
+}
+
+// The minutes that the radio's last warning gave a span, less those that have passed.
+fn Shift.warning_minutes_left(self, span: Span) -> Int { @foretold_trips[Int(span)] - @minute }
+
+fn Shift.report_load(
+  edit self,
+  edit news: News,
+  span: Span,
+  load_kw: Int,
+  before: Alarms,
+  now: Alarms,
+) {
+  state = @line(span)
+  minutes = state.minutes_to_trip(load_kw) else {
+    if state.is_on and before.overloaded.has(span) { news.push("{span.code()} is cooling.") }
+    return
+  }
+
+  alarm = if not before.overloaded.has(span) {
+    "OVERLOADED"
+  } else if now.glowing.has(span) and not before.glowing.has(span) {
+    "GLOWING"
+  } else if 2 * minutes < @warning_minutes_left(span) {
+    "heating FASTER"
+  } else {
+    return
+  }
+
+  percent = state.load_percent(load_kw)
+  news.push("{span.code()} is {alarm}. At {percent}% load, it trips in {minutes} min.")
+  @foretold_trips[Int(span)] = @minute + minutes
 }
 
 pub fn titles(places: [Place]) -> Text { places.map(place => place.title).join(", ") }

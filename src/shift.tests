@@ -61,6 +61,22 @@ test "an overloaded span gets a second warning before it trips" {
   expect news == ["IL is GLOWING. At 154% load, it trips in 4 min."]
 }
 
+test "exactly half of what's left of a warning isn't enough for another" {
+  var shift = sound_shift(day.peak_minute), news = News()
+  shift.line(:kl).switch_off()  // IL then carries just Lantern's 520 kW.
+  for wear in [30, 40, 45] {
+    before = shift.alarms()
+    shift.line(:il) = Line(:il, wear, 0)
+    shift.report_changes(edit news, before)
+  }
+
+  // At 40% of wear, it had 50 minutes.
+  expect news == [
+    "IL is OVERLOADED. At 102% load, it trips in 100 min.",
+    "IL is heating FASTER. At 112% load, it trips in 34 min.",
+  ]
+}
+
 data Hit { span: Span, wear: Int }
 
 // Stands the grid in a steady wind all day, and resets it to `wear` each minute. Returns the extra
