@@ -880,3 +880,30 @@ test "a watcher tries a share for the island, and a named village keeps its own"
     expect send("ann", "board\nspans\n") == before
   })
 }
+
+test "rationing the island names the villages that it leaves out" with scenarios {
+  with_server(() => {
+    left_out = "Left out, having had enough: Kelpie, Lantern."
+    start_with_ann_at_the_desk()
+    _ = send("ann", "ration kelpie 90\nration lantern 90\n")
+    wait(500s)
+    wait_until("18:18")
+    _ = receive("ann")
+    expect send("ann", "whatif all=60\n").lines() == [
+      "[18:18] ann is back.",
+      "With the island at 60%, at the present wear:",
+      "  18:18  OVERLOADED KP 132%",
+      "  19:00  OVERLOADED KP 148%",
+      "  {left_out}",
+    ]
+    expect send("ann", "ration all 60\n")
+      .starts_with("[18:18] ann rations the island to 60%. {left_out}\n")
+    expect send("ann", "ration all 60\n") == "No: the island is already at 60%. {left_out}\n"
+    expect send("ann", "ration kelpie 60\nwhatif all=60 kelpie=60\n")
+      == "No: Kelpie has had enough for today.\n".repeat(2)
+    expect reply_to("ann", "whatif all=60 kelpie=100") == "  {left_out}"
+    expect reply_to("ann", "whatif all=100").starts_with("  19:00  ")
+    expect send("ann", "ration all 100\n")
+      .starts_with("[18:18] ann puts the island back on full power.\n")
+  })
+}
