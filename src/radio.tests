@@ -3,7 +3,7 @@
 import random { Rng }
 import ./board
 import ./game { Game, Order }
-import ./island { Span }
+import ./island { Place, Span }
 import ./play { crew_of, pick }
 import ./shift { News }
 
@@ -60,4 +60,73 @@ test "no span is ever due to trip in under half of what's left of its last warni
   }
 
   expect repeats > 0
+}
+
+const villages = Place.all.filter(place => not place.is_generator)
+
+// At 15:00, that many villages have had enough. Some of the others are rationed, and one is dark.
+fn tired_island(edit rng: Rng, count: Int) -> Game {
+  var state = crew_of(1, seed: 1), news = News()
+  state.obey(edit news, "ann", :start)
+  for village in rng.sample(villages, count) { state.obey(edit news, "ann", :ration(village, 99)) }
+  for _ in 0..60 { state.pass_minute(edit news) }
+  for village in villages {
+    state.obey(edit news, "ann", :ration(village, pick(edit rng, [50, 99, 100]))) catch _ {}
+  }
+
+  dark = pick(edit rng, villages)
+  for span in Span.all.filter(span => span.touches(dark)) {
+    state.obey(edit news, "ann", :switch_off(span))
+  }
+
+  state
+}
+
+// The radio's line for an order, or else its refusal.
+fn answer_to(edit state: Game, order: Order) -> Text {
+  var news = News()
+  state.obey(edit news, "ann", order) catch refusal { return refusal.reply() }
+  news[0]
+}
+
+test "each village either gets the island's share or is named as left out, never both" (seed: u8) {
+  var rng = random.new(seed)
+  for count in 0..=12 {
+    var state = tired_island(edit rng, count)
+    for share in [50, 51 + rng.below(49), 100] {
+      foretold = board.show(state, :what_if([], share, Map()))
+      before = copy state.shift.supplies
+      first = answer_to(edit state, :ration_island(share))
+      is_new = state.shift.supplies != before
+      second = answer_to(edit state, :ration_island(share))
+      missed = villages
+        .filter(village => state.shift.supply(village).share != share)
+        .map(village => village.title)
+        .sorted()
+      expect missed.size == if share == 100 { 0 } else { count }
+      if missed.size == 12 {
+        for text in [foretold, first, second] {
+          expect text == "No: the island has had enough for today."
+        }
+
+        continue
+      }
+
+      ending = if missed.is_empty() {
+        ""
+      } else {
+        " Left out, having had enough: {missed.join(", ")}."
+      }
+
+      deed = if share == 100 {
+        "puts the island back on full power"
+      } else {
+        "rations the island to {share}%"
+      }
+
+      expect first == if is_new { "ann {deed}.{ending}" } else { second }
+      expect second == "No: the island is already at {share}%.{ending}"
+      expect foretold.lines()[3..].join("\n") == if missed.is_empty() { "" } else { " {ending}" }
+    }
+  }
 }
