@@ -1,9 +1,5 @@
 # Notes
 
-## Open question
-
-- What should `ration all` do about a village that has had enough? It was asked to give the island's villages the share, but rule 10 forbids that for such a village. For now it leaves that village on full power and rations the rest, since refusing the whole order would make it useless in a storm. `whatif all=` does the same. Both still say "the island", and neither names who's left out.
-
 ## Rules that must always hold
 
 1. A span is never switched on while a worker is attached to it, whoever is covering, and nobody attaches to a span that's on.
@@ -18,6 +14,7 @@
 10. No village is rationed below half, or for more than 60 lit minutes in a day, whatever anyone types.
 11. Every kW that a village wanted and didn't get counts once against the score, and once against that village in the report.
 12. An overloaded span's minutes to its trip, as `spans` shows them, are never under half of what's left of the radio's last warning for it.
+13. When the island is rationed, each village either has that share or is named as left out, never both.
 
 ## Other rules that a player would notice
 
@@ -33,7 +30,8 @@
 - A minute is played with the switches and shares that stand when the clock moves on from it. So a ration that's given at 14:00 counts for that minute, and one that's given and lifted within a minute costs nothing and saves no heat.
 - A village that's dark loses all that it wanted, whatever its share. That minute counts as dark and not as rationed, and uses no patience.
 - A share is plain digits, with at most one `%` straight after them. A bad name or share is answered before any refusal, as a bad span is.
-- A `ration all` that would change no share is refused. "The island is already at" that share only if all twelve villages are. Otherwise the answer is "No: the island has had enough for today." if all twelve have, or else it names the first in the alphabet that has.
+- A `ration all` that would change no share is refused. For a share under 100 once all twelve villages have had enough, the answer is "No: the island has had enough for today." Otherwise it says that the island is already at that share, and names any villages that are left out.
+- The list of villages that are left out is alphabetical, and isn't wrapped. In `whatif all=` it's the last line, indented by two spaces, and includes a village that's also named with 100. A share of 100 leaves nobody out.
 - Villages that have had enough in the same minute are announced alphabetically, before that minute's other news.
 - `whatif` accepts the share that a village already has, even 100 for one that has had enough. It answers the first bad word, even if that village is named again. If several of the villages have had enough, it names the first in the alphabet.
 - `whatif all=` accepts the share that the island already has. It's refused only for a share under 100 once all twelve villages have had enough.

@@ -58,9 +58,9 @@ To spare a span without blacking a village out, type `ration kelpie 60`, or `rat
 
 A village puts up with 60 rationed minutes a day in all, counting those that it begins rationed and lit. Then it goes back on full power, and can't be rationed again that day. Each new day has no rations, and full patience. The map draws a lit, rationed village as `~Kelpie~`, and the board lists each ration with its minutes left.
 
-When there's no time to pick villages, `ration all 80` gives them all that share at once, dark ones too, in place of any that they had. A village that has had enough stays on full power. They're then ordinary rations, which can each be changed or lifted, and `ration all 100` lifts them all. `a` and `al` still mean Aldwick.
+When there's no time to pick villages, `ration all 80` gives them all that share at once, dark ones too, in place of any that they had. They're then ordinary rations, which can each be changed or lifted, and `ration all 100` lifts them all. `a` and `al` still mean Aldwick. Villages that have had enough stay on full power, and the answer names them, as in "Left out, having had enough: Kelpie, Lantern."
 
-`whatif` takes shares too, with or without spans, as in `whatif KP kelpie=50 lantern=75`. Other rations stand. `all=80` tries what `ration all 80` would do, except that a village that's also named gets its own share. The 19:00 line of `whatif`, and the peak column of `spans`, count a ration only if its minutes left exceed the minutes until 19:00. From 19:00 on, that column counts every ration.
+`whatif` takes shares too, with or without spans, as in `whatif KP kelpie=50 lantern=75`. Other rations stand. `all=80` tries what `ration all 80` would do, except that a village that's also named gets its own share. It too names those that are left out. The 19:00 line of `whatif`, and the peak column of `spans`, count a ration only if its minutes left exceed the minutes until 19:00. From 19:00 on, that column counts every ration.
 
 `report` gives the day's score, and then each village that has gone short, worst first, with its dark minutes, its rationed minutes and the kWh that it missed. From the end of a day until the next is started, it shows the day that ended.
 

@@ -4,10 +4,11 @@ import ./chart
 import ./day { Minute }
 import ./game { Game, Post }
 import ./helicopter { Craft }
-import ./island { Place, Span, Village }
+import ./island { Place, Span, Village, titles }
 import ./line { Line }
 import ./power
-import ./shift { News, Shift, titles }
+import ./refusal { left_out_note }
+import ./shift { News, Shift }
 import ./supply { Share, Supply }
 
 pub type View =
@@ -187,6 +188,7 @@ fn what_if(today: Shift, spans: [Span], island_share: Share?, shares: Map<Villag
 
   var text = "With {changes.join(", ")}, at the present wear:\n{outlook(trial, live, today.minute)}"
   if today.minute < day.peak_minute { text += "\n{outlook(trial, live, day.peak_minute)}" }
+  if island_share is some(share) { text += left_out_note("\n  ", today.left_out(share)) }
   text
 }
 
@@ -196,7 +198,7 @@ fn live_after_switching(today: Shift, spans: [Span]) -> Set<Span> {
 
 // Unlike an order, this accepts the share that every village with patience left already has.
 fn try_island_share(edit trial: Shift, share: Share) {
-  trial.ration_island(share) catch :island_already_at(_) | :had_enough(_) {}
+  trial.ration_island(share) catch :island_already_at(_, _) {}
 }
 
 fn outlook(today: Shift, live: Set<Span>, minute: Minute) -> Text {

@@ -6,7 +6,7 @@ import ./day
 import ./helicopter { Craft, Destination, Helicopter, keeps_course }
 import ./island { Place, Span, Village }
 import ./line { Job }
-import ./refusal { Refusal }
+import ./refusal { Refusal, left_out_note }
 import ./shift { News, Shift }
 import ./supply { Share, full_share }
 
@@ -375,7 +375,7 @@ fn Game.ration_island(edit self, edit news: News, name: Str, share: Share) {
     if share == full_share {
       "{name} puts the island back on full power."
     } else {
-      "{name} rations the island to {share}%."
+      "{name} rations the island to {share}%." + left_out_note(" ", @shift.left_out(share))
     }
   )
 }

@@ -485,9 +485,10 @@ test "rationing the island leaves out the villages that have had enough" {
   _ = game.order("di", :ration(:kelpie, 50))
   _ = game.order("di", :ration(:corrie, 50))
   _ = game.pass(60)
-  expect game.order("di", :ration_island(80)) == ["di is back.", "di rations the island to 80%."]
+  expect game.order("di", :ration_island(80))
+    == ["di is back.", "di rations the island to 80%. Left out, having had enough: Corrie, Kelpie."]
   expect game.village_shares() == [80, 80, 100, 80, 80, 80, 80, 80, 80, 80, 100, 80]
-  expect game.order("di", :ration_island(80)) fails :had_enough(:corrie)
+  expect game.order("di", :ration_island(80)) fails :island_already_at(80, [:corrie, :kelpie])
   expect game.order("di", :ration_island(100)) == ["di puts the island back on full power."]
   expect game.village_shares() == List.filled(12, 100)
 }
@@ -499,7 +500,7 @@ test "the island can't be rationed once every village has had enough" {
   _ = game.order("di", :ration_island(70))
   expect game.pass(1).count(line => line.contains("has had enough")) == 12
   expect game.order("di", :ration_island(70)) fails :island_had_enough
-  expect game.order("di", :ration_island(100)) fails :island_already_at(100)
+  expect game.order("di", :ration_island(100)) fails :island_already_at(100, [])
 }
 
 // Lets the clock run to that time, and returns what the radio says, with the time of each line.

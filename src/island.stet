@@ -61,6 +61,8 @@ pub table Span | from: Place | to: Place  | terrain: Terrain | resistance: Int |
 pub const place_count = Place.all.size
 pub const span_count = Span.all.size
 
+pub fn titles(places: [Place]) -> Text { places.map(place => place.title).join(", ") }
+
 pub fn Span.code(self) -> Text { @name.upper_ascii() }
 
 pub fn Span.touches(self, place: Place) -> Bool { @from == place or @to == place }

@@ -907,3 +907,21 @@ test "rationing the island names the villages that it leaves out" with scenarios
       .starts_with("[18:18] ann puts the island back on full power.\n")
   })
 }
+
+test "eleven villages that are left out are named on one line, and twelve aren't named"
+    with scenarios {
+  with_server(() => {
+    start_with_ann_at_the_desk()
+    _ = send("ann", "ration all 99\nration corrie 100\n")
+    wait_until("15:00")
+    _ = receive("ann")
+    expect send("ann", "ration all 60\n")
+      == "[15:00] ann is back.\n"
+        + "[15:00] ann rations the island to 60%. Left out, having had enough: Aldwick, Brindle, "
+        + "Dunlin, Eskby, Fellside, Gannet, Highcairn, Ironwell, Juniper, Kelpie, Lantern.\n"
+    wait_until("16:00")
+    _ = receive("ann")
+    expect send("ann", "ration all 60\n")
+      == "[16:00] ann is back.\nNo: the island has had enough for today.\n"
+  })
+}

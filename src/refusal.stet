@@ -1,5 +1,5 @@
 // Why an order can't be carried out, in the words that the player sees.
-import ./island { Place }
+import ./island { Place, titles }
 
 pub type Refusal =
   | only_watching
@@ -14,7 +14,7 @@ pub type Refusal =
   | span_is_live
   | already_at(village: Place, share: Int)
   | had_enough(village: Place)
-  | island_already_at(share: Int)
+  | island_already_at(share: Int, left_out: List<Place>)
   | island_had_enough
   | not_aircrew
   | no_fuel(minutes: Int)
@@ -29,7 +29,16 @@ pub type Refusal =
   | nobody_overhead
   | nobody_below
 
-pub fn Refusal.reply(self) -> Text { "No: {@reason()}." }
+pub fn Refusal.reply(self) -> Text {
+  "No: {@reason()}."
+    + if self is :island_already_at(_, left_out) { left_out_note(" ", left_out) } else { "" }
+}
+
+// This ends whatever is said of the island's share. It's empty if no village is left out.
+pub fn left_out_note(separator: Str, villages: [Place]) -> Text {
+  if villages.is_empty() { return "" }
+  "{separator}Left out, having had enough: {titles(villages)}."
+}
 
 pub fn Refusal.reason(self) -> Text {
   match self {
@@ -45,7 +54,7 @@ pub fn Refusal.reason(self) -> Text {
     :span_is_live => "that span is live, so have it switched off first"
     :already_at(village, share) => "{village.title} is already at {share}%"
     :had_enough(village) => "{village.title} has had enough for today"
-    :island_already_at(share) => "the island is already at {share}%"
+    :island_already_at(share, _) => "the island is already at {share}%"
     :island_had_enough => "the island has had enough for today"
     :not_aircrew => "you have no helicopter"
     :no_fuel(minutes) => "the tank is dry, and the fuel truck is {minutes} min away"

@@ -1,7 +1,7 @@
 // One day on the grid, from early afternoon to night: its spans, rations, weather and score.
 import random { Rng }
 import ./day { Forecast, Level, Minute, Wind }
-import ./island { Place, Span, Village }
+import ./island { Place, Span, Village, titles }
 import ./line { Fault, Line }
 import ./power { Power, net_arriving }
 import ./refusal { Refusal }
@@ -70,12 +70,17 @@ pub fn Shift.ration_island(edit self, share: Share) {
   claim succeeds == (old self).can_ration_island(share)
 
   villages = @supplies.filter(each => not each.place.is_generator)
-  differing = villages.filter(each => each.share != share)
-  if differing.is_empty() { fail Refusal.island_already_at(share) }
-  if villages.all(each => each.has_had_enough()) { fail Refusal.island_had_enough }
-  if differing.all(each => each.has_had_enough()) { fail Refusal.had_enough(differing[0].place) }
+  if villages.all(each => each.is_left_out(share)) { fail Refusal.island_had_enough }
+  if villages.all(each => each.share == share or each.is_left_out(share)) {
+    fail Refusal.island_already_at(share, @left_out(share))
+  }
 
   for edit each in @supplies { each.ration_with_island(share) }
+}
+
+// The villages that can't be given this share with the rest of the island.
+pub fn Shift.left_out(self, share: Share) -> List<Place> {
+  Place.all.filter(place => @supply(place).is_left_out(share))
 }
 
 pub fn Shift.wind(self) -> Wind { @forecast.wind(@minute) }
@@ -290,5 +295,3 @@ fn Shift.report_load(
   news.push("{span.code()} is {alarm}. At {percent}% load, it trips in {minutes} min.")
   @foretold_trips[Int(span)] = @minute + minutes
 }
-
-pub fn titles(places: [Place]) -> Text { places.map(place => place.title).join(", ") }

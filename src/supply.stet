@@ -42,6 +42,8 @@ pub fn Supply.minutes_left(self) -> Int { patience_minutes - @rationed_minutes }
 
 pub fn Supply.has_had_enough(self) -> Bool { @minutes_left() == 0 }
 
+pub fn Supply.is_left_out(self, share: Share) -> Bool { share < full_share and @has_had_enough() }
+
 pub fn Supply.ration(edit self, share: Share) {
   if share == @share { fail Refusal.already_at(@place, share) }
   if @has_had_enough() { fail Refusal.had_enough(@place) }
