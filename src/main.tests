@@ -925,3 +925,20 @@ test "eleven villages that are left out are named on one line, and twelve aren't
       == "[16:00] ann is back.\nNo: the island has had enough for today.\n"
   })
 }
+
+test "a caller gets three tries at a name, and three more if they redial" with scenarios {
+  with_server(() => {
+    sign_on(["ann"])
+    for name in ["ann", "nobody"] {
+      expect reply_to("other", name) == "That name is taken. Try another."
+    }
+
+    last = write_bytes("other", each("ANN\n", "ANN\nbo\n"), 1s)
+    expect last.bytes().utf8_lossy() == "That name is taken. Call again.\n"
+    expect last.is_closed()
+    expect send("ann", "crew\n").starts_with("Dispatcher: nobody. Watching: ann.\n")
+
+    close("other")
+    expect send("other", "ann\nann\nbo\n").contains("bo joins the crew.")
+  })
+}
