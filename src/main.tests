@@ -942,3 +942,45 @@ test "a caller gets three tries at a name, and three more if they redial" with s
     expect send("other", "ann\nann\nbo\n").contains("bo joins the crew.")
   })
 }
+
+// What a caller can send without joining. A space draws a line out, and spoils no name.
+table Stall | text: Str {
+  taken     | "player0\n"
+  reserved  | "Nobody\r\n"
+  space     | " "
+  silence   | ""
+}
+
+type Pause = Int where 20 <= it <= 55  // in seconds
+
+// Each of three tries may take a minute to begin, and another to arrive.
+test "a caller who never joins soon makes way for a newcomer, however they stall" (
+  first: (Stall, Pause),
+  others: List<(Stall, Pause)>,
+) with scenarios {
+  with_server(() => {
+    var players = List<net.Conn>()
+    for i in 0..99 {
+      players.push(net.connect("127.0.0.1", 8090))
+      players[i].add("player{i}\n".bytes)
+    }
+
+    moves = [first] + others
+    since = checkpoint()
+    var is_connected = receive("caller").ends_with("What's your name?\n"), turn = 0
+    expect is_connected
+    while not send("newcomer", "bo\n").contains("bo joins the crew.") {
+      expect checkpoint().at - since.at < 6 * 60_000
+      close("newcomer")
+      (stall, seconds) = moves[turn % moves.size]
+      if is_connected {
+        is_connected = not write_bytes("caller", stall.text, 1s).is_closed()
+      }
+
+      wait(Duration.from_seconds(seconds))
+      turn += 1
+    }
+
+    expect send("newcomer", "crew\n").count("player") == players.size
+  })
+}
