@@ -23,7 +23,7 @@ A cooperative repair game on an island's power lines, played over TCP with any l
 
 Each player connects, as with `nc 127.0.0.1 9000`, and gives a name. A shift runs from 14:00 to 22:00, which takes 16 real minutes. `--minute 4s` halves the pace, and `--seed 1` repeats the same days. There are no passwords, so anyone who can reach the port can play. Nothing is saved.
 
-The game is for people who trust each other. There's no limit on typing for each address, so a caller who redials can flood the radio.
+The game is for people who trust each other. There's no limit on typing for each address, so a caller who redials can flood the radio. A caller gets three tries at a name, and the third taken one ends the connection. But someone who redials, or joins under many names, can still fill the server's 100 connections.
 
 ## Playing
 

@@ -9,6 +9,7 @@ import ./room { Shared }
 
 const max_line_size = 512
 const max_players = 100
+const max_name_tries = 3
 const all_sent = tasks.Notify.new()
 
 // Nobody types this fast. It slows a long paste, though a caller who redials gets a fresh burst.
@@ -78,7 +79,7 @@ fn catch_up(edit connection: Connection, edit bucket: Bucket, name: Str, unsent:
 // A line that isn't a name ends the connection, since the client may speak some other protocol.
 fn sign_on(edit connection: Connection) -> Member? {
   connection.send("THE HELICOPTER LINE CREW\nWhat's your name?\n")
-  loop {
+  for tries in 1..=max_name_tries {
     connection.mark_idle()
     name = command.parse_name(connection.read_line(max_line_size)) else {
       connection.send("A name is 1 to {command.max_name_size} letters or digits. Call again.\n")
@@ -89,8 +90,11 @@ fn sign_on(edit connection: Connection) -> Member? {
       return Member { name }
     }
 
-    connection.send("That name is taken. Try another.\n")
+    if tries < max_name_tries { connection.send("That name is taken. Try another.\n") }
   }
+
+  connection.send("That name is taken. Call again.\n")
+  none
 }
 
 // Handles the next line, unless `is_interrupted` comes true first. That's asked when `key` is
