@@ -554,3 +554,25 @@ test "rising demand brings a new warning each time that the last has become twic
     "[18:18] KP is heating FASTER. At 157% load, it trips in 7 min.",
   ]
 }
+
+test "a helicopter that goes home by itself lands when the radio said it would" {
+  (span, time, announcement, landing) = each(
+    (
+      Span.kp,
+      "14:02",
+      "[14:03] Kestrel is flying to Port, 1 min away, with 485 L.",
+      "[14:04] Kestrel is on the ground at Port, with 480 L.",
+    ),
+    (
+      Span.cf,
+      "14:10",
+      "[14:11] Kestrel is flying to Port, 13 min away, with 445 L.",
+      "[14:24] Kestrel is on the ground at Port, with 380 L.",
+    ),
+  )
+  var game = started_with([("ann", :pilot(:kestrel))])
+  _ = game.order("ann", :fly(:span(span)))
+  _ = game.pass_until(time)
+  _ = game.order("ann", :take_post(:watcher))
+  expect game.pass_until("14:30")[..2] == [announcement, landing]
+}
