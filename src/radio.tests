@@ -2,7 +2,8 @@
 // random play.
 import random { Rng }
 import ./board
-import ./game { Game, Order }
+import ./game { Game, Order, Post }
+import ./helicopter { Craft }
 import ./island { Place, Span }
 import ./play { crew_of, pick }
 import ./shift { News }
@@ -128,5 +129,89 @@ test "each village either gets the island's share or is named as left out, never
       expect second == "No: the island is already at {share}%.{ending}"
       expect foretold.lines()[3..].join("\n") == if missed.is_empty() { "" } else { " {ending}" }
     }
+  }
+}
+
+// Checks what one minute or order said of the helicopters, against the board straight afterwards.
+fn expect_true_flight_news(before: Game, state: Game, news: News) {
+  for at, craft in Craft.all {
+    said = news.filter(line => line.starts_with(craft.title) and not line.contains("LOW ON FUEL"))
+    was = before.fleet[at].status
+    if said.is_empty() {
+      // Nothing leaves a span unannounced.
+      expect was is not :hovering(_) or state.fleet[at].status == was
+      continue
+    }
+
+    shown = board.show(state, :board)
+      .lines()
+      .filter(row => row.starts_with(craft.title))
+      .map(row => in_radio_words(row))
+    expect said == shown
+  }
+}
+
+// A helicopter's row of the board, as the radio would put it.
+fn in_radio_words(row: Str) -> Text {
+  match row.words().list() {
+    [title, "is", "in", "a", "field,", minutes, "min", ..] =>
+      "{title} has RUN DRY, and glides into a field. A truck will take {minutes} min."
+    else => row.cut_text(" Pilot: ").0
+  }
+}
+
+fn order_for_the_fleet(edit rng: Rng) -> Order {
+  craft = pick(edit rng, Craft.all)
+  pick(edit rng, [
+    Order.take_post(pick(edit rng, [Post.watcher, :pilot(craft), :pilot(craft), :worker(craft)])),
+    :fly(:span(pick(edit rng, Span.all))),
+    :fly(:place(pick(edit rng, [Place.port, pick(edit rng, villages)]))),
+  ])
+}
+
+fn pass_checked_minute(edit state: Game) -> News {
+  before = copy state
+  var news = News()
+  state.pass_minute(edit news)
+  expect_true_flight_news(before, state, news)
+  news
+}
+
+test "the radio agrees with the board on a helicopter's time and fuel, however it's flown" {
+  seed = each(0..6)
+  var rng = random.new(seed), state = crew_of(1, seed)
+  _ = answer_to(edit state, :start)
+  while state.is_running {
+    before = copy state
+    var news = News()
+    state.obey(edit news, "ann", order_for_the_fleet(edit rng)) catch _ {}
+    expect_true_flight_news(before, state, news)
+    for _ in 0..pick(edit rng, [0, 0, 1, 1, 2, 5, 10, 10, 60]) {
+      _ = pass_checked_minute(edit state)
+    }
+  }
+}
+
+test "the radio agrees with the board wherever a helicopter is left, and with whatever fuel" {
+  var first_words = News()
+  for span in Span.all {
+    var state = crew_of(1, seed: 16)  // Its north wind puts GP just a minute from the Port.
+    for order in [Order.take_post(:pilot(:kestrel)), :start, :fly(:span(span))] {
+      _ = answer_to(edit state, order)
+    }
+
+    while state.fleet[0].is_airborne() {
+      if state.fleet[0].status is :hovering(_) {
+        var left = copy state
+        _ = answer_to(edit left, :take_post(:watcher))
+        first_words += pass_checked_minute(edit left)
+      }
+
+      _ = pass_checked_minute(edit state)
+    }
+  }
+
+  for outcome in ["is flying", "is on the ground", "is LOW ON FUEL", "has RUN DRY"] {
+    expect first_words.any(line => line.starts_with("Kestrel {outcome}"))
   }
 }
