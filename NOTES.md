@@ -15,6 +15,7 @@
 11. Every kW that a village wanted and didn't get counts once against the score, and once against that village in the report.
 12. An overloaded span's minutes to its trip, as `spans` shows them, are never under half of what's left of the radio's last warning for it.
 13. When the island is rationed, each village either has that share or is named as left out, never both.
+14. What the radio says of a helicopter's time and fuel agrees with the board straight afterwards.
 
 ## Other rules that a player would notice
 
@@ -47,7 +48,7 @@
 - Valleys get 60% of the forecast wind, and ridges get 130%. The forecast is exact.
 - The wind at the start of a flight sets how long it takes. Hovering burns more fuel in more wind.
 - The radio warns once in a flight, when there are at most 40 L to spare for the way to the Port, and says whether the fuel will last.
-- A helicopter that runs dry lands in a field, and gets half a tank 40 minutes later. One that's left hovering with no crew flies home.
+- A helicopter that runs dry lands in a field, and gets half a tank 40 minutes later. One that's left hovering with no crew flies home. It's announced after its first minute of flight, and before any fuel warning. If that minute lands it or runs it dry, the radio says only that.
 - A worker stays attached after finishing a job. Any helicopter hovering there can pick them up, and they join its crew.
 - A worker boards only a helicopter that's on the ground, and changes roles only at the Port. A pilot may take or leave an empty seat at any time.
 - Nobody switches, rations, flies or works until a player with a role types `start`. The clock stops while nobody is connected.

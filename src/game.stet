@@ -437,11 +437,17 @@ fn Game.move_fleet(edit self, edit news: News) {
       }
     }
 
-    if @is_abandoned(craft) {
-      @fly(edit news, craft, :place(:port)) catch _ { panic("a hovering helicopter can leave") }
+    is_leaving = @is_abandoned(craft)
+    if is_leaving {
+      @helicopter(craft).fly(:place(:port), wind) catch _ {
+        panic("a hovering helicopter can leave")
+      }
     }
 
-    for report in @helicopter(craft).pass_minute(wind) {
+    // The radio speaks once the minute is flown, which may have landed it or run it dry.
+    reports = @helicopter(craft).pass_minute(wind)
+    if is_leaving and @helicopter(craft).is_airborne() { news.push(@describe(craft)) }
+    for report in reports {
       news.push(match report {
         :arrived | :refueled => @describe(craft)
         :low_fuel => "{craft.title} is LOW ON FUEL, with just enough to reach the Port."

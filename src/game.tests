@@ -576,3 +576,15 @@ test "a helicopter that goes home by itself lands when the radio said it would" 
   _ = game.order("ann", :take_post(:watcher))
   expect game.pass_until("14:30")[..2] == [announcement, landing]
 }
+
+test "a helicopter that goes home by itself is announced before its fuel warning" {
+  var game = started_with([("ann", :pilot(:kestrel))])
+  _ = game.pass_until("14:21")
+  _ = game.order("ann", :fly(:span(:cf)))
+  _ = game.pass_until("15:14")
+  _ = game.order("ann", :take_post(:watcher))
+  expect game.pass(1) == [
+    "Kestrel is flying to Port, 13 min away, with 101 L.",
+    "Kestrel is LOW ON FUEL, with just enough to reach the Port.",
+  ]
+}

@@ -138,8 +138,8 @@ fn expect_true_flight_news(before: Game, state: Game, news: News) {
     said = news.filter(line => line.starts_with(craft.title) and not line.contains("LOW ON FUEL"))
     was = before.fleet[at].status
     if said.is_empty() {
-      // Nothing leaves a span unannounced.
-      expect was is not :hovering(_) or state.fleet[at].status == was
+      // Until everyone goes home at nightfall, nothing leaves a span unannounced.
+      if state.is_running and was is :hovering(_) { expect state.fleet[at].status == was }
       continue
     }
 
@@ -211,7 +211,7 @@ test "the radio agrees with the board wherever a helicopter is left, and with wh
     }
   }
 
-  for outcome in ["is flying", "is on the ground", "is LOW ON FUEL", "has RUN DRY"] {
+  for outcome in ["is flying", "is on the ground", "has RUN DRY"] {
     expect first_words.any(line => line.starts_with("Kestrel {outcome}"))
   }
 }
