@@ -225,7 +225,8 @@ pub fn foretells_island_ration(take state: Game, name: Str, share: Share) -> Boo
   state.obey(edit news, name, :ration_island(share)) catch _ { return true }
   try_island_share(edit trial, share) catch _ { return false }
   prove state.shift.supplies == trial.supplies
-  prove identical(state.shift, trial)
+  prove state.shift.minute == trial.minute
+  prove state.shift.rationed_demand(trial.minute) == trial.rationed_demand(trial.minute)
   prove identical(state.shift.live_spans(), live)
   state.shift.power().flows == power.solve(live, trial.rationed_demand(trial.minute)).flows
 }

@@ -276,6 +276,9 @@ pub fn Game.obey(edit self, edit news: News, name: Str, order: Order) {
     every at, state in @shift.lines { identical(state.workers, (old @shift).lines[at].workers) }
   }
 
+  // No order leaves a span due to trip in under half of what's left of its last warning.
+  claim if succeeds { @shift.has_fair_warnings(@shift.power()) }
+
   before = @shift.alarms()
   match order {
     :take_post(post) => @take_post(edit news, name, post)
@@ -298,10 +301,15 @@ pub fn Game.obey(edit self, edit news: News, name: Str, order: Order) {
     :detach => @detach(edit news, name)
   }
 
+  prove order is :ration(_, _) | :ration_island(_) or @shift.supplies == (old @shift).supplies
   @shift.report_changes(edit news, before)
 }
 
 fn Game.check_may_take(self, name: Str, post: Post) {
+  claim if post.is_seat() and @crew.get(name) is some(:watcher | :dispatcher | :pilot(_)) {
+    fails == is_attended(self, post)
+  }
+
   if @span_of(name) is not none { fail Refusal.still_attached }
   if @post(name) is :worker(craft) and @helicopter(craft).status is not :landed(:port) {
     fail Refusal.not_at_port
@@ -317,6 +325,14 @@ fn Game.check_may_take(self, name: Str, post: Post) {
 }
 
 fn Game.take_post(edit self, edit news: News, name: Str, post: Post) {
+  claim if succeeds { @crew.get(name) == post }
+  claim every other, held in old @crew {
+    if other != name {
+      is_replaced = succeeds and held == post and post.is_seat() and has_gone_quiet(old self, other)
+      @crew.get(other) == if is_replaced { Post.watcher } else { held }
+    }
+  }
+
   @check_may_take(name, post)
   if post.is_seat() and @holders(post).first() is some(absent) {
     @crew[absent] = :watcher
@@ -476,6 +492,9 @@ pub fn Game.pass_minute(edit self, edit news: News) {
   claim if is_daytime {
     every craft: Craft { moves_fairly(old self, self, craft) }
   }
+
+  // Nor does it leave a span due to trip in under half of what's left of its last warning.
+  claim if is_daytime { @shift.has_fair_warnings(@shift.power()) }
 
   // The next day is scored afresh.
   claim if is_ticking and not is_daytime { @shift.minute == 0 and @shift.wanted_kw_minutes == 0 }

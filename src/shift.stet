@@ -58,6 +58,15 @@ pub fn Shift.line(self, span: Span) -> edit Line { @lines[Int(span)] }
 pub fn Shift.supply(self, place: Place) -> Supply { @supplies[Int(place)] }
 
 pub fn Shift.ration(edit self, village: Village, share: Share) {
+  spec named = (old self).supply(village)
+  claim succeeds == (share != named.share and named.rationed_minutes < 60)
+  claim if fails { identical(self, old self) }
+  claim every at, now in @supplies {
+    was = (old @supplies)[at]
+    now.has_counts_of(was)
+      and now.share == if succeeds and at == Int(village) { share } else { was.share }
+  }
+
   @supplies[Int(village)].ration(share)
 }
 
@@ -68,6 +77,16 @@ pub spec fn Shift.can_ration_island(self, share: Share) -> Bool {
 // Gives the share to every village that has patience left. It fails if that would change nothing.
 pub fn Shift.ration_island(edit self, share: Share) {
   claim succeeds == (old self).can_ration_island(share)
+  claim if fails { identical(self, old self) }
+  claim every at, now in @supplies {
+    was = (old @supplies)[at]
+    now.has_counts_of(was) and now.share == if was.is_patient_village() { share } else { was.share }
+  }
+
+  // Even if it's refused, each village then either has that share or is left out, never both.
+  claim every village: Village {
+    (@supply(village).share == share) != @left_out(share).has(village)
+  }
 
   villages = @supplies.filter(each => not each.place.is_generator)
   if villages.all(each => each.is_left_out(share)) { fail Refusal.island_had_enough }
@@ -76,10 +95,17 @@ pub fn Shift.ration_island(edit self, share: Share) {
   }
 
   for edit each in @supplies { each.ration_with_island(share) }
+  prove every village: Village {
+    (@supply(village).share == share) != @supply(village).is_left_out(share)
+  }
 }
 
 // The villages that can't be given this share with the rest of the island.
 pub fn Shift.left_out(self, share: Share) -> List<Place> {
+  claim every place: Place {
+    result.has(place) == (share < 100 and @supply(place).rationed_minutes == 60)
+  }
+
   Place.all.filter(place => @supply(place).is_left_out(share))
 }
 
@@ -251,7 +277,22 @@ pub fn Shift.alarms(self) -> Alarms {
   }
 }
 
+// At this load, the span has at least half of the time that's left of its last warning.
+spec fn Shift.has_fair_warning(self, span: Span, load_kw: Int) -> Bool {
+  if @line(span).minutes_to_trip(load_kw) is some(minutes) {
+    2 * minutes >= @foretold_trips[Int(span)] - @minute
+  }
+}
+
+pub spec fn Shift.has_fair_warnings(self, flowing: Power) -> Bool {
+  every span: Span { @has_fair_warning(span, flowing.load_kw(span)) }
+}
+
 pub fn Shift.report_changes(edit self, edit news: News, before: Alarms) {
+  claim @has_fair_warnings(@power())
+  claim @supplies == old @supplies
+  claim identical(self, Shift { ..old self, foretold_trips: @foretold_trips })
+
   now = @alarms()
   darkened = now.dark.filter(place => not before.dark.has(place))
   relit = before.dark.filter(place => not now.dark.has(place))
@@ -259,9 +300,18 @@ pub fn Shift.report_changes(edit self, edit news: News, before: Alarms) {
   if not relit.is_empty() { news.push("The lights are back in {titles(relit)}.") }
 
   flowing = @power()
-  for span in Span.all {
+  for at, span in Span.all {
+    invariant identical(self, Shift { ..old self, foretold_trips: @foretold_trips })
+    invariant every done: Span {
+      if Int(done) < at { @has_fair_warning(done, flowing.load_kw(done)) }
+    }
+
     @report_load(edit news, span, flowing.load_kw(span), before, now)
   }
+
+  prove identical(@live_spans(), (old self).live_spans())
+  prove @rationed_demand(@minute) == (old self).rationed_demand(@minute)
+  prove @power().flows == flowing.flows
 }
 
 // The minutes that the radio's last warning gave a span, less those that have passed.
