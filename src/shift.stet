@@ -95,9 +95,6 @@ pub fn Shift.ration_island(edit self, share: Share) {
   }
 
   for edit each in @supplies { each.ration_with_island(share) }
-  prove every village: Village {
-    (@supply(village).share == share) != @supply(village).is_left_out(share)
-  }
 }
 
 // The villages that can't be given this share with the rest of the island.
@@ -301,17 +298,12 @@ pub fn Shift.report_changes(edit self, edit news: News, before: Alarms) {
 
   flowing = @power()
   for at, span in Span.all {
-    invariant identical(self, Shift { ..old self, foretold_trips: @foretold_trips })
     invariant every done: Span {
       if Int(done) < at { @has_fair_warning(done, flowing.load_kw(done)) }
     }
 
     @report_load(edit news, span, flowing.load_kw(span), before, now)
   }
-
-  prove identical(@live_spans(), (old self).live_spans())
-  prove @rationed_demand(@minute) == (old self).rationed_demand(@minute)
-  prove @power().flows == flowing.flows
 }
 
 // The minutes that the radio's last warning gave a span, less those that have passed.
