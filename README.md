@@ -77,7 +77,9 @@ These rules are proved, within the limits that follow the list:
 - **The clock, joining and leaving.** Joining and leaving touch no switch, ration or helicopter, and neither start nor end a day. During a day, the clock switches no span on, and a helicopter with a pilot, even one who's away, keeps its course unless it runs dry. When the day ends, the grid is replaced, with nobody on a span and every helicopter at the Port.
 - **Orders.** Once the day has started, the dispatcher can switch off any span that's on, and switch on any that's off, clear and not snapped. So can any pilot or worker, exactly when there's no dispatcher or the dispatcher is away. That moves the one switch, and no other order moves any. During the day, a pilot with fuel can always set off for somewhere else, and so can a helicopter's workers, exactly when it has no pilot or the pilot is away. An order that's refused changes nothing.
 - **Rations.** No village is rationed below half, or for more than 60 lit minutes in a day. Each minute that it begins rationed and lit counts, no other does, and the 60th ends the ration. A ration is obeyed exactly when its giver may switch, the share is a new one and the village has patience left, and it sets that one share. `ration all` is obeyed exactly when that holds for at least one village, and it sets the share of every village with patience left. Neither moves a switch, or changes who has light. Until the day ends, nothing else changes a share, and nothing gives patience back. The next day has no rations, and full patience.
+- **Who's left out.** When the island is rationed, each village either has that share or is on the list of those left out, never both. For a share under 100, the list has just the villages that have had enough. That the radio, the refusal and `whatif` read that list out is only tested.
 - **Trying it first.** When `ration all` is obeyed, each span carries just the load that `whatif all=` works out for that share in that minute. This is proved of a copy of `whatif`'s calculation, with no span or village named. That `whatif` itself matches the copy is only tested, and so is its 19:00 line.
+- **Warnings.** After each minute of a day and each order that's obeyed, no overloaded span's minutes to its trip are under half of what's left of the last warning that the game has on record for it. That the record is what the radio said, that no FASTER comes sooner than that, and that the minutes themselves are right, are only tested.
 - **Fuel.** A helicopter is never in the air with an empty tank, and every minute in the air costs fuel.
 - **Winning.** The score counts every minute's demand. What's lost is all that dark villages wanted, and what rations kept from the others. The level rises, as far as 5, exactly when a day ends with at most 5% lost.
 - **Going short.** Each minute adds to a village's account just what it wanted and didn't get, and a dark minute if it had no light. The accounts always add up to what the score has lost. A day's accounts are kept as it ended, until the next is started.
@@ -95,13 +97,14 @@ Only tested:
 - That load divides by resistance, to within 3 kW. It's checked for all 262,144 ways to set the switches at the evening peak, and against a slow model at other demands.
 - That the board, `spans`, `forecast`, `whatif` and `report` tell the truth, including which rations count at 19:00. Their lights and numbers are compared with that model, and with figures worked out by hand.
 - The radio's words, including the score that it reads out, WIN or LOSE, the fuel warning, which village has had enough, and who's away or back. So is "(away)" on the board and in `crew`.
+- That what the radio says of a helicopter's time and fuel agrees with the board straight afterwards.
 - That a command is read as the right order and given in the right player's name, and that fair orders are accepted for starting, the winch (a stand-in's `hoist` too) and the changes of role that "Seats" leaves out, such as a worker's.
 - That nobody else may `hoist` for a helicopter's pilot who isn't away.
 - Heat, wear, wind, debris, flight times, the demand curve, and that the game can be won: the first day by one careful player, and all five levels by three. That's shown for chosen seeds, and not for every day.
-- Connections: players acting at once, floods, stalled readers, silent players and a full server. That includes that a line reaches the game even when its player is behind with the radio.
+- Connections: players acting at once, floods, stalled readers, silent players, callers who never join and a full server. That includes that a line reaches the game even when its player is behind with the radio.
 
 Checked at run time: that a player who joins has a new name, that one who's winched aboard is in the game, and any index or arithmetic that the compiler doesn't prove safe.
 
 ## Where things are
 
-In src/, `island` is the map, and `routes`, `resistance` and `power` work out the flows. `line` is one span with its lockout, `supply` is one village's ration and account, `day` and `shift` are a day on the grid, and `helicopter`, `game`, `workers` and `away` are the crew. `board` and `chart` draw the views. `command`, `room`, `talk` and `main` are the server. Tests are beside their modules, with the slow model in `model.tests` and whole days in `play.tests`. The scripts in test/ try every grid, and fill the built server with players.
+In src/, `island` is the map, and `routes`, `resistance` and `power` work out the flows. `line` is one span with its lockout, `supply` is one village's ration and account, `day` and `shift` are a day on the grid, and `helicopter`, `game`, `workers` and `away` are the crew. `board` and `chart` draw the views. `command`, `room`, `talk` and `main` are the server. Tests are beside their modules, with the slow model in `model.tests`, whole days in `play.tests`, and the radio compared with the views in `radio.tests`. The scripts in test/ try every grid, and fill the built server with players.
