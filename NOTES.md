@@ -19,44 +19,61 @@
 
 ## Other rules that a player would notice
 
-- An empty seat is covered. With no dispatcher, any pilot or worker may switch and ration. With no pilot, a helicopter's own workers may `fly` and `hoist`. Anyone may take an empty seat at any time, even in mid-flight, under the rules for changing roles. There's no vote.
-- A dispatcher or a pilot is away once 30 island minutes have passed since their last line. Workers and watchers are never away. Only the minutes of a running day count, and the count, and being away, carry over to the next day.
-- Any line counts, even one that's blank, refused, too long or not understood. Nothing that another player does counts.
-- A line counts once it has ended, even if the player is behind with the radio. Lines in a paste that's being slowed count one by one, as they're handled.
-- The radio says once that a player is away, and the board and `crew` mark them. They keep the seat, but it's covered as an empty one is. Their next line ends that: the radio says that they're back, and then the line is handled. What the others did meanwhile stands.
-- Another player may take an away player's seat with `role`. The away player becomes a watcher, and stays connected. A refused `role` leaves them in the seat.
-- Going away and coming back move no switch and no helicopter. A helicopter whose pilot is away doesn't fly home by itself.
+These are the ones that neither SPEC.md nor README.md gives.
+
+### Roles and being away
+
+- A worker boards only a helicopter that's on the ground, and changes roles only at the Port. Anyone else may leave a seat, or take one that's free, at any time, even in mid-flight. A refused `role` puts nobody out of a seat.
+- Only a player's own lines keep them from being away, including those that are refused, too long or not understood. A line counts once it has ended, even if the player is behind with the radio. In a paste that's being slowed, each counts as it's handled.
+- The radio says just once that a player is away. It says that they're back before their line is handled.
+- Quiet minutes, and being away, carry over to the next day.
+
+### Workers
+
+- A worker stays attached after finishing a job. Any helicopter hovering there can pick them up, and they join its crew.
 - A worker whose connection ends climbs down, and the span stays off until somebody switches it on. The lockout doesn't outlast the connection, since an accidental drop mustn't cost the crew the day.
-- There's no limit on typing for each address, since the game is for people who trust each other.
+
+### Helicopters
+
+- The wind at the start of a flight sets how long it takes. Hovering burns more fuel in more wind.
+- The radio warns once in a flight, when there are at most 40 L to spare for the way to the Port, and says whether the fuel will last. A helicopter that runs dry lands in a field, and gets half a tank 40 minutes later.
+- A helicopter that's left hovering with no crew flies home. It's announced after its first minute of flight, and before any fuel warning. If that minute lands it or runs it dry, the radio says only that.
+
+### Spans and weather
+
+- Both generators can supply any load. Only the spans limit what gets through.
+- Valleys get 60% of the forecast wind, and ridges get 130%. The forecast is exact.
+- Salt, wind over 25 kt and flying debris add wear. Debris flies where the wind is over 35 kt, more often in more wind, and a hit adds 15% to 34%.
+- Wear takes up to half of a span's limit, and doesn't change its resistance. At 100% wear a span snaps, and can't be switched on until it's mended to 50%.
+- A trip adds 10% of wear. The span can be switched on again at once, but is still hot.
+- The spans' alarms come alphabetically, with at most one for a span after a minute or an order. OVERLOADED is said in place of GLOWING, and either in place of FASTER.
+
+### Rations
+
 - A minute is played with the switches and shares that stand when the clock moves on from it. So a ration that's given at 14:00 counts for that minute, and one that's given and lifted within a minute costs nothing and saves no heat.
-- A village that's dark loses all that it wanted, whatever its share. That minute counts as dark and not as rationed, and uses no patience.
-- A share is plain digits, with at most one `%` straight after them. A bad name or share is answered before any refusal, as a bad span is.
-- A `ration all` that would change no share is refused. For a share under 100 once all twelve villages have had enough, the answer is "No: the island has had enough for today." Otherwise it says that the island is already at that share, and names any villages that are left out.
-- The list of villages that are left out is alphabetical, and isn't wrapped. In `whatif all=` it's the last line, indented by two spaces, and includes a village that's also named with 100. A share of 100 leaves nobody out.
+- A village that's dark loses all that it wanted, whatever its share. That minute counts as dark, and not as rationed.
 - Villages that have had enough in the same minute are announced alphabetically, before that minute's other news.
-- `whatif` accepts the share that a village already has, even 100 for one that has had enough. It answers the first bad word, even if that village is named again. If several of the villages have had enough, it names the first in the alphabet.
-- `whatif all=` accepts the share that the island already has. It's refused only for a share under 100 once all twelve villages have had enough.
+- A ration that would change no share is refused. `ration all` then says that the island is already at that share, and names any villages that are left out. But for a share under 100 once all twelve have had enough, both it and `whatif all=` get "No: the island has had enough for today."
+- Those left out are listed alphabetically, on one line. A share of 100 leaves nobody out.
+
+### Views
+
+- `whatif` accepts the share that a village or the island already has, even 100 for one that has had enough. If several of its villages are refused, it names the first in the alphabet.
+- `whatif all=` names those left out on its last line, indented by two spaces, even one that's also named with 100.
 - Looking ahead to 19:00 goes by a ration's minutes left, even if its village is dark and isn't using them up.
 - The board's list of rations has as many whole entries on each line as fit in 80 columns, counting the comma or full stop, and its later lines are indented by two spaces. Its list of dark villages is one line, however long.
-- The report lists a village that's short by less than a kWh, as "0 kWh short".
-- Both generators can supply any load. Only the spans limit what gets through.
-- Wear takes up to half of a span's limit, and doesn't change its resistance. Salt, wind over 25 kt and flying debris add wear.
-- Debris flies where the wind is over 35 kt, more often in more wind, and a hit adds 15% to 34% of wear.
-- A span over its limit heats up, and trips off at 100% heat, which adds 10% of wear. It can be switched on again at once, but is still hot.
-- The spans' alarms come alphabetically, with at most one for a span after a minute or an order. OVERLOADED is said in place of GLOWING, and either in place of FASTER.
-- At 100% wear a span snaps, and can't be switched on until it's mended to 50%.
-- Valleys get 60% of the forecast wind, and ridges get 130%. The forecast is exact.
-- The wind at the start of a flight sets how long it takes. Hovering burns more fuel in more wind.
-- The radio warns once in a flight, when there are at most 40 L to spare for the way to the Port, and says whether the fuel will last.
-- A helicopter that runs dry lands in a field, and gets half a tank 40 minutes later. One that's left hovering with no crew flies home. It's announced after its first minute of flight, and before any fuel warning. If that minute lands it or runs it dry, the radio says only that.
-- A worker stays attached after finishing a job. Any helicopter hovering there can pick them up, and they join its crew.
-- A worker boards only a helicopter that's on the ground, and changes roles only at the Port. A pilot may take or leave an empty seat at any time.
+- The score and the report's kWh are rounded down. So a day that reads 95.0% is won, and a village that's short by less than a kWh is listed as "0 kWh short".
+
+### Days
+
 - Nobody switches, rations, flies or works until a player with a role types `start`. The clock stops while nobody is connected.
-- The score is shown rounded down, so a day that reads 95.0% is won.
 - At the end of a day everyone returns to the Port, and keeps their role. The next day has fresh damage. A win raises the level, up to 5, and a loss keeps it.
-- A name is 1 to 16 ASCII letters or digits, shown in lower case. Any other first line ends the connection. The name "nobody" is always taken.
+
+### Lines and connections
+
+- A name is 1 to 16 ASCII letters or digits, shown in lower case. Any other line in its place ends the connection. The name "nobody" is always taken.
 - The server holds 100 connections. Once 75 are taken, an Internet address that has 50 gets no more.
 - A line may have 512 bytes, and after a burst of 40 such lines a player is slowed to 10 a second. A longer line is refused, and so is a command with a tab or another control character.
-- A caller who's silent for a minute when asked for a name is disconnected.
-- A player is disconnected after an hour without typing, or a minute without reading what's waiting.
+- A share is plain digits, with at most one `%` straight after them. A line's first bad span, village or share is answered before any refusal, even if `whatif` names that village again.
+- A caller is disconnected after a silent minute when asked for a name, and a player after an hour without typing, or a minute without reading what's waiting.
 - A player who falls 64 KB behind misses those messages, is told so, and keeps their role.
