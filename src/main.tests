@@ -89,6 +89,32 @@ test "a bad name ends the connection, but a player's slip doesn't" with scenario
   })
 }
 
+test "a player's line may have 512 bytes, and no more" with scenarios {
+  with_server(() => {
+    sign_on(["ann"])
+    message = "x".repeat(508)
+    expect send("ann", "say {message}\n") == "<ann> {message}\n"
+    expect send("ann", "say {message}x\n") == "That line is too long.\n"
+    expect send("ann", "say hi\n") == "<ann> hi\n"
+  })
+}
+
+test "a name may have 16 letters, and a longer one ends the connection" with scenarios {
+  with_server(() => {
+    sign_on(["ann"])
+    expect reply_to("other", "ann") == "That name is taken. Try another."
+    long_name = write_bytes("other", "{"a".repeat(17)}\n", 1s)
+    expect long_name.bytes() == "A name is 1 to 16 letters or digits. Call again.\n"
+    expect long_name.is_closed()
+
+    _ = receive("stranger")
+    long_line = write_bytes("stranger", "{"a".repeat(513)}\n", 1s)
+    expect long_line.bytes() == "That line is too long.\n" and long_line.is_closed()
+
+    expect send("loud", "ABCDEFGHIJKLMNOP\n").contains("] abcdefghijklmnop joins the crew.\n")
+  })
+}
+
 test "replies, refusals and the radio come in the order of the lines" with scenarios {
   with_server(() => {
     sign_on(["ann"])
@@ -982,5 +1008,114 @@ test "a caller who never joins soon makes way for a newcomer, however they stall
     }
 
     expect send("newcomer", "crew\n").count("player") == players.size
+  })
+}
+
+test "a dispatcher is told why an order can't be carried out" with scenarios {
+  with_server(() => {
+    start_with_ann_at_the_desk()
+    _ = send("ann", "off KL\n")
+    for (line, reply) in [
+      ("start", "No: the shift has already begun."),
+      ("off KL", "No: that span is already off."),
+      ("fly KP", "No: you have no helicopter."),
+      ("mend", "No: only a worker can do that."),
+      ("detach", "No: you aren't attached to a span."),
+      ("fly zz", "Fly to a span, such as KP, or to a place, such as Port."),
+      ("role pilot dodo", "The helicopters are Kestrel, Osprey and Petrel."),
+    ] {
+      expect send("ann", "{line}\n") == "{reply}\n"
+    }
+  })
+}
+
+test "a worker is told why she can't fly or hoist" with scenarios {
+  with_server(() => {
+    sign_on(["ann", "val"])
+    _ = send("ann", "role worker\nstart\n")
+    expect send("ann", "fly Port\n") == "No: you're already there.\n"
+    expect send("ann", "hoist\n") == "No: your helicopter isn't hovering at a span.\n"
+    _ = send("ann", "fly KP\n")
+    wait_until("14:02")
+    expect reply_to("ann", "hoist") == "No: nobody is attached to this span."
+  })
+}
+
+test "the crew is told what it can't do while two workers are on a span" with scenarios {
+  with_server(() => {
+    sign_on(["ann", "bo", "cy", "val"])
+    _ = send("bo", "role worker\n")
+    _ = send("ann", "role worker\nstart\nfly KP\n")
+    wait_until("14:02")
+    _ = send("ann", "off KP\nattach\n")
+    _ = send("bo", "attach\n")
+    expect reply_to("ann", "on KP") == "No: that span is locked out, with ann and bo attached."
+    expect reply_to("ann", "role watcher") == "No: you're still attached to a span."
+    expect reply_to("cy", "role worker")
+      == "No: that helicopter is in the air, so wait for it to land or name another."
+    expect reply_to("ann", "fly Port")
+      == "[14:02] Kestrel is flying to Port, 2 min away, with 490 L."
+    expect reply_to("ann", "detach") == "No: no helicopter is hovering here to pick you up."
+  })
+}
+
+test "a helicopter that has run dry waits for the truck, and can then fly home" with scenarios {
+  with_server(() => {
+    sign_on(["ann", "val"])
+    _ = send("ann", "role pilot\nstart\nfly KP\n")
+    wait_until("15:04")
+    expect receive("ann").contains("[15:04] Kestrel has RUN DRY")
+    expect send("ann", "fly Port\n")
+      == "[15:04] ann is back.\nNo: the tank is dry, and the fuel truck is 40 min away.\n"
+    wait_until("15:44")
+    expect receive("ann").ends_with("[15:44] Kestrel is in a field, with 250 L.\n")
+
+    var heard = send("ann", "fly Port\n")
+    wait_until("15:50")
+    heard += receive("ann")
+    expect heard.lines().filter(line => line.contains("Kestrel")) == [
+      "[15:44] Kestrel is flying to Port, 2 min away, with 250 L.",
+      "[15:46] Kestrel is on the ground at Port, with 240 L.",
+      "[15:49] Kestrel is on the ground at Port, with 500 L.",
+    ]
+  })
+}
+
+test "a span that's switched straight back on trips again, until it snaps" with scenarios {
+  with_server(() => {
+    start_with_ann_at_the_desk()
+    _ = send("ann", "off KP\noff GP\noff BT\n")
+    wait_until("14:16")
+    _ = receive("ann")
+    var heard = ""
+    for time in ["14:17", "14:18", "14:19", "14:20"] {
+      wait_until(time)
+      heard += send("ann", "on IT\n")
+    }
+
+    expect heard.lines().filter(line => line.contains(" IT ") and not line.contains("switches"))
+      == [
+        "[14:17] IT has overheated and TRIPPED off.",
+        "[14:17] IT is OVERLOADED. At 140% load, it trips in 1 min.",
+        "[14:18] IT has overheated and TRIPPED off.",
+        "[14:18] IT is OVERLOADED. At 153% load, it trips in 1 min.",
+        "[14:19] IT has overheated and TRIPPED off.",
+        "[14:19] IT is OVERLOADED. At 168% load, it trips in 1 min.",
+        "[14:20] IT has SNAPPED.",
+      ]
+    expect heard.ends_with("\nNo: that span has snapped, and has to be mended first.\n")
+  })
+}
+
+test "whatif accepts the shares that the island and a village already have" with scenarios {
+  with_server(() => {
+    start_with_ann_at_the_desk()
+    _ = send("ann", "ration all 80\n")
+    expect send("ann", "ration kelpie 80\n") == "No: Kelpie is already at 80%.\n"
+    expect send("ann", "whatif all=80 kelpie=80\n").lines() == [
+      "With the island at 80%, Kelpie at 80%, at the present wear:",
+      "  14:00  no overload, busiest IT 40%",
+      "  19:00  OVERLOADED IT 109%",
+    ]
   })
 }
