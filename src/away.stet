@@ -3,9 +3,6 @@ part of game
 
 const away_minutes = 30
 
-// The posts that only one player can hold.
-fn Post.is_seat(self) -> Bool { self is :dispatcher | :pilot(_) }
-
 // The minutes of running days since a player's last line.
 fn Game.quiet_minutes(self, name: Str) -> Int {
   @minutes_played - (@heard_at.get(name) else panic("a player has joined"))
