@@ -25,15 +25,34 @@ spec fn is_attended_by_another(game: Game, name: Str, seat: Post) -> Bool {
   game.crew.get(name) != seat and is_attended(game, seat)
 }
 
+fn Game.holder(self, seat: Post) -> Text? {
+  require seat.is_seat()
+  claim every name, post in @crew { (post == seat) == (result == name) }
+  claim if result is some(holder) { @crew.get(holder) == seat }
+
+  for name, post in @crew {
+    if post == seat { return name }
+  }
+
+  none
+}
+
+// The seat's holder, unless they're away.
+fn Game.attendant(self, seat: Post) -> Text? {
+  require seat.is_seat()
+  claim (result is not none) == is_attended(self, seat)
+
+  holder = try @holder(seat)
+  if @is_away(holder) { none } else { holder }
+}
+
 // A seat's work is for whoever holds it. While it's empty or they're away, others may cover.
 fn Game.check_may_act_as(self, name: Str, seat: Post) {
   require seat.is_seat()
   claim fails == is_attended_by_another(self, name, seat)
 
   if @post(name) == seat { return }
-  for holder, post in @crew {
-    if post == seat and not @is_away(holder) { fail Refusal.not_your_job(holder) }
-  }
+  if @attendant(seat) is some(holder) { fail Refusal.not_your_job(holder) }
 }
 
 fn Game.check_may_take(self, name: Str, post: Post) {
@@ -48,7 +67,7 @@ fn Game.check_may_take(self, name: Str, post: Post) {
 
   match post {
     :watcher => {}
-    :dispatcher | :pilot(_) => if @holders(post).first() is some(holder) and not @is_away(holder) {
+    :dispatcher | :pilot(_) => if @attendant(post) is some(holder) {
       fail Refusal.seat_taken(holder)
     }
     :worker(craft) => if @helicopter(craft).is_airborne() { fail Refusal.in_the_air }
@@ -65,7 +84,7 @@ fn Game.take_post(edit self, edit news: News, name: Str, post: Post) {
   }
 
   @check_may_take(name, post)
-  if post.is_seat() and @holders(post).first() is some(absent) {
+  if post.is_seat() and @holder(post) is some(absent) {
     @crew[absent] = :watcher
     news.push(new_post_text(absent, :watcher))
   }
