@@ -9,6 +9,26 @@ pub fn Game.describe(self, craft: Craft) -> Text {
   "{craft.title} is {@helicopter(craft).describe(@shift.wind())}."
 }
 
+// Its pilot may, and so may its workers while the seat is empty or the pilot is away.
+spec fn may_fly(game: Game, name: Str, craft: Craft, goal: Destination) -> Bool {
+  game.is_running
+    and not is_attended_by_another(game, name, :pilot(craft))
+    and game.fleet[Int(craft)].can_leave_for(goal)
+}
+
+spec fn is_bound_for(game: Game, craft: Craft, goal: Destination) -> Bool {
+  game.fleet[Int(craft)].status is :flying(destination, _) and destination == goal
+}
+
+// While a helicopter has a pilot who isn't away, nobody else flies it.
+spec fn respects_the_pilots(before: Game, after: Game, name: Str) -> Bool {
+  every craft: Craft {
+    if is_attended_by_another(before, name, :pilot(craft)) {
+      after.fleet[Int(craft)] == before.fleet[Int(craft)]
+    }
+  }
+}
+
 fn Game.craft_flown_by(self, name: Str) -> Craft {
   @check_on_duty(name)
   craft = match @post(name) {

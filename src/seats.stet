@@ -25,6 +25,31 @@ spec fn is_attended_by_another(game: Game, name: Str, seat: Post) -> Bool {
   game.crew.get(name) != seat and is_attended(game, seat)
 }
 
+// This leaves out a worker, who also has to be at the Port.
+spec fn can_ask_for_seat(game: Game, name: Str, seat: Post) -> Bool {
+  seat is :dispatcher | :pilot(_)
+    and game.crew.get(name) is some(:watcher | :dispatcher | :pilot(_))
+}
+
+// The player has that post, no other worker's has changed, and nobody has joined.
+spec fn gives_post(before: Game, after: Game, name: Str, post: Post) -> Bool {
+  after.crew.get(name) == post and every other: Text {
+    if other != name and before.crew.get(other) is none | some(:worker(_)) {
+      after.crew.get(other) == before.crew.get(other)
+    }
+  }
+}
+
+// Nobody is put out of a seat unless they're away and it's asked for, and then they're watching.
+spec fn unseats_only_the_absent(before: Game, after: Game, name: Str, order: Order) -> Bool {
+  every other, post in before.crew {
+    if other != name and post is not :worker(_) {
+      is_replaced = order == :take_post(post) and has_gone_quiet(before, other)
+      after.crew.get(other) == if is_replaced { Post.watcher } else { post }
+    }
+  }
+}
+
 fn Game.holder(self, seat: Post) -> Text? {
   require seat.is_seat()
   claim every name, post in @crew { (post == seat) == (result == name) }

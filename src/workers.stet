@@ -3,6 +3,19 @@ part of game
 
 pub const max_winch_knots = 30
 
+// A span that's on has nobody attached, and had nobody before.
+spec fn respects_lockouts(before: Shift, after: Shift) -> Bool {
+  every at, line in after.lines {
+    if line.is_on {
+      line.workers.size == 0 and before.lines[at].workers.size == 0
+    }
+  }
+}
+
+spec fn has_same_workers(before: Shift, after: Shift) -> Bool {
+  every at, line in after.lines { identical(line.workers, before.lines[at].workers) }
+}
+
 pub fn Game.span_of(self, name: Str) -> Span? {
   claim every at, state in @shift.lines {
     state.workers.has(name) == (result is some(span) and Int(span) == at)
