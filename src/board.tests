@@ -1,38 +1,20 @@
+import ./helpers { give, join_as, pass, running_game }
 import ./island { Village }
 import ./model
-import ./shift { News }
 import ./supply { Share }
-
-fn game_without(spans: [Span], seed: Int = 1) -> Game {
-  var state = Game(seed), news = News()
-  state.join(edit news, "di")
-  state.obey(edit news, "di", :take_post(:dispatcher))
-  state.obey(edit news, "di", :start)
-  for span in Set.of(spans) { state.obey(edit news, "di", :switch_off(span)) }
-  state
-}
-
-fn later(take state: Game, minutes: Int) -> Game {
-  var news = News()
-  for _ in 0..minutes { state.pass_minute(edit news) }
-  state
-}
 
 data Ration { village: Village, share: Share }
 
-fn rationed(take state: Game, rations: [Ration]) -> Game {
-  var news = News()
+fn give_rations(edit state: Game, rations: [Ration]) {
   for each in rations {
-    state.obey(edit news, "di", :ration(each.village, each.share)) catch :already_at(_, _) {}
+    _ = give(edit state, "di", :ration(each.village, each.share)) catch :already_at(_, _) {}
   }
-
-  state
 }
 
 fn spans_except(off: [Span]) -> List<Span> { Span.all.filter(span => not off.has(span)) }
 
 fn expect_board_shows_light(off: [Span]) {
-  text = show(game_without(off), :board)
+  text = show(running_game(off: off), :board)
   lit = model.lit(spans_except(off))
   for village in Place.all.filter(place => not place.is_generator) {
     expect text.contains("*{village.title}*") == lit.has(village)
@@ -55,36 +37,42 @@ test "the board shows the whole island dark once the generators are cut off" {
   expect_board_shows_light([:bt, :ft, :it, :gp, :kp])
 }
 
-expect show(game_without([:kp, :il]), :board).contains("DARK: Kelpie, Lantern.")
+expect show(running_game(off: [:kp, :il]), :board).contains("DARK: Kelpie, Lantern.")
 
 test "every view fits a plain terminal" {
-  text =
-    show(game_without([:kp, :gp, :it, :ft]), each(View.help, :board, :spans, :forecast, :report))
+  text = show(
+    running_game(off: [:kp, :gp, :it, :ft]),
+    each(View.help, :board, :spans, :forecast, :report),
+  )
   expect text.is_ascii() and text.lines().all(row => row.size <= 80)
 }
 
-expect show(game_without([]), :help).contains("nothing for 30 minutes of a running day is away")
+expect show(running_game(), :help).contains("nothing for 30 minutes of a running day is away")
 
-expect show(game_without([]), :help)
+expect show(running_game(), :help)
   .contains(each("ration VILLAGE PERCENT", "whatif VILLAGE=PERCENT", " report ", "60 lit minutes"))
 
-expect show(game_without([]), :help).contains(each("ration all PERCENT", "whatif all=PERCENT"))
+expect show(running_game(), :help).contains(each("ration all PERCENT", "whatif all=PERCENT"))
 
 test "whatif foretells what a switch then does" {
   span = each(Span.all)
-  foretold = show(game_without([]), :what_if([span, span], none, Map())).lines().map(row => "{row}")
-  overloaded = game_without([span]).shift.alarms().overloaded
+  foretold = show(running_game(), :what_if([span, span], none, Map())).lines().map(row => "{row}")
+  overloaded = running_game(off: [span]).shift.alarms().overloaded
   expect foretold[0].starts_with("With {span.code()} off, at")
   expect foretold[1].contains("OVERLOADED") != overloaded.is_empty()
   expect overloaded.all(hot => foretold[1].contains("{hot.code()} "))
 }
 
-expect show(game_without([:kl]), :what_if([:kp], none, Map())).contains("DARK: Kelpie")
-expect not show(game_without([:kl, :kp]), :what_if([:kp], none, Map())).contains("DARK")
+expect show(running_game(off: [:kl]), :what_if([:kp], none, Map())).contains("DARK: Kelpie")
+expect not show(running_game(off: [:kl, :kp]), :what_if([:kp], none, Map())).contains("DARK")
 
 // At 15:30, with 47% demand. Each village has just one path, so the loads can be added up by hand.
 // For instance, BT feeds 141 + 197 + 112 kW now, and 300 + 420 + 240 kW at the peak.
-fn branching_grid() -> Game { later(game_without([:ae, :cf, :de, :hi, :ij, :kl]), 90) }
+fn branching_grid() -> Game {
+  var state = running_game(off: [:ae, :cf, :de, :hi, :ij, :kl])
+  _ = pass(edit state, 90)
+  state
+}
 
 test "spans gives the numbers that are worked out by hand" {
   expect show(branching_grid(), :spans) == """
@@ -150,7 +138,9 @@ test "spans agrees with the model all day" (
   off: List<Span>,
   rations: List<Ration>,
 ) {
-  state = rationed(later(game_without(off, seed), minute), rations)
+  var state = running_game(seed: seed, off: off)
+  _ = pass(edit state, minute)
+  give_rations(edit state, rations)
   text = show(state, :spans)
   now = model.loads_kw(live_in(state), minute, shares_of(rations))
   at_peak = model.loads_kw(live_in(state), 300, peak_shares_of(rations, minute))
@@ -174,14 +164,15 @@ test "spans agrees with the model all day" (
 }
 
 test "spans counts an overload down to its trip, and the map marks it" {
-  var state = branching_grid(), news = News()
-  state.obey(edit news, "di", :switch_on(:kl))
-  state.obey(edit news, "di", :switch_off(:kp))
+  var state = branching_grid()
+  _ = give(edit state, "di", :switch_on(:kl))
+  _ = give(edit state, "di", :switch_off(:kp))
 
   // IL now feeds Lantern's 244 kW and Kelpie's 188. At 110%, it heats by 2% a minute.
   expect row_of(show(state, :spans), "IL")[5..].join(" ") == "432 396 110% 233% 0% TRIPS in 50"
-  expect row_of(show(later(state, 3), :spans), "IL")[9..].join(" ") == "6% TRIPS in 47"
   expect show(state, :board).contains("!110%!")
+  _ = pass(edit state, 3)
+  expect row_of(show(state, :spans), "IL")[9..].join(" ") == "6% TRIPS in 47"
 }
 
 test "the map shows the loads that spans does" {
@@ -203,7 +194,7 @@ test "the map shows the loads that spans does" {
 }
 
 test "forecast gives each hour's wind and demand" {
-  expect show(game_without([]), :forecast) == """
+  expect show(running_game(), :forecast) == """
     time      14:00  15:00  16:00  17:00  18:00  19:00  20:00  21:00  22:00
     wind, kt     14     12     16     23     35     23     18     14     19
     demand      45%    45%    50%    62%    85%   100%    95%    75%    55%
@@ -213,10 +204,10 @@ test "forecast gives each hour's wind and demand" {
 }
 
 test "the forecast comes true, hour by hour" (seed: u8) {
-  var state = game_without([], seed)
+  var state = running_game(seed: seed)
   foretold = show(state, :forecast)
   for hour in 0..=8 {
-    if hour > 0 { state = later(state, 60) }
+    if hour > 0 { _ = pass(edit state, 60) }
     time = row_of(foretold, "time")[hour + 1]
     knots = row_of(foretold, "wind")[hour + 2]
     demand = row_of(foretold, "demand")[hour + 1]
@@ -280,7 +271,9 @@ test "whatif agrees with the model all day" (
   island_share: Share?,
   planned: List<Ration>,
 ) {
-  state = rationed(later(game_without(off, seed), minute), rations)
+  var state = running_game(seed: seed, off: off)
+  _ = pass(edit state, minute)
+  give_rations(edit state, rations)
   tried = [first] + others
   live = Span.all.filter(span => live_in(state).has(span) != tried.has(span))
   text =
@@ -296,13 +289,13 @@ test "whatif agrees with the model all day" (
 
 test "whatif gives the very percentage that spans shows after the switch" {
   span = each(Span.all)
-  foretold = row_of(show(game_without([]), :what_if([span], none, Map())), "  14:00")
+  foretold = row_of(show(running_game(), :what_if([span], none, Map())), "  14:00")
   [.., code, percent] = foretold else panic("it names a span")
-  expect row_of(show(game_without([span]), :spans), code)[7] == percent
+  expect row_of(show(running_game(off: [span]), :spans), code)[7] == percent
 }
 
 test "a span that's locked out or snapped doesn't pass for one that's just off" {
-  var today = copy game_without([:ab, :kp]).shift
+  var today = copy running_game(off: [:ab, :kp]).shift
   today.line(:kp).attach("wen", :waiting)
   _ = today.line(:kl).damage(100)
   states = ["AB", "KL", "KP"].map(code => row_of(span_table(today), code)[10..].join(" "))
@@ -312,7 +305,9 @@ test "a span that's locked out or snapped doesn't pass for one that's just off" 
 
 test "a span that's right at its limit isn't shown as overloaded" {
   // IL carries just Lantern's 520 kW at the peak, and 26% of wear leaves it a limit of 522.
-  var today = copy later(game_without([]), day.peak_minute).shift
+  var state = running_game()
+  _ = pass(edit state, day.peak_minute)
+  var today = copy state.shift
   for span in Span.all {
     today.line(span) = Line(span, if span is :il { 26 } else { 0 }, 0)
   }
@@ -326,20 +321,19 @@ expect show(branching_grid(), :board)
   .contains("Most worn: IT 72%, FJ 71%, IL 68%, KP 68%, KL 20%, DG 18%.")
 
 test "crew says who's in each seat, who's aboard and who's on a span" {
-  var state = game_without([:kp]), news = News()
+  var state = running_game(off: [:kp])
   for (name, post) in [
     ("pia", Post.pilot(:osprey)),
     ("wen", :worker(:osprey)),
     ("will", :worker(:osprey)),
     ("val", :watcher),
   ] {
-    state.join(edit news, name)
-    state.obey(edit news, name, :take_post(post))
+    join_as(edit state, name, post)
   }
 
-  state.obey(edit news, "pia", :fly(:span(:kp)))
-  state = later(state, 2)
-  state.obey(edit news, "wen", :work(:mending))
+  _ = give(edit state, "pia", :fly(:span(:kp)))
+  _ = pass(edit state, 2)
+  _ = give(edit state, "wen", :work(:mending))
   expect show(state, :crew) == """
     Dispatcher: di. Watching: val.
     Kestrel is on the ground at Port, with 500 L. Pilot: nobody.
@@ -351,17 +345,20 @@ test "crew says who's in each seat, who's aboard and who's on a span" {
 }
 
 expect chart.legend.contains("~Rationed~")
-  and not show(game_without([]), :board).contains("Rationed:")
+  and not show(running_game(), :board).contains("Rationed:")
 
 test "a ration that's partly spent counts at the peak only if it'll last past 19:00" {
   (minute, is_counted) = each((289, false), (290, false), (291, true), (300, true), (400, true))
-  ration = [Ration { village: :aldwick, share: 50 }]
-  spent = later(rationed(game_without([:ae]), ration), 50)
-  lifted = later(rationed(spent, [Ration { village: :aldwick, share: 100 }]), minute - 50)
+  var state = running_game(off: [:ae])
+  _ = give(edit state, "di", :ration(:aldwick, 50))
+  _ = pass(edit state, 50)
+  _ = give(edit state, "di", :ration(:aldwick, 100))
+  _ = pass(edit state, minute - 50)
+  _ = give(edit state, "di", :ration(:aldwick, 50))
 
   // AB carries just Aldwick's load, which is 300 kW at the peak.
-  peak = number_in(row_of(show(rationed(lifted, ration), :spans), "AB")[8])
-  expect peak == percent_of(if is_counted { 150 } else { 300 }, lifted.shift.line(:ab))
+  peak = number_in(row_of(show(state, :spans), "AB")[8])
+  expect peak == percent_of(if is_counted { 150 } else { 300 }, state.shift.line(:ab))
 }
 
 test "the report goes by the figure shown and then by name, and lists less than a kWh" {
@@ -372,9 +369,11 @@ test "the report goes by the figure shown and then by name, and lists less than 
     Ration { village: :brindle, share: 84 },
     Ration { village: :aldwick, share: 99 },
   ]
-  state = rationed(game_without([]), rations)
+  var state = running_game()
+  give_rations(edit state, rations)
   expect show(state, :report).ends_with("No village has gone short.")
-  expect show(later(state, 2), :report).lines()[1..] == [
+  _ = pass(edit state, 2)
+  expect show(state, :report).lines()[1..] == [
     "Ironwell: dark 0 min, rationed 2 min, 4 kWh short.",
     "Brindle: dark 0 min, rationed 2 min, 1 kWh short.",
     "Corrie: dark 0 min, rationed 2 min, 1 kWh short.",
@@ -397,7 +396,9 @@ test "the board wraps its list of rations" {
     Ration { village: :kelpie, share: 50 },
     Ration { village: :eskby, share: 99 },
   ]
-  expect show(rationed(game_without([]), rations), :board).contains("""
+  var state = running_game()
+  give_rations(edit state, rations)
+  expect show(state, :board).contains("""
     Every village has light.
     Rationed: Eskby 99% (60 min left), Kelpie 50% (60 min left),
       Lantern 75% (60 min left).
@@ -407,7 +408,7 @@ test "the board wraps its list of rations" {
 
 test "in whatif, a village can keep its present share while the island's changes" {
   // KP carries just Kelpie's 180 kW.
-  var today = copy game_without([:kl]).shift
+  var today = copy running_game(off: [:kl]).shift
   for span in Span.all.filter(span => span is not :kl | :kp) { today.line(span) = Line(span, 0, 0) }
   expect what_if(today, [], 50, Map.of_pairs([(:kelpie, 100)])).lines()[..2] == [
     "With the island at 50%, Kelpie at 100%, at the present wear:",
@@ -416,7 +417,9 @@ test "in whatif, a village can keep its present share while the island's changes
 }
 
 test "whatif leaves a village that has had enough out of the island's share" {
-  var state = later(rationed(game_without([]), [Ration { village: :kelpie, share: 50 }]), 60)
+  var state = running_game()
+  _ = give(edit state, "di", :ration(:kelpie, 50))
+  _ = pass(edit state, 60)
 
   // IL would carry Kelpie's full 180 kW and Lantern's 117.
   foretold = show(state, :what_if([:kp], 50, Map()))
@@ -424,13 +427,14 @@ test "whatif leaves a village that has had enough out of the island's share" {
   expect show(state, :what_if([], 50, Map.of_pairs([(:kelpie, 50)])))
     == "No: Kelpie has had enough for today."
 
-  var news = News()
-  state.obey(edit news, "di", :ration_island(50))
+  _ = give(edit state, "di", :ration_island(50))
   expect show(state, :what_if([:kp], 50, Map())) == foretold
 }
 
 test "whatif tries only full power on an island that has had enough" {
-  state = later(rationed(game_without([]), island_rations(80)), 60)
+  var state = running_game()
+  give_rations(edit state, island_rations(80))
+  _ = pass(edit state, 60)
   expect show(state, :what_if([], 80, Map())) == "No: the island has had enough for today."
   expect show(state, :what_if([], 100, Map())).starts_with("With the island at 100%, at the")
 }
@@ -441,9 +445,11 @@ test "whatif gives the very percentage that spans shows once the island is ratio
   rations: List<Ration>,
   share: Share,
 ) {
-  var state = later(rationed(game_without(off), rations), minute), news = News()
+  var state = running_game(off: off)
+  give_rations(edit state, rations)
+  _ = pass(edit state, minute)
   foretold = show(state, :what_if([], share, Map()))
-  state.obey(edit news, "di", :ration_island(share)) catch _ { return }
+  _ = give(edit state, "di", :ration_island(share)) catch _ { return }
   (loads, _) = foretold.lines()[1].cut(';')
   [.., code, percent] = loads.words().list() else panic("it names a span")
   expect row_of(show(state, :spans), code)[7] == percent

@@ -4,6 +4,7 @@ import ./board
 import ./day
 import ./game { Game, Order, Post }
 import ./helicopter { Craft }
+import ./helpers { give, lone_worker, pass, pick, waiting_game }
 import ./island { Place, Span }
 import ./line { Job, Line }
 import ./model
@@ -12,8 +13,6 @@ import ./shift { News, Shift }
 import ./supply { Share }
 
 const names: List<Text> = ["ann", "bo", "cy", "di"]
-
-pub fn pick<T: Copy>(edit rng: Rng, items: [T]) -> T { items[rng.below(items.size)] }
 
 // Most orders are about a few spans, so that switching and working often collide.
 fn random_order(edit rng: Rng) -> Order {
@@ -58,6 +57,7 @@ fn expect_rules(state: Game) {
   }
 }
 
+// These orders don't count as lines, so seats are soon open to cover, and fewer are refused.
 test "the rules hold whatever a crew does" {
   seed = each(0..4)
   var rng = random.new(seed), state = Game(seed), news = News(), lockouts = 0
@@ -189,6 +189,11 @@ fn report_of(tallies: [Tally], day_number: Int) -> Text {
   if short.is_empty() { "{text}\nNo village has gone short." } else { text }
 }
 
+fn is_obeyed(edit state: Game, order: Order) -> Bool {
+  _ = give(edit state, "ann", order) catch _ { return false }
+  true
+}
+
 // Every village that has patience left takes the share, and it has to be new to one of them.
 fn ration_island(edit state: Game, edit tallies: List<Tally>, share: Share) {
   before = copy tallies
@@ -196,30 +201,26 @@ fn ration_island(edit state: Game, edit tallies: List<Tally>, share: Share) {
     if tally.rationed < 60 { tally.share = share }
   }
 
-  var news = News(), is_obeyed = true
-  state.obey(edit news, "ann", :ration_island(share)) catch _ { is_obeyed = false }
-  expect is_obeyed == (tallies != before)
+  expect is_obeyed(edit state, :ration_island(share)) == (tallies != before)
 }
 
 test "patience and the report match a tally, whatever is switched and rationed" {
   seed = each(0..4)
-  var rng = random.new(seed), state = crew_of(1, seed)
+  var rng = random.new(seed), state = waiting_game(lone_worker, seed)
   for day_number in 1..=2 {
     var tallies =
       Place.all.filter(place => not place.is_generator).map(village => Tally { village })
-    var news = News()
-    state.obey(edit news, "ann", :start)
+    _ = give(edit state, "ann", :start)
     for _ in 0..day.last_minute {
       span = pick(edit rng, Span.all)
       switch = pick(edit rng, [Order.switch_on(span), :switch_on(span), :switch_off(span)])
-      state.obey(edit news, "ann", switch) catch _ {}
+      _ = give(edit state, "ann", switch) catch _ {}
 
       edit chosen = tallies[rng.below(tallies.size)]
       share = pick(edit rng, [50, 50 + rng.below(50), 99, 100])
-      var is_obeyed = true
-      state.obey(edit news, "ann", :ration(chosen.village, share)) catch _ { is_obeyed = false }
-      expect is_obeyed == (share != chosen.share and chosen.rationed < 60)
-      if is_obeyed { chosen.share = share }
+      is_fair = share != chosen.share and chosen.rationed < 60
+      expect is_obeyed(edit state, :ration(chosen.village, share)) == is_fair
+      if is_fair { chosen.share = share }
       if rng.below(10) == 0 { ration_island(edit state, edit tallies, share) }
 
       var expected = News()
@@ -229,21 +230,19 @@ test "patience and the report match a tally, whatever is switched and rationed" 
         }
       }
 
-      news.clear()
-      state.pass_minute(edit news)
-      expect news.filter(line => line.contains("had enough")) == expected
+      expect pass(edit state, 1).filter(line => line.contains("had enough")) == expected
       expect board.show(state, :report) == report_of(tallies, day_number)
       expect_rules(state)
     }
 
-    state.pass_minute(edit news)
+    _ = pass(edit state, 1)
     expect not state.is_running and board.show(state, :report) == report_of(tallies, day_number)
     expect tallies.any(tally => tally.rationed == 60 and tally.dark > 0)
   }
 }
 
 // Whether a helicopter is at the span, or on its way there.
-fn is_attended(state: Game, span: Span) -> Bool {
+fn has_helicopter(state: Game, span: Span) -> Bool {
   state.fleet.any(craft => match craft.status {
     :hovering(there) | :flying(:span(there), _) => there == span
     else => false
@@ -252,7 +251,7 @@ fn is_attended(state: Game, span: Span) -> Bool {
 
 // Whether a span is off, and nobody is working on it or about to.
 fn is_ready(state: Game, idle: Line) -> Bool {
-  is_wanted = idle.workers.size > 0 or (idle.wear >= 25 and is_attended(state, idle.span))
+  is_wanted = idle.workers.size > 0 or (idle.wear >= 25 and has_helicopter(state, idle.span))
   not idle.is_on and not idle.is_snapped and not is_wanted
 }
 
@@ -265,7 +264,7 @@ fn next_job(state: Game) -> Span? {
     knots = max(today.wind().knots_at(job.span), today.forecast.wind(later).knots_at(job.span))
     without = power.solve(today.live_spans().filter(span => span != job.span), day.demand(later))
     job.wear >= 25
-      and not is_attended(state, job.span)
+      and not has_helicopter(state, job.span)
       and knots <= 30
       and today.lines.all(each => each.load_percent(without.load_kw(each.span)) <= 115)
   })
@@ -304,39 +303,30 @@ fn careful_order(state: Game, name: Str) -> Order? {
 
 // Each gives an order every other minute, which is about as fast as a person types.
 fn play_a_day(edit state: Game) -> News {
-  var news = News()
-  state.obey(edit news, "ann", :start)
+  var news = give(edit state, "ann", :start)
   while state.is_running {
     for name in state.crew.keys() {
       order = careful_order(state, name) else continue
-      state.obey(edit news, name, order) catch refusal { news.push(refusal.reason()) }
+      news += give(edit state, name, order) catch refusal { [refusal.reply()] }
     }
 
-    for _ in 0..2 { state.pass_minute(edit news) }
+    news += pass(edit state, 2)
   }
 
   news
 }
 
-// Each worker has a helicopter of their own.
-pub fn crew_of(workers: Int, seed: Int) -> Game {
-  var state = Game(seed), news = News()
-  for at, name in names[..workers] {
-    state.join(edit news, name)
-    state.obey(edit news, name, :take_post(:worker(Craft.all[at])))
-  }
-
-  state
-}
-
 test "one careful player can win the first day, and the next is harder" {
-  var state = crew_of(1, seed: each(1..=3))
+  var state = waiting_game(lone_worker, seed: each(1..=3))
   expect play_a_day(edit state).any(line => line.ends_with("you WIN."))
   expect state.shift.level == 2
 }
 
 test "three careful players can win every level" {
-  var state = crew_of(3, seed: 2)
+  var state = waiting_game(
+    [("ann", :worker(:kestrel)), ("bo", :worker(:osprey)), ("cy", :worker(:petrel))],
+    seed: 2,
+  )
   for level in 1..=day.hardest_level {
     expect state.shift.level == level
     expect play_a_day(edit state).any(line => line.ends_with("you WIN."))

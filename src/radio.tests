@@ -4,8 +4,8 @@ import random { Rng }
 import ./board
 import ./game { Game, Order, Post }
 import ./helicopter { Craft }
+import ./helpers { give, lone_worker, pass, pick, running_game, waiting_game }
 import ./island { Place, Span }
-import ./play { crew_of, pick }
 import ./shift { News }
 
 fn order_for_the_grid(edit rng: Rng) -> Order {
@@ -43,16 +43,15 @@ fn expect_fair_warnings(state: Game, news: News, edit due: Map<Text, Int>) {
 
 test "no span is ever due to trip in under half of what's left of its last warning" {
   seed = each(0..6)
-  var rng = random.new(seed), state = crew_of(1, seed), repeats = 0
+  var rng = random.new(seed), state = waiting_game(lone_worker, seed), repeats = 0
   for _ in 0..2 {
-    var news = News(), due = Map<Text, Int>()
-    state.obey(edit news, "ann", :start)
+    var due = Map<Text, Int>()
+    _ = give(edit state, "ann", :start)
     while state.is_running {
-      news.clear()
-      if rng.below(2) == 0 {
-        state.pass_minute(edit news)
+      news = if rng.below(2) == 0 {
+        pass(edit state, 1)
       } else {
-        state.obey(edit news, "ann", order_for_the_grid(edit rng)) catch _ {}
+        give(edit state, "ann", order_for_the_grid(edit rng)) catch _ { [] }
       }
 
       expect_fair_warnings(state, news, edit due)
@@ -67,17 +66,16 @@ const villages = Place.all.filter(place => not place.is_generator)
 
 // At 15:00, that many villages have had enough. Some of the others are rationed, and one is dark.
 fn tired_island(edit rng: Rng, count: Int) -> Game {
-  var state = crew_of(1, seed: 1), news = News()
-  state.obey(edit news, "ann", :start)
-  for village in rng.sample(villages, count) { state.obey(edit news, "ann", :ration(village, 99)) }
-  for _ in 0..60 { state.pass_minute(edit news) }
+  var state = running_game(lone_worker)
+  for village in rng.sample(villages, count) { _ = give(edit state, "ann", :ration(village, 99)) }
+  _ = pass(edit state, 60)
   for village in villages {
-    state.obey(edit news, "ann", :ration(village, pick(edit rng, [50, 99, 100]))) catch _ {}
+    _ = give(edit state, "ann", :ration(village, pick(edit rng, [50, 99, 100]))) catch _ {}
   }
 
   dark = pick(edit rng, villages)
   for span in Span.all.filter(span => span.touches(dark)) {
-    state.obey(edit news, "ann", :switch_off(span))
+    _ = give(edit state, "ann", :switch_off(span))
   }
 
   state
@@ -85,8 +83,7 @@ fn tired_island(edit rng: Rng, count: Int) -> Game {
 
 // The radio's line for an order, or else its refusal.
 fn answer_to(edit state: Game, order: Order) -> Text {
-  var news = News()
-  state.obey(edit news, "ann", order) catch refusal { return refusal.reply() }
+  news = give(edit state, "ann", order) catch refusal { return refusal.reply() }
   news[0]
 }
 
@@ -171,20 +168,17 @@ fn order_for_the_fleet(edit rng: Rng) -> Order {
 
 fn pass_checked_minute(edit state: Game) -> News {
   before = copy state
-  var news = News()
-  state.pass_minute(edit news)
+  news = pass(edit state, 1)
   expect_true_flight_news(before, state, news)
   news
 }
 
 test "the radio agrees with the board on a helicopter's time and fuel, however it's flown" {
   seed = each(0..6)
-  var rng = random.new(seed), state = crew_of(1, seed)
-  _ = answer_to(edit state, :start)
+  var rng = random.new(seed), state = running_game(lone_worker, seed)
   while state.is_running {
     before = copy state
-    var news = News()
-    state.obey(edit news, "ann", order_for_the_fleet(edit rng)) catch _ {}
+    news = give(edit state, "ann", order_for_the_fleet(edit rng)) catch _ { [] }
     expect_true_flight_news(before, state, news)
     for _ in 0..pick(edit rng, [0, 0, 1, 1, 2, 5, 10, 10, 60]) {
       _ = pass_checked_minute(edit state)
@@ -195,15 +189,13 @@ test "the radio agrees with the board on a helicopter's time and fuel, however i
 test "the radio agrees with the board wherever a helicopter is left, and with whatever fuel" {
   var first_words = News()
   for span in Span.all {
-    var state = crew_of(1, seed: 16)  // Its north wind puts GP just a minute from the Port.
-    for order in [Order.take_post(:pilot(:kestrel)), :start, :fly(:span(span))] {
-      _ = answer_to(edit state, order)
-    }
-
+    // This seed's north wind puts GP just a minute from the Port.
+    var state = running_game([("ann", :pilot(:kestrel))], seed: 16)
+    _ = give(edit state, "ann", :fly(:span(span)))
     while state.fleet[0].is_airborne() {
       if state.fleet[0].status is :hovering(_) {
         var left = copy state
-        _ = answer_to(edit left, :take_post(:watcher))
+        _ = give(edit left, "ann", :take_post(:watcher))
         first_words += pass_checked_minute(edit left)
       }
 
