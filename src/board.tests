@@ -1,6 +1,7 @@
 import ./helpers { give, join_as, pass, running_game }
 import ./island { Village }
 import ./model
+import ./spans_table { SpanRow, number_in, percent_in, span_row, span_rows }
 import ./supply { Share }
 
 data Ration { village: Village, share: Share }
@@ -98,10 +99,6 @@ test "spans gives the numbers that are worked out by hand" {
     """
 }
 
-fn number_in(cell: Str) -> Int {
-  cell.trim_suffix("%").to_int() else panic("that's no number")
-}
-
 // The cells of the row that begins with this word.
 fn row_of(text: Str, word: Str) -> List<Text> {
   row = text.lines().first_where(each => each.starts_with(word)) else panic("a row is missing")
@@ -141,14 +138,12 @@ test "spans agrees with the model all day" (
   var state = running_game(seed: seed, off: off)
   _ = pass(edit state, minute)
   give_rations(edit state, rations)
-  text = show(state, :spans)
+  rows = span_rows(show(state, :spans))
   now = model.loads_kw(live_in(state), minute, shares_of(rations))
   at_peak = model.loads_kw(live_in(state), 300, peak_shares_of(rations, minute))
   knots = model.at_minute(state.shift.forecast.knots, minute)
   for at, each in state.shift.lines {
-    [wind, wear, salt, kw, limit, load, peak, heat] = row_of(text, each.span.code())[2..10]
-        .map(cell => number_in(cell))
-      else panic("there are eight")
+    SpanRow { wind, wear, salt, kw, limit, load, peak, heat, .. } = rows[at]
     exposure = match each.span.terrain {
       :valley => 60
       :coast => 100
@@ -169,10 +164,11 @@ test "spans counts an overload down to its trip, and the map marks it" {
   _ = give(edit state, "di", :switch_off(:kp))
 
   // IL now feeds Lantern's 244 kW and Kelpie's 188. At 110%, it heats by 2% a minute.
-  expect row_of(show(state, :spans), "IL")[5..].join(" ") == "432 396 110% 233% 0% TRIPS in 50"
+  expect span_row(show(state, :spans), "IL")
+    is SpanRow { kw: 432, limit: 396, load: 110, peak: 233, heat: 0, status: "TRIPS in 50", .. }
   expect show(state, :board).contains("!110%!")
   _ = pass(edit state, 3)
-  expect row_of(show(state, :spans), "IL")[9..].join(" ") == "6% TRIPS in 47"
+  expect span_row(show(state, :spans), "IL") is SpanRow { heat: 6, status: "TRIPS in 47", .. }
 }
 
 test "the map shows the loads that spans does" {
@@ -217,8 +213,8 @@ test "the forecast comes true, hour by hour" (seed: u8) {
     expect bulletin.starts_with("Wind {knots} kt from the ")
       and bulletin.contains("Demand {demand} of")
     expect foretold.contains("from the {row_of(bulletin, "Wind")[5]}")
-    expect row_of(show(state, :spans), "KP")[2] == knots
-    expect number_in(demand) == model.hourly_demand[hour]
+    expect span_row(show(state, :spans), "KP").wind == number_in(knots)
+    expect percent_in(demand) == model.hourly_demand[hour]
     expect show(state, :forecast) == foretold
   }
 }
@@ -243,7 +239,7 @@ fn expect_outlook(row: Str, state: Game, live: [Span], minute: Minute, shares: M
   expect words[0] == day.clock(minute)
   is_overloaded = words[1] == "OVERLOADED"
   listed =
-    words[if is_overloaded { 2 } else { 4 }..].chunks(2).map(pair => (pair[0], number_in(pair[1])))
+    words[if is_overloaded { 2 } else { 4 }..].chunks(2).map(pair => (pair[0], percent_in(pair[1])))
   expect listed.all(((_, percent)) => (percent > 100) == is_overloaded)
   expect listed.map(((_, percent)) => -percent).is_sorted()
 
@@ -291,14 +287,14 @@ test "whatif gives the very percentage that spans shows after the switch" {
   span = each(Span.all)
   foretold = row_of(show(running_game(), :what_if([span], none, Map())), "  14:00")
   [.., code, percent] = foretold else panic("it names a span")
-  expect row_of(show(running_game(off: [span]), :spans), code)[7] == percent
+  expect span_row(show(running_game(off: [span]), :spans), code).load == percent_in(percent)
 }
 
 test "a span that's locked out or snapped doesn't pass for one that's just off" {
   var today = copy running_game(off: [:ab, :kp]).shift
   today.line(:kp).attach("wen", :waiting)
   _ = today.line(:kl).damage(100)
-  states = ["AB", "KL", "KP"].map(code => row_of(span_table(today), code)[10..].join(" "))
+  states = ["AB", "KL", "KP"].map(code => span_row(span_table(today), code).status)
   expect states == ["off", "SNAPPED", "locked out"]
   expect chart.draw(today).ends_with("[PORT].....crew.....(kelpie)....SNAP.....*Lantern*")
 }
@@ -313,7 +309,8 @@ test "a span that's right at its limit isn't shown as overloaded" {
   }
 
   today.line(:kl).switch_off()
-  expect row_of(span_table(today), "IL")[5..].join(" ") == "520 522 100% 100% 0% on"
+  expect span_row(span_table(today), "IL")
+    is SpanRow { kw: 520, limit: 522, load: 100, peak: 100, heat: 0, status: "on", .. }
   expect chart.draw(today).contains(" 100%") and not chart.draw(today).contains("!")
 }
 
@@ -357,7 +354,7 @@ test "a ration that's partly spent counts at the peak only if it'll last past 19
   _ = give(edit state, "di", :ration(:aldwick, 50))
 
   // AB carries just Aldwick's load, which is 300 kW at the peak.
-  peak = number_in(row_of(show(state, :spans), "AB")[8])
+  peak = span_row(show(state, :spans), "AB").peak
   expect peak == percent_of(if is_counted { 150 } else { 300 }, state.shift.line(:ab))
 }
 
@@ -452,5 +449,5 @@ test "whatif gives the very percentage that spans shows once the island is ratio
   _ = give(edit state, "di", :ration_island(share)) catch _ { return }
   (loads, _) = foretold.lines()[1].cut(';')
   [.., code, percent] = loads.words().list() else panic("it names a span")
-  expect row_of(show(state, :spans), code)[7] == percent
+  expect span_row(show(state, :spans), code).load == percent_in(percent)
 }

@@ -3,6 +3,7 @@ import net
 import tasks
 import server/scenarios { checkpoint, close, send_sigterm, wait, write_bytes }
 import ./island { Place }
+import ./spans_table { span_row }
 
 fn with_server(scenario: fn()) {
   scenarios.run(main, settings: ["--listen", "127.0.0.1:8090", "--seed", "1"], scenario)
@@ -617,14 +618,19 @@ fn report_for(name: Str) -> Text {
   send(name, "report\n").lines().filter(line => not line.starts_with("[")).join("\n")
 }
 
+// What these spans carry together, by ann's `spans`.
+fn load_kw(codes: [Str]) -> Int {
+  spans = send("ann", "spans\n")
+  codes.sum(code => span_row(spans, code).kw)
+}
+
 const kelpie_had_enough = "Kelpie has had enough, and is back on full power."
 
 test "two rations spare a span for an hour, and end before its alarm" with scenarios {
   with_server(() => {
     start_with_ann_at_the_desk()
     _ = send("ann", "off KP\nration kelpie 50\nration L 75%\n")
-    loads = send("ann", "spans\n").lines().map(row => "{row[..2]} {row.words().list()[5]}")
-    expect loads.has("KL 90") and loads.has("IL 265")
+    expect load_kw(["KL"]) == 90 and load_kw(["IL"]) == 265
     board = send("ann", "board\n")
     expect board.contains("~Kelpie~") and board.contains("~Lantern~")
     expect board.contains("""
@@ -688,7 +694,8 @@ test "a ration outlasts a blackout, which uses no patience" with scenarios {
       Day 1: 92.6% of the demand met.
       Kelpie: dark 30 min, rationed 10 min, 105 kWh short.
       """
-    expect reply_to("ann", "on KP\nspans").words().list() is ["KP", _, _, _, _, "126", ..]
+    _ = send("ann", "on KP\n")
+    expect load_kw(["KP"]) == 126
     wait_until("15:30")
     expect receive("ann").contains("[15:30] {kelpie_had_enough}\n")
   })
@@ -747,9 +754,7 @@ test "a new ration counts at the peak from 18:01" with scenarios {
     expect reply_to("ann", "whatif ironwell=60").starts_with("  19:00  OVERLOADED IT 135%")
     wait_until("18:01")
     expect reply_to("ann", "whatif ironwell=60").starts_with("  19:00  OVERLOADED IT 116%")
-    expect send("ann", "ration ironwell 60\nspans\n")
-      .lines()
-      .any(row => row.words().list() is ["IT", _, _, _, _, _, _, _, "116%", ..])
+    expect span_row(send("ann", "ration ironwell 60\nspans\n"), "IT").peak == 116
   })
 }
 
@@ -779,14 +784,6 @@ test "the report shows the day that ended, even to a newcomer, until the next is
       .ends_with("\nDay 2: 100.0% of the demand met.\nNo village has gone short.\n")
     expect send("ann", "ration aldwick 50\nboard\n").contains("Aldwick 50% (60 min left).")
   })
-}
-
-// What these spans carry together, by the kW column of ann's `spans`.
-fn load_kw(codes: [Str]) -> Int {
-  send("ann", "spans\n")
-    .lines()
-    .filter(row => codes.has(row[..2]))
-    .sum(row => row.words().list()[5].to_int() else panic("that's no number"))
 }
 
 test "one order rations the whole island, and another lifts it" with scenarios {

@@ -7,6 +7,7 @@ import ./helicopter { Craft }
 import ./helpers { give, lone_worker, pass, pick, running_game, waiting_game }
 import ./island { Place, Span }
 import ./shift { News }
+import ./spans_table { number_in, span_rows }
 
 fn order_for_the_grid(edit rng: Rng) -> Order {
   span = pick(edit rng, Span.all)
@@ -23,18 +24,16 @@ fn expect_fair_warnings(state: Game, news: News, edit due: Map<Text, Int>) {
   now = state.shift.minute
   warnings = news.filter(line => line.contains("it trips in"))
   var matched = News()
-  table_text = board.show(state, :spans)
-  for row in table_text.lines() {
-    [code, .., load, _, _, "TRIPS", "in", shown] = row.words().list() else continue
-    minutes = shown.to_int() else panic("that's no number")
-    if warnings.first_where(line => line.starts_with(code)) is some(warning) {
-      expect warning.ends_with(". At {load} load, it trips in {minutes} min.")
-      if warning.contains("FASTER") { expect 2 * minutes < due[code] - now }
-      due[code] = now + minutes
+  for row in span_rows(board.show(state, :spans)) {
+    minutes = number_in(row.status.strip_prefix("TRIPS in ") else continue)
+    if warnings.first_where(line => line.starts_with(row.code)) is some(warning) {
+      expect warning.ends_with(". At {row.load}% load, it trips in {minutes} min.")
+      if warning.contains("FASTER") { expect 2 * minutes < due[row.code] - now }
+      due[row.code] = now + minutes
       matched.push(warning)
     }
 
-    expect 2 * minutes >= due[code] - now
+    expect 2 * minutes >= due[row.code] - now
   }
 
   // So there's at most one for each overloaded span, in alphabetical order.
