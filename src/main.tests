@@ -3,27 +3,10 @@ import net
 import tasks
 import server/scenarios { checkpoint, close, send_sigterm, wait, write_bytes }
 import ./island { Place }
+import ./scene {
+  comings_and_goings, receive, reply_to, send, sign_on, start_day, wait_until, with_server,
+}
 import ./spans_table { span_row }
-
-fn with_server(scenario: fn()) {
-  scenarios.run(main, settings: ["--listen", "127.0.0.1:8090", "--seed", "1"], scenario)
-}
-
-// Sends text on the named connection, which stays open, and returns what arrives within a second.
-fn send(connection: Str, text: Str) -> Text {
-  write_bytes(connection, text, 1s).bytes().utf8_lossy()
-}
-
-fn receive(connection: Str) -> Text { send(connection, "") }
-
-// Signs each player on, over a connection of the same name, and reads what they've been sent.
-fn sign_on(names: [Str]) {
-  for name in names {
-    expect send(name, "{name}\n").contains("{name} joins the crew.")
-  }
-
-  for name in names { _ = receive(name) }
-}
 
 test "players hear each other, and hear who leaves" with scenarios {
   with_server(() => {
@@ -218,9 +201,10 @@ test "a player who stops reading is dropped, and holds nobody up" with scenarios
   })
 }
 
-// Each call brings a fresh burst of lines, so this isn't slowed.
-fn redial(times: Int, lines: Str) {
-  for _ in 0..times {
+// Val says about 200 KB. Each time he redials he gets a fresh burst of lines, so he isn't slowed.
+fn flood_the_radio() {
+  lines = "say {"x".repeat(500)}\n".repeat(39)
+  for _ in 0..10 {
     expect send("val", "val\n{lines}quit\n").ends_with("Safe home.\n")
     close("val")
   }
@@ -231,7 +215,7 @@ test "a watcher's chatter doesn't unseat a dispatcher whose line is slow" with s
     sign_on(["di"])
     _ = send("di", "role dispatcher\n")
     since = checkpoint()
-    redial(10, "say {"x".repeat(500)}\n".repeat(39))
+    flood_the_radio()
     expect checkpoint().at - since.at < 5000
 
     _ = receive("di")
@@ -244,7 +228,7 @@ test "a worker who falls behind is told so, hears the latest, and is still attac
   with_server(() => {
     hover_at_dead_span()
     _ = send("wen", "attach\n")
-    redial(10, "say {"x".repeat(500)}\n".repeat(39))
+    flood_the_radio()
 
     // The network holds 64 KB, a send is waiting for it, and the outbox holds 64 KB more.
     heard = receive("wen")
@@ -306,29 +290,10 @@ test "a player who's silent for an hour loses their seat, however much they hear
   })
 }
 
-// Val watches the board, and this returns early in that minute.
-fn wait_until(time: Str) {
-  while not send("val", "board\n").contains(", {time}\n") { wait(300ms) }
-}
-
-// What the radio has said of who's away or back, since that player last read anything.
-fn comings_and_goings(name: Str) -> List<Text> {
-  send(name, "crew\n")
-    .lines()
-    .filter(line => line.contains(" is away") or line.contains(" is back"))
-    .map(line => "{line}")
-}
-
-fn start_with_ann_as(role: Str) {
-  sign_on(["ann", "bo", "val"])
-  _ = send("ann", "role {role}\n")
-  _ = send("bo", "role worker\nstart\n")
-}
-
 test "everyone is told once that a player is away, and the views show it" with scenarios {
   with_server(() => {
     (role, title) = each(("dispatcher", "Dispatcher"), ("pilot", "Pilot"))
-    start_with_ann_as(role)
+    start_day([("ann", role), ("bo", "worker")])
     wait_until("14:29")
     expect send("val", "crew\nboard\n").count("{title}: ann.") == 2
     wait_until("14:30")
@@ -343,7 +308,7 @@ test "everyone is told once that a player is away, and the views show it" with s
 
 test "a player's own lines put off being away, and nobody else's do" with scenarios {
   with_server(() => {
-    start_with_ann_as("dispatcher")
+    start_day([("ann", "dispatcher"), ("bo", "worker")])
     for (time, line) in [("14:20", ""), ("14:45", "xyzzy"), ("15:10", "on KP")] {
       wait_until(time)
       _ = send("ann", "{line}\n")
@@ -371,7 +336,7 @@ test "any line brings a player back before it's handled, and starts their count 
       ("say hi", "<ann> hi\n"),
       ("off KL", "[14:31] ann switches KL OFF.\n"),
     )
-    start_with_ann_as("dispatcher")
+    start_day([("ann", "dispatcher"), ("bo", "worker")])
     wait_until("14:31")
     _ = receive("ann")
     expect send("ann", "{line}\n") == "[14:31] ann is back.\n{reply}"
@@ -386,7 +351,7 @@ test "any line brings a player back before it's handled, and starts their count 
 
 test "a line doesn't count until it ends" with scenarios {
   with_server(() => {
-    start_with_ann_as("dispatcher")
+    start_day([("ann", "dispatcher"), ("bo", "worker")])
     wait_until("14:10")
     _ = send("ann", "a".repeat(each(5, 600)))
     wait_until("14:35")
@@ -398,7 +363,7 @@ test "a line doesn't count until it ends" with scenarios {
 
 test "the count stops between days, and goes on the next day" with scenarios {
   with_server(() => {
-    start_with_ann_as("dispatcher")
+    start_day([("ann", "dispatcher"), ("bo", "worker")])
     for _ in 0..3 { wait(5m) }
     wait_until("21:50")
     _ = send("ann", "\n")
@@ -425,14 +390,9 @@ test "a helicopter whose pilot is away hovers on until it runs dry" with scenari
   })
 }
 
-// Returns the last line of the reply, without any older news.
-fn reply_to(name: Str, line: Str) -> Text {
-  send(name, "{line}\n").lines().last() else panic("there's a reply")
-}
-
 test "a worker switches for a dispatcher who's away, and a watcher doesn't" with scenarios {
   with_server(() => {
-    start_with_ann_as("dispatcher")
+    start_day([("ann", "dispatcher"), ("bo", "worker")])
     wait_until("14:29")
     expect reply_to("bo", "off KP") == "No: that's ann's job, so ask them."
     wait_until("14:30")
@@ -445,7 +405,7 @@ test "a worker switches for a dispatcher who's away, and a watcher doesn't" with
 test "a lockout holds against whoever covers, and the dispatcher who comes back" with scenarios {
   with_server(() => {
     locked_out = "No: that span is locked out, with bo attached."
-    start_with_ann_as("dispatcher")
+    start_day([("ann", "dispatcher"), ("bo", "worker")])
     wait_until("14:25")
     _ = send("bo", "fly KP\n")
     wait_until("14:30")
@@ -478,7 +438,7 @@ test "a worker flies home for a pilot who's away, but can't take the seat in the
 
 test "a player whose seat is taken while they're away stays on as a watcher" with scenarios {
   with_server(() => {
-    start_with_ann_as("dispatcher")
+    start_day([("ann", "dispatcher"), ("bo", "worker")])
     sign_on(["cy"])
     wait_until("14:29")
     expect reply_to("cy", "role dispatcher") == "No: ann has that seat."
@@ -496,7 +456,7 @@ test "a player whose seat is taken while they're away stays on as a watcher" wit
 test "when a player comes back just as two others go for the seat, one of them has it"
     with scenarios {
   with_server(() => {
-    start_with_ann_as("dispatcher")
+    start_day([("ann", "dispatcher"), ("bo", "worker")])
     wait(61s)
     moves = each(
       [("ann", "\n"), ("bo", "role dispatcher\n"), ("val", "role dispatcher\n")],
@@ -520,7 +480,7 @@ fn flood_ann() -> net.Conn {
   ann.add("ann\nrole dispatcher\nstart\n".bytes)
   _ = send("bo", "role worker\n")
   wait(20s)
-  redial(10, "say {"x".repeat(500)}\n".repeat(39))
+  flood_the_radio()
   _ = receive("bo")
   ann
 }
@@ -583,14 +543,9 @@ test "typing doesn't keep a player connected who reads nothing for a minute" wit
   })
 }
 
-fn start_with_ann_at_the_desk() {
-  sign_on(["ann", "val"])
-  _ = send("ann", "role dispatcher\nstart\n")
-}
-
 test "a ration needs a village, and a new share from 50 to 100" with scenarios {
   with_server(() => {
-    start_with_ann_at_the_desk()
+    start_day([("ann", "dispatcher")])
     expect send("ann", "ration hi 60\n") == "[14:00] ann rations Highcairn to 60%.\n"
     expect send("ann", "ration hi 60\n") == "No: Highcairn is already at 60%.\n"
     for line in ["ration port 60", "ration zz 10", "whatif tarn=60"] {
@@ -628,7 +583,7 @@ const kelpie_had_enough = "Kelpie has had enough, and is back on full power."
 
 test "two rations spare a span for an hour, and end before its alarm" with scenarios {
   with_server(() => {
-    start_with_ann_at_the_desk()
+    start_day([("ann", "dispatcher")])
     _ = send("ann", "off KP\nration kelpie 50\nration L 75%\n")
     expect load_kw(["KL"]) == 90 and load_kw(["IL"]) == 265
     board = send("ann", "board\n")
@@ -661,7 +616,7 @@ test "two rations spare a span for an hour, and end before its alarm" with scena
 
 test "a village's 60 minutes add up over its rations" with scenarios {
   with_server(() => {
-    start_with_ann_at_the_desk()
+    start_day([("ann", "dispatcher")])
     give_orders([
       ("14:00", "ration kelpie 50"),
       ("14:20", "ration kelpie 100"),
@@ -680,7 +635,7 @@ test "a village's 60 minutes add up over its rations" with scenarios {
 
 test "a ration outlasts a blackout, which uses no patience" with scenarios {
   with_server(() => {
-    start_with_ann_at_the_desk()
+    start_day([("ann", "dispatcher")])
     give_orders([
       ("14:00", "ration kelpie 50"),
       ("14:10", "off KL\noff KP"),
@@ -703,7 +658,7 @@ test "a ration outlasts a blackout, which uses no patience" with scenarios {
 
 test "a worker rations for a dispatcher who's away, and it lasts after he leaves" with scenarios {
   with_server(() => {
-    start_with_ann_at_the_desk()
+    start_day([("ann", "dispatcher")])
     _ = send("ann", "ration kelpie 60\n")
     sign_on(["bo"])
     expect reply_to("bo", "ration kelpie 80") == "No: you're only watching, so take a role first."
@@ -722,7 +677,7 @@ test "a worker rations for a dispatcher who's away, and it lasts after he leaves
 
 test "only one of the players who give the same ration at once is obeyed" with scenarios {
   with_server(() => {
-    start_with_ann_as("pilot")
+    start_day([("ann", "pilot"), ("bo", "worker")])
     replies =
       simulate(only: [], () => tasks.map(["ann", "bo"], name => send(name, "ration k 60\n")))
     expect replies.count(reply => reply.contains("No: Kelpie is already at 60%.")) == 1
@@ -748,7 +703,7 @@ test "a watcher tries shares before the day starts, and changes nothing" with sc
 
 test "a new ration counts at the peak from 18:01" with scenarios {
   with_server(() => {
-    start_with_ann_at_the_desk()
+    start_day([("ann", "dispatcher")])
     wait(470s)
     wait_until("18:00")
     expect reply_to("ann", "whatif ironwell=60").starts_with("  19:00  OVERLOADED IT 135%")
@@ -761,7 +716,7 @@ test "a new ration counts at the peak from 18:01" with scenarios {
 test "the report shows the day that ended, even to a newcomer, until the next is started"
     with scenarios {
   with_server(() => {
-    start_with_ann_at_the_desk()
+    start_day([("ann", "dispatcher")])
     for _ in 0..2 { wait(445s) }
     give_orders([("21:30", "ration aldwick 50")])
     wait_until("waiting to start")
@@ -788,7 +743,7 @@ test "the report shows the day that ended, even to a newcomer, until the next is
 
 test "one order rations the whole island, and another lifts it" with scenarios {
   with_server(() => {
-    start_with_ann_at_the_desk()
+    start_day([("ann", "dispatcher")])
     expect send("ann", "ration all 80%\n") == "[14:00] ann rations the island to 80%.\n"
     expect load_kw(["KP"]) == 268 and load_kw(["BT", "FT", "GP", "IT", "KP"]) == 1702
     board = send("ann", "board\n")
@@ -821,7 +776,7 @@ test "one order rations the whole island, and another lifts it" with scenarios {
 test "the island's share replaces each village's, which can then be changed by itself"
     with scenarios {
   with_server(() => {
-    start_with_ann_at_the_desk()
+    start_day([("ann", "dispatcher")])
     _ = send("ann", "ration kelpie 50\nration lantern 80\n")
     expect reply_to("ann", "ration all 80") == "[14:00] ann rations the island to 80%."
     expect send("ann", "board\n").count(" 80% (60 min left)") == 12
@@ -836,7 +791,7 @@ test "the island's share replaces each village's, which can then be changed by i
 
 test "a dark village is rationed with the island, and stays dark" with scenarios {
   with_server(() => {
-    start_with_ann_at_the_desk()
+    start_day([("ann", "dispatcher")])
     board = send("ann", "off KL\noff KP\nration all 70\nboard\n")
     expect board.contains("(kelpie)") and board.contains("\nDARK: Kelpie.\n")
     expect board.count(" 70% (60 min left)") == 12
@@ -850,7 +805,7 @@ test "a dark village is rationed with the island, and stays dark" with scenarios
 
 test "rationing the island saves the grid when a span snaps in the storm" with scenarios {
   with_server(() => {
-    start_with_ann_at_the_desk()
+    start_day([("ann", "dispatcher")])
     wait(500s)
     wait_until("18:18")
     expect receive("ann").contains("[18:18] IT has SNAPPED.\n")
@@ -871,7 +826,7 @@ test "rationing the island saves the grid when a span snaps in the storm" with s
 test "rationing the island needs a share from 50 to 100, and someone who may switch"
     with scenarios {
   with_server(() => {
-    start_with_ann_at_the_desk()
+    start_day([("ann", "dispatcher")])
     expect send("ann", "ration all 49\n") == "A ration is 50 to 100 percent.\n"
     expect send("ann", "whatif all=101\n") == "A ration is 50 to 100 percent.\n"
     expect send("ann", "ration all\n") == "Say again? Type help for the commands.\n"
@@ -883,7 +838,7 @@ test "rationing the island needs a share from 50 to 100, and someone who may swi
 
 test "only one of the players who ration the island at once is obeyed" with scenarios {
   with_server(() => {
-    start_with_ann_as("pilot")
+    start_day([("ann", "pilot"), ("bo", "worker")])
     replies =
       simulate(only: [], () => tasks.map(["ann", "bo"], name => send(name, "ration all 60\n")))
     expect replies.count(reply => reply.contains("No: the island is already at 60%.")) == 1
@@ -907,7 +862,7 @@ test "a watcher tries a share for the island, and a named village keeps its own"
 test "rationing the island names the villages that it leaves out" with scenarios {
   with_server(() => {
     left_out = "Left out, having had enough: Kelpie, Lantern."
-    start_with_ann_at_the_desk()
+    start_day([("ann", "dispatcher")])
     _ = send("ann", "ration kelpie 90\nration lantern 90\n")
     wait(500s)
     wait_until("18:18")
@@ -934,7 +889,7 @@ test "rationing the island names the villages that it leaves out" with scenarios
 test "eleven villages that are left out are named on one line, and twelve aren't named"
     with scenarios {
   with_server(() => {
-    start_with_ann_at_the_desk()
+    start_day([("ann", "dispatcher")])
     _ = send("ann", "ration all 99\nration corrie 100\n")
     wait_until("15:00")
     _ = receive("ann")
@@ -1010,7 +965,7 @@ test "a caller who never joins soon makes way for a newcomer, however they stall
 
 test "a dispatcher is told why an order can't be carried out" with scenarios {
   with_server(() => {
-    start_with_ann_at_the_desk()
+    start_day([("ann", "dispatcher")])
     _ = send("ann", "off KL\n")
     for (line, reply) in [
       ("start", "No: the shift has already begun."),
@@ -1028,8 +983,7 @@ test "a dispatcher is told why an order can't be carried out" with scenarios {
 
 test "a worker is told why she can't fly or hoist" with scenarios {
   with_server(() => {
-    sign_on(["ann", "val"])
-    _ = send("ann", "role worker\nstart\n")
+    start_day([("ann", "worker")])
     expect send("ann", "fly Port\n") == "No: you're already there.\n"
     expect send("ann", "hoist\n") == "No: your helicopter isn't hovering at a span.\n"
     _ = send("ann", "fly KP\n")
@@ -1080,7 +1034,7 @@ test "a helicopter that has run dry waits for the truck, and can then fly home" 
 
 test "a span that's switched straight back on trips again, until it snaps" with scenarios {
   with_server(() => {
-    start_with_ann_at_the_desk()
+    start_day([("ann", "dispatcher")])
     _ = send("ann", "off KP\noff GP\noff BT\n")
     wait_until("14:16")
     _ = receive("ann")
@@ -1106,7 +1060,7 @@ test "a span that's switched straight back on trips again, until it snaps" with 
 
 test "whatif accepts the shares that the island and a village already have" with scenarios {
   with_server(() => {
-    start_with_ann_at_the_desk()
+    start_day([("ann", "dispatcher")])
     _ = send("ann", "ration all 80\n")
     expect send("ann", "ration kelpie 80\n") == "No: Kelpie is already at 80%.\n"
     expect send("ann", "whatif all=80 kelpie=80\n").lines() == [
