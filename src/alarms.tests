@@ -1,0 +1,43 @@
+import ./helpers { give, pass_until, running_game }
+
+test "the radio warns again when an overload gets much worse" {
+  var game = running_game([("ann", :dispatcher)], seed: 68)
+  _ = pass_until(edit game, "18:43")
+  heard = pass_until(edit game, "18:49")
+  expect heard.filter(line => line.contains("CF")) == [
+    "[18:44] CF is OVERLOADED. At 101% load, it trips in 100 min.",
+    "[18:47] CF is heating FASTER. At 221% load, it trips in 4 min.",
+    "[18:48] CF is heating FASTER. At 654% load, it trips in 1 min.",
+    "[18:49] CF has overheated and TRIPPED off.",
+  ]
+
+  // BC gets much worse too, but just as it starts to glow.
+  about_bc = heard.filter(line => line.starts_with("[18:47] BC"))
+  expect about_bc.size == 1 and about_bc[0].starts_with("[18:47] BC is GLOWING.")
+}
+
+test "an order that makes an overload much worse is warned of at once" {
+  var game = running_game([("ann", :dispatcher)])
+  _ = give(edit game, "ann", :switch_off(:kp))
+  expect give(edit game, "ann", :switch_off(:gp))
+    .any(line => line.starts_with("IT is OVERLOADED.") and line.ends_with(" 100 min."))
+  expect give(edit game, "ann", :switch_off(:bt)) == [
+    "ann switches BT OFF.",
+    "HI is OVERLOADED. At 105% load, it trips in 100 min.",
+    "IT is heating FASTER. At 129% load, it trips in 17 min.",
+  ]
+
+  about_it = pass_until(edit game, "14:17").filter(line => line.contains(" IT "))
+  expect about_it[0].starts_with("[14:10] IT is GLOWING.")
+  expect about_it[1..] == ["[14:17] IT has overheated and TRIPPED off."]
+}
+
+test "rising demand brings a new warning each time that the last has become twice too long" {
+  var game = running_game([("ann", :dispatcher)])
+  expect pass_until(edit game, "18:18").filter(line => line.contains("FASTER")) == [
+    "[17:52] IT is heating FASTER. At 107% load, it trips in 46 min.",
+    "[18:04] IT is heating FASTER. At 117% load, it trips in 15 min.",
+    "[18:17] KP is heating FASTER. At 106% load, it trips in 43 min.",
+    "[18:18] KP is heating FASTER. At 157% load, it trips in 7 min.",
+  ]
+}
