@@ -1,4 +1,6 @@
+import server/scenarios
 import ./helpers { give, pass_until, running_game }
+import ./scene { receive, send, start_day, wait_until, with_server }
 
 test "the radio warns again when an overload gets much worse" {
   var game = running_game([("ann", :dispatcher)], seed: 68)
@@ -40,4 +42,30 @@ test "rising demand brings a new warning each time that the last has become twic
     "[18:17] KP is heating FASTER. At 106% load, it trips in 43 min.",
     "[18:18] KP is heating FASTER. At 157% load, it trips in 7 min.",
   ]
+}
+
+test "a span that's switched straight back on trips again, until it snaps" with scenarios {
+  with_server(() => {
+    start_day([("ann", "dispatcher")])
+    _ = send("ann", "off KP\noff GP\noff BT\n")
+    wait_until("14:16")
+    _ = receive("ann")
+    var heard = ""
+    for time in ["14:17", "14:18", "14:19", "14:20"] {
+      wait_until(time)
+      heard += send("ann", "on IT\n")
+    }
+
+    expect heard.lines().filter(line => line.contains(" IT ") and not line.contains("switches"))
+      == [
+        "[14:17] IT has overheated and TRIPPED off.",
+        "[14:17] IT is OVERLOADED. At 140% load, it trips in 1 min.",
+        "[14:18] IT has overheated and TRIPPED off.",
+        "[14:18] IT is OVERLOADED. At 153% load, it trips in 1 min.",
+        "[14:19] IT has overheated and TRIPPED off.",
+        "[14:19] IT is OVERLOADED. At 168% load, it trips in 1 min.",
+        "[14:20] IT has SNAPPED.",
+      ]
+    expect heard.ends_with("\nNo: that span has snapped, and has to be mended first.\n")
+  })
 }

@@ -1,4 +1,6 @@
+import server/scenarios
 import ./helpers { give, pass, pass_until, running_game }
+import ./scene { receive, send, sign_on, wait_until, with_server }
 
 test "a pilot who takes off with too little fuel isn't told that it's enough" {
   var game = running_game([("pia", :pilot(:kestrel))])
@@ -46,6 +48,28 @@ test "a pilot who'll get home isn't told that she has too little" {
     "Kestrel is LOW ON FUEL, with just enough to reach the Port.",
     "Kestrel is on the ground at Port, with 3 L.",
   ]
+}
+
+test "a helicopter that has run dry waits for the truck, and can then fly home" with scenarios {
+  with_server(() => {
+    sign_on(["ann", "val"])
+    _ = send("ann", "role pilot\nstart\nfly KP\n")
+    wait_until("15:04")
+    expect receive("ann").contains("[15:04] Kestrel has RUN DRY")
+    expect send("ann", "fly Port\n")
+      == "[15:04] ann is back.\nNo: the tank is dry, and the fuel truck is 40 min away.\n"
+    wait_until("15:44")
+    expect receive("ann").ends_with("[15:44] Kestrel is in a field, with 250 L.\n")
+
+    var heard = send("ann", "fly Port\n")
+    wait_until("15:50")
+    heard += receive("ann")
+    expect heard.lines().filter(line => line.contains("Kestrel")) == [
+      "[15:44] Kestrel is flying to Port, 2 min away, with 250 L.",
+      "[15:46] Kestrel is on the ground at Port, with 240 L.",
+      "[15:49] Kestrel is on the ground at Port, with 500 L.",
+    ]
+  })
 }
 
 test "a helicopter that its crew has left goes home" {

@@ -47,3 +47,7 @@ pub fn comings_and_goings(name: Str) -> List<Text> {
     .filter(line => line.contains(" is away") or line.contains(" is back"))
     .map(line => "{line}")
 }
+
+pub fn report_for(name: Str) -> Text {
+  send(name, "report\n").lines().filter(line => not line.starts_with("[")).join("\n")
+}
