@@ -45,7 +45,7 @@ fn overview(state: Game) -> Text {
   dark = today.alarms().dark
   rations = today.supplies
     .filter(each => each.is_rationed())
-    .map(each => "{each.place.title} {each.share}% ({each.minutes_left()} min left)")
+    .map(each => "{each.village.title} {each.share}% ({each.minutes_left()} min left)")
   worst = today.lines.sorted_by(each => -each.wear).first_items(6)
   var rows: List<Text> = [
     "SKERROW, day {state.day_number}, level {today.level}, {time}",
@@ -152,18 +152,18 @@ fn forecast(today: Shift) -> Text {
 fn report(shown: Shift, day_number: Int) -> Text {
   rows = shown.supplies
     .filter(each => each.short_kw_minutes > 0)
-    .sorted_by(each => (-short_kwh(each), each.place.title))
+    .sorted_by(each => (-short_kwh(each), each.village.title))
     .map(report_row)
   "Day {day_number}: {shown.score_text()} of the demand met.\n"
     + if rows.is_empty() { "No village has gone short." } else { rows.join("\n") }
 }
 
-fn report_row(village: Supply) -> Text {
-  "{village.place.title}: dark {village.dark_minutes} min, "
-    + "rationed {village.rationed_minutes} min, {short_kwh(village)} kWh short."
+fn report_row(supply: Supply) -> Text {
+  "{supply.village.title}: dark {supply.dark_minutes} min, "
+    + "rationed {supply.rationed_minutes} min, {short_kwh(supply)} kWh short."
 }
 
-fn short_kwh(village: Supply) -> Int { village.short_kw_minutes / 60 }
+fn short_kwh(supply: Supply) -> Int { supply.short_kw_minutes / 60 }
 
 // Tries the grid with each of these spans switched the other way, and these shares. A village's own
 // share comes after the island's, and so replaces it.

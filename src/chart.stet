@@ -16,7 +16,7 @@ pub fn draw(state: Shift) -> Text {
   }
 
   for place in Place.all {
-    label = place_label(place, flowing.lit.has(place), state.supply(place).is_rationed())
+    label = place_label(state, place, flowing.lit.has(place))
     write_centered(edit rows[y_of(place)], x_of(place), label)
   }
 
@@ -27,10 +27,10 @@ fn x_of(place: Place) -> Int { 6 + 21 * place.column }
 
 fn y_of(place: Place) -> Int { 4 * place.row }
 
-fn place_label(place: Place, is_lit: Bool, is_rationed: Bool) -> Text {
+fn place_label(state: Shift, place: Place, is_lit: Bool) -> Text {
   if place.is_generator { return "[{place.name.upper_ascii()}]" }
   if not is_lit { return "({place.name})" }
-  if is_rationed { "~{place.title}~" } else { "*{place.title}*" }
+  if state.supply(place).is_rationed() { "~{place.title}~" } else { "*{place.title}*" }
 }
 
 fn span_label(state: Line, load_kw: Int) -> Text {

@@ -58,7 +58,11 @@ pub table Span | from: Place | to: Place  | terrain: Terrain | resistance: Int |
   kp           | :kelpie     | :port      | :coast           | 2               | 1100
 }
 
+// The villages come before the generators, so each has the same position here as in `Place.all`.
+pub const villages: List<Village> = Place.all.filter_map(place => Village.of(place))
+
 pub const place_count = Place.all.size
+pub const village_count = villages.size
 pub const span_count = Span.all.size
 
 pub fn titles(places: [Place]) -> Text { places.map(place => place.title).join(", ") }

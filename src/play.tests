@@ -51,9 +51,14 @@ fn expect_rules(state: Game) {
   }
 
   for at, place in Place.all {
+    if place.is_generator {
+      expect kept[at] <= 0
+      continue
+    }
+
     wanted = Int(day.demand(state.shift.minute)[at])
     used = if flowing.lit.has(place) { wanted * state.shift.supply(place).share / 100 } else { 0 }
-    expect if place.is_generator { kept[at] <= 0 } else { kept[at] == used }
+    expect kept[at] == used
   }
 }
 

@@ -3,7 +3,7 @@ part of game
 
 spec fn may_ration(game: Game, name: Str, village: Village, share: Share) -> Bool {
   supply = game.shift.supply(village)
-  may_switch(game, name) and share != supply.share and supply.rationed_minutes < 60
+  may_switch(game, name) and share != supply.share and supply.has_patience()
 }
 
 spec fn may_ration_island(game: Game, name: Str, share: Share) -> Bool {
@@ -18,7 +18,7 @@ spec fn rations_as_ordered(before: Shift, after: Shift, order: Order) -> Bool {
     now.has_counts_of(was)
       and now.share == match order {
         :ration(village, share) if Int(village) == at => share
-        :ration_island(share) if was.is_patient_village() => share
+        :ration_island(share) if was.has_patience() => share
         else => was.share
       }
   }

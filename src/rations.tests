@@ -19,9 +19,7 @@ fn load_kw(codes: [Str]) -> Int {
   codes.sum(code => span_row(spans, code).kw)
 }
 
-fn Game.village_shares(self) -> List<Int> {
-  @shift.supplies.filter(each => not each.place.is_generator).map(each => Int(each.share))
-}
+fn Game.village_shares(self) -> List<Int> { @shift.supplies.map(each => Int(each.share)) }
 
 // One village
 

@@ -1,5 +1,5 @@
 // Why an order can't be carried out, in the words that the player sees.
-import ./island { Place, titles }
+import ./island { Village, titles }
 
 pub type Refusal =
   | only_watching
@@ -12,9 +12,9 @@ pub type Refusal =
   | locked_out(workers: List<Text>)
   | snapped
   | span_is_live
-  | already_at(village: Place, share: Int)
-  | had_enough(village: Place)
-  | island_already_at(share: Int, left_out: List<Place>)
+  | already_at(village: Village, share: Int)
+  | had_enough(village: Village)
+  | island_already_at(share: Int, left_out: List<Village>)
   | island_had_enough
   | not_aircrew
   | no_fuel(minutes: Int)
@@ -35,7 +35,7 @@ pub fn Refusal.reply(self) -> Text {
 }
 
 // This ends whatever is said of the island's share. It's empty if no village is left out.
-pub fn left_out_note(separator: Str, villages: [Place]) -> Text {
+pub fn left_out_note(separator: Str, villages: [Village]) -> Text {
   if villages.is_empty() { return "" }
   "{separator}Left out, having had enough: {titles(villages)}."
 }

@@ -1,7 +1,7 @@
 // One day on the grid, from early afternoon to night: its spans, rations, weather and score.
 import random { Rng }
 import ./day { Forecast, Level, Minute, Wind }
-import ./island { Place, Span, Village, titles }
+import ./island { Place, Span, Village, titles, villages }
 import ./line { Fault, Line }
 import ./power { Power, net_arriving }
 import ./refusal { Refusal }
@@ -20,16 +20,16 @@ pub type Shift {
   pub readonly minute: Minute = 0,
   pub readonly forecast: Forecast,
   pub readonly lines: List<Line>,
-  pub readonly supplies: List<Supply> = Place.all.map(place => Supply(place)),
+  pub readonly supplies: List<Supply> = villages.map(village => Supply(village)),
   pub readonly wanted_kw_minutes: Int = 0,
   pub readonly lost_kw_minutes: Int = 0,
   // The minute at which each span would trip, going by the radio's last warning for it.
   foretold_trips: [Int; island.span_count] = [0; island.span_count],
   rng: Rng,
-} where lines.size == island.span_count and supplies.size == island.place_count
+} where lines.size == island.span_count and supplies.size == island.village_count
   // The views go by a line's `span`, and the rules go by its position, so the two have to agree.
   claim every at, state in @lines { Int(state.span) == at }
-  claim every at, each in @supplies { Int(each.place) == at }
+  claim every at, each in @supplies { Int(each.village) == at }
   claim 0 <= @lost_kw_minutes <= @wanted_kw_minutes
   // The report accounts for just what the score has lost.
   claim @lost_kw_minutes == @supplies.sum(each => each.short_kw_minutes)
@@ -55,11 +55,11 @@ fn is_feeder(span: Span) -> Bool { span.from.is_generator or span.to.is_generato
 
 pub fn Shift.line(self, span: Span) -> edit Line { @lines[Int(span)] }
 
-pub fn Shift.supply(self, place: Place) -> Supply { @supplies[Int(place)] }
+pub fn Shift.supply(self, village: Village) -> Supply { @supplies[Int(village)] }
 
 pub fn Shift.ration(edit self, village: Village, share: Share) {
   spec named = (old self).supply(village)
-  claim succeeds == (share != named.share and named.rationed_minutes < 60)
+  claim succeeds == (share != named.share and named.has_patience())
   claim if fails { identical(self, old self) }
   claim every at, now in @supplies {
     was = (old @supplies)[at]
@@ -71,7 +71,7 @@ pub fn Shift.ration(edit self, village: Village, share: Share) {
 }
 
 pub spec fn Shift.can_ration_island(self, share: Share) -> Bool {
-  any each in @supplies { each.is_patient_village() and each.share != share }
+  any each in @supplies { each.has_patience() and each.share != share }
 }
 
 // Gives the share to every village that has patience left. It fails if that would change nothing.
@@ -80,7 +80,7 @@ pub fn Shift.ration_island(edit self, share: Share) {
   claim if fails { identical(self, old self) }
   claim every at, now in @supplies {
     was = (old @supplies)[at]
-    now.has_counts_of(was) and now.share == if was.is_patient_village() { share } else { was.share }
+    now.has_counts_of(was) and now.share == if was.has_patience() { share } else { was.share }
   }
 
   // Even if it's refused, each village then either has that share or is left out, never both.
@@ -88,9 +88,8 @@ pub fn Shift.ration_island(edit self, share: Share) {
     (@supply(village).share == share) != @left_out(share).has(village)
   }
 
-  villages = @supplies.filter(each => not each.place.is_generator)
-  if villages.all(each => each.is_left_out(share)) { fail Refusal.island_had_enough }
-  if villages.all(each => each.share == share or each.is_left_out(share)) {
+  if @supplies.all(each => each.is_left_out(share)) { fail Refusal.island_had_enough }
+  if @supplies.all(each => each.share == share or each.is_left_out(share)) {
     fail Refusal.island_already_at(share, @left_out(share))
   }
 
@@ -98,12 +97,12 @@ pub fn Shift.ration_island(edit self, share: Share) {
 }
 
 // The villages that can't be given this share with the rest of the island.
-pub fn Shift.left_out(self, share: Share) -> List<Place> {
-  claim every place: Place {
-    result.has(place) == (share < 100 and @supply(place).rationed_minutes == 60)
+pub fn Shift.left_out(self, share: Share) -> List<Village> {
+  claim every village: Village {
+    result.has(village) == (share < 100 and @supply(village).rationed_minutes == 60)
   }
 
-  Place.all.filter(place => @supply(place).is_left_out(share))
+  villages.filter(village => @supply(village).is_left_out(share))
 }
 
 pub fn Shift.wind(self) -> Wind { @forecast.wind(@minute) }
@@ -116,15 +115,17 @@ pub fn Shift.live_spans(self) -> Set<Span> {
   Set.of(Span.all.filter(span => @line(span).is_on))
 }
 
-// What a place uses in this minute, if it has light.
-spec fn Shift.allowed_kw(self, place: Place) -> Int {
-  day.wanted_kw(place, @minute) * @supply(place).share / 100
+// What a village uses in this minute, if it has light.
+spec fn Shift.allowed_kw(self, village: Village) -> Int {
+  day.wanted_kw(village, @minute) * @supply(village).share / 100
 }
 
 // What each place would use with light in that minute, leaving out rations that are spent by then.
 pub fn Shift.rationed_demand(self, minute: Minute) -> Demand {
   claim if minute == @minute {
-    every place: Place { result[Int(place)] == @allowed_kw(place) }
+    every place: Place {
+      result[Int(place)] == if place.is_generator { 0 } else { @allowed_kw(place) }
+    }
   }
 
   var loads = day.demand(minute)
@@ -183,28 +184,33 @@ pub spec fn Shift.keeps_lockouts_of(self, before: Shift) -> Bool {
   }
 }
 
-spec fn Shift.wanted_kw(self, places: [Place]) -> Int {
-  places.sum(place => day.wanted_kw(place, @minute))
+spec fn Shift.wanted_kw(self, counted: [Village]) -> Int {
+  counted.sum(village => day.wanted_kw(village, @minute))
 }
 
-spec fn Shift.short_kw(self, place: Place) -> Int {
-  day.wanted_kw(place, @minute) - if @is_connected(place) { @allowed_kw(place) } else { 0 }
+spec fn Shift.short_kw(self, village: Village) -> Int {
+  day.wanted_kw(village, @minute) - if @is_connected(village) { @allowed_kw(village) } else { 0 }
 }
 
-spec fn Shift.lost_kw(self, places: [Place]) -> Int { places.sum(place => @short_kw(place)) }
+spec fn Shift.lost_kw(self, counted: [Village]) -> Int {
+  counted.sum(village => @short_kw(village))
+}
 
 // The score counts all that the villages wanted in that minute, and all that they didn't get.
 pub spec fn Shift.is_a_minute_after(self, before: Shift) -> Bool {
   @minute == before.minute + 1
     and @level == before.level
-    and @wanted_kw_minutes == before.wanted_kw_minutes + before.wanted_kw(Place.all)
-    and @lost_kw_minutes == before.lost_kw_minutes + before.lost_kw(Place.all)
-    and every place: Place { @has_counted(before, place) }
+    and @wanted_kw_minutes == before.wanted_kw_minutes + before.wanted_kw(villages)
+    and @lost_kw_minutes == before.lost_kw_minutes + before.lost_kw(villages)
+    and every village: Village { @has_counted(before, village) }
 }
 
-spec fn Shift.has_counted(self, before: Shift, place: Place) -> Bool {
-  @supply(place)
-    .is_a_minute_after(before.supply(place), before.is_connected(place), before.short_kw(place))
+spec fn Shift.has_counted(self, before: Shift, village: Village) -> Bool {
+  @supply(village).is_a_minute_after(
+    before.supply(village),
+    before.is_connected(village),
+    before.short_kw(village),
+  )
 }
 
 pub fn Shift.pass_minute(edit self, edit news: News) {
@@ -213,10 +219,11 @@ pub fn Shift.pass_minute(edit self, edit news: News) {
   claim @is_a_minute_after(old self)
 
   flowing = @power()
-  for at, kw in day.demand(@minute) {
-    invariant @wanted_kw_minutes == old @wanted_kw_minutes + (old self).wanted_kw(Place.all[..at])
-    invariant @lost_kw_minutes == old @lost_kw_minutes + (old self).lost_kw(Place.all[..at])
-    invariant every each: Place {
+  demand = day.demand(@minute)
+  for at, village in villages {
+    invariant @wanted_kw_minutes == old @wanted_kw_minutes + (old self).wanted_kw(villages[..at])
+    invariant @lost_kw_minutes == old @lost_kw_minutes + (old self).lost_kw(villages[..at])
+    invariant every each: Village {
       if Int(each) < at {
         @has_counted(old self, each)
       } else {
@@ -224,15 +231,15 @@ pub fn Shift.pass_minute(edit self, edit news: News) {
       }
     }
 
-    place = Place.all[at]
-    is_lit = flowing.lit.has(place)
-    prove is_lit == (old self).is_connected(place)
-    prove @supplies[at].short_kw(kw, is_lit) == (old self).short_kw(place)
+    kw = demand[at]
+    is_lit = flowing.lit.has(village)
+    prove is_lit == (old self).is_connected(village)
+    prove @supplies[at].short_kw(kw, is_lit) == (old self).short_kw(village)
     @wanted_kw_minutes += kw
     @lost_kw_minutes += @supplies[at].short_kw(kw, is_lit)
     has_had_enough = @supplies[at].pass_minute(kw, is_lit)
     if has_had_enough {
-      news.push("{place.title} has had enough, and is back on full power.")
+      news.push("{village.title} has had enough, and is back on full power.")
     }
   }
 

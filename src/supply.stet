@@ -1,5 +1,5 @@
 // One village's supply over a day: its ration, its patience, and what it has gone without.
-import ./island { Place }
+import ./island { Village }
 import ./refusal { Refusal }
 
 pub const least_share = 50
@@ -10,7 +10,7 @@ const patience_minutes = 60
 pub type Share = Int where least_share <= it <= full_share
 
 pub type Supply {
-  pub readonly place: Place,
+  pub readonly village: Village,
   pub readonly share: Share = full_share,
   pub readonly rationed_minutes: Int = 0,  // that it began both rationed and lit
   pub readonly dark_minutes: Int = 0,
@@ -20,7 +20,7 @@ pub type Supply {
   claim 50 <= @share <= 100 and 0 <= @rationed_minutes <= 60
   claim @share == 100 or @rationed_minutes < 60
 
-pub fn Supply.new(place: Place) -> Supply { Supply { place } }
+pub fn Supply.new(village: Village) -> Supply { Supply { village } }
 
 pub spec fn Supply.is_fresh(self) -> Bool {
   @share == 100 and @rationed_minutes == 0 and @dark_minutes == 0 and @short_kw_minutes == 0
@@ -32,9 +32,7 @@ pub spec fn Supply.has_counts_of(self, other: Supply) -> Bool {
     and @short_kw_minutes == other.short_kw_minutes
 }
 
-pub spec fn Supply.is_patient_village(self) -> Bool {
-  not @place.is_generator and @rationed_minutes < 60
-}
+pub spec fn Supply.has_patience(self) -> Bool { @rationed_minutes < 60 }
 
 pub fn Supply.is_rationed(self) -> Bool { @share < full_share }
 
@@ -42,17 +40,17 @@ pub fn Supply.minutes_left(self) -> Int { patience_minutes - @rationed_minutes }
 
 pub fn Supply.has_had_enough(self) -> Bool { @minutes_left() == 0 }
 
+// Whether it's passed over when the island is given this share.
 pub fn Supply.is_left_out(self, share: Share) -> Bool { share < full_share and @has_had_enough() }
 
 pub fn Supply.ration(edit self, share: Share) {
-  if share == @share { fail Refusal.already_at(@place, share) }
-  if @has_had_enough() { fail Refusal.had_enough(@place) }
+  if share == @share { fail Refusal.already_at(@village, share) }
+  if @has_had_enough() { fail Refusal.had_enough(@village) }
   @share = share
 }
 
-// An order for the whole island passes over the generators, and a village that has had enough.
 pub fn Supply.ration_with_island(edit self, share: Share) {
-  if not @place.is_generator and not @has_had_enough() { @share = share }
+  if not @is_left_out(share) { @share = share }
 }
 
 // What the village uses, if it has light.
