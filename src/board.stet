@@ -5,9 +5,9 @@ import ./day { Minute }
 import ./game { Game, Post }
 import ./helicopter { Craft }
 import ./island { Place, Span, Village, titles }
+import ./left_out
 import ./line { Line }
 import ./power
-import ./refusal { left_out_note }
 import ./shift { News, Shift }
 import ./supply { Share, Supply }
 
@@ -188,7 +188,10 @@ fn what_if(today: Shift, spans: [Span], island_share: Share?, shares: Map<Villag
 
   var text = "With {changes.join(", ")}, at the present wear:\n{outlook(trial, live, today.minute)}"
   if today.minute < day.peak_minute { text += "\n{outlook(trial, live, day.peak_minute)}" }
-  if island_share is some(share) { text += left_out_note("\n  ", today.left_out(share)) }
+  if island_share is some(share) and left_out.note(today.left_out(share)) is some(note) {
+    text += "\n  {note}"
+  }
+
   text
 }
 

@@ -6,8 +6,9 @@ import random { Rng }
 import ./day
 import ./helicopter { Craft, Destination, Helicopter, keeps_course }
 import ./island { Place, Span, Village }
+import ./left_out
 import ./line { Job }
-import ./refusal { Refusal, left_out_note }
+import ./refusal { Refusal }
 import ./shift { News, Shift }
 import ./supply { Share, full_share }
 

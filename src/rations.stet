@@ -47,7 +47,7 @@ fn Game.ration_island(edit self, edit news: News, name: Str, share: Share) {
     if share == full_share {
       "{name} puts the island back on full power."
     } else {
-      "{name} rations the island to {share}%." + left_out_note(" ", @shift.left_out(share))
+      left_out.with_note("{name} rations the island to {share}%.", @shift.left_out(share))
     }
   )
 }

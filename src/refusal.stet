@@ -1,5 +1,6 @@
 // Why an order can't be carried out, in the words that the player sees.
-import ./island { Village, titles }
+import ./island { Village }
+import ./left_out
 
 pub type Refusal =
   | only_watching
@@ -29,44 +30,36 @@ pub type Refusal =
   | nobody_overhead
   | nobody_below
 
-pub fn Refusal.reply(self) -> Text {
-  "No: {@reason()}."
-    + if self is :island_already_at(_, left_out) { left_out_note(" ", left_out) } else { "" }
-}
+pub fn Refusal.reply(self) -> Text { "No: {@reason()}" }
 
-// This ends whatever is said of the island's share. It's empty if no village is left out.
-pub fn left_out_note(separator: Str, villages: [Village]) -> Text {
-  if villages.is_empty() { return "" }
-  "{separator}Left out, having had enough: {titles(villages)}."
-}
-
-pub fn Refusal.reason(self) -> Text {
+fn Refusal.reason(self) -> Text {
   match self {
-    :only_watching => "you're only watching, so take a role first"
-    :not_started => "the shift hasn't begun, so type start when the crew is ready"
-    :already_started => "the shift has already begun"
-    :seat_taken(holder) => "{holder} has that seat"
-    :not_your_job(holder) => "that's {holder}'s job, so ask them"
-    :already_on => "that span is already on"
-    :already_off => "that span is already off"
-    :locked_out(workers) => "that span is locked out, with {workers.join(" and ")} attached"
-    :snapped => "that span has snapped, and has to be mended first"
-    :span_is_live => "that span is live, so have it switched off first"
-    :already_at(village, share) => "{village.title} is already at {share}%"
-    :had_enough(village) => "{village.title} has had enough for today"
-    :island_already_at(share, _) => "the island is already at {share}%"
-    :island_had_enough => "the island has had enough for today"
-    :not_aircrew => "you have no helicopter"
-    :no_fuel(minutes) => "the tank is dry, and the fuel truck is {minutes} min away"
-    :already_there => "you're already there"
-    :in_the_air => "that helicopter is in the air, so wait for it to land or name another"
-    :not_at_port => "a worker changes roles only on the ground at the Port"
-    :not_a_worker => "only a worker can do that"
-    :not_hovering => "your helicopter isn't hovering at a span"
-    :too_windy(knots, limit) => "the wind there is {knots} kt, and the winch's limit is {limit}"
-    :not_attached => "you aren't attached to a span"
-    :still_attached => "you're still attached to a span"
-    :nobody_overhead => "no helicopter is hovering here to pick you up"
-    :nobody_below => "nobody is attached to this span"
+    :only_watching => "you're only watching, so take a role first."
+    :not_started => "the shift hasn't begun, so type start when the crew is ready."
+    :already_started => "the shift has already begun."
+    :seat_taken(holder) => "{holder} has that seat."
+    :not_your_job(holder) => "that's {holder}'s job, so ask them."
+    :already_on => "that span is already on."
+    :already_off => "that span is already off."
+    :locked_out(workers) => "that span is locked out, with {workers.join(" and ")} attached."
+    :snapped => "that span has snapped, and has to be mended first."
+    :span_is_live => "that span is live, so have it switched off first."
+    :already_at(village, share) => "{village.title} is already at {share}%."
+    :had_enough(village) => "{village.title} has had enough for today."
+    :island_already_at(share, villages) =>
+      left_out.with_note("the island is already at {share}%.", villages)
+    :island_had_enough => "the island has had enough for today."
+    :not_aircrew => "you have no helicopter."
+    :no_fuel(minutes) => "the tank is dry, and the fuel truck is {minutes} min away."
+    :already_there => "you're already there."
+    :in_the_air => "that helicopter is in the air, so wait for it to land or name another."
+    :not_at_port => "a worker changes roles only on the ground at the Port."
+    :not_a_worker => "only a worker can do that."
+    :not_hovering => "your helicopter isn't hovering at a span."
+    :too_windy(knots, limit) => "the wind there is {knots} kt, and the winch's limit is {limit}."
+    :not_attached => "you aren't attached to a span."
+    :still_attached => "you're still attached to a span."
+    :nobody_overhead => "no helicopter is hovering here to pick you up."
+    :nobody_below => "nobody is attached to this span."
   }
 }
