@@ -1,24 +1,17 @@
 // What players can look at. Everyone sees the same, and looking changes nothing.
 import unicode
 import ./chart
-import ./day { Minute }
+import ./day
 import ./game { Game, Post }
 import ./helicopter { Craft }
-import ./island { Place, Span, Village, titles }
-import ./left_out
+import ./island { titles }
 import ./line { Line }
 import ./power
-import ./shift { News, Shift }
-import ./supply { Share, Supply }
+import ./shift { Shift }
+import ./supply { Supply }
+import ./what_if { Plan }
 
-pub type View =
-  | help
-  | board
-  | crew
-  | spans
-  | forecast
-  | report
-  | what_if(spans: List<Span>, island_share: Share?, shares: Map<Village, Share>)
+pub type View = help | board | crew | spans | forecast | report | what_if(Plan)
 
 pub const no_name = "nobody"  // It's shown for an empty post, so no player may have it.
 const max_columns = 80
@@ -35,7 +28,7 @@ pub fn show(state: Game, view: View) -> Text {
       some(yesterday) => report(yesterday, state.day_number - 1)
       none => report(state.shift, state.day_number)
     }
-    :what_if(spans, island_share, shares) => what_if(state.shift, spans, island_share, shares)
+    :what_if(plan) => what_if.answer(state.shift, plan)
   }
 }
 
@@ -164,72 +157,3 @@ fn report_row(supply: Supply) -> Text {
 }
 
 fn short_kwh(supply: Supply) -> Int { supply.short_kw_minutes / 60 }
-
-// Tries the grid with each of these spans switched the other way, and these shares. A village's own
-// share comes after the island's, and so replaces it.
-fn what_if(today: Shift, spans: [Span], island_share: Share?, shares: Map<Village, Share>) -> Text {
-  live = live_after_switching(today, spans)
-  var changes =
-    Set.of(spans).map(span => "{span.code()} {if live.has(span) { "on" } else { "off" }}")
-  var trial = copy today
-  if island_share is some(share) {
-    try_island_share(edit trial, share) catch refusal { return refusal.reply() }
-    changes.push("the island at {share}%")
-  }
-
-  for village in shares.keys().sorted_by(each => each.title) {
-    share = shares[village]
-    if share != trial.supply(village).share {
-      trial.ration(village, share) catch refusal { return refusal.reply() }
-    }
-
-    changes.push("{village.title} at {share}%")
-  }
-
-  var text = "With {changes.join(", ")}, at the present wear:\n{outlook(trial, live, today.minute)}"
-  if today.minute < day.peak_minute { text += "\n{outlook(trial, live, day.peak_minute)}" }
-  if island_share is some(share) and left_out.note(today.left_out(share)) is some(note) {
-    text += "\n  {note}"
-  }
-
-  text
-}
-
-fn live_after_switching(today: Shift, spans: [Span]) -> Set<Span> {
-  Set.of(Span.all.filter(span => today.line(span).is_on != spans.has(span)))
-}
-
-// Unlike an order, this accepts the share that every village with patience left already has.
-fn try_island_share(edit trial: Shift, share: Share) {
-  trial.ration_island(share) catch :island_already_at(_, _) {}
-}
-
-fn outlook(today: Shift, live: Set<Span>, minute: Minute) -> Text {
-  flowing = power.solve(live, today.rationed_demand(minute))
-  dark = Place.all.filter(place => not flowing.lit.has(place))
-  loads = today.lines
-    .map(each => (each.span, each.load_percent(flowing.load_kw(each.span))))
-    .sorted_by(((_, percent)) => -percent)
-  overloads = loads.count(((_, percent)) => percent > 100)
-  busiest =
-    loads.first_items(max(overloads, 1)).map(((span, percent)) => "{span.code()} {percent}%")
-  verdict = if overloads == 0 { "no overload, busiest" } else { "OVERLOADED" }
-  "  {day.clock(minute)}  {verdict} {busiest.join(", ")}"
-    + if dark.is_empty() { "" } else { "; DARK: {titles(dark)}" }
-}
-
-// Where `ration all` is accepted, it gives just the loads that `whatif all=` worked out. This is
-// here for its claim, since a lemma can't give an order.
-pub fn foretells_island_ration(take state: Game, name: Str, share: Share) -> Bool {
-  claim result
-
-  var trial = copy state.shift, news = News()
-  live = live_after_switching(trial, [])
-  state.obey(edit news, name, :ration_island(share)) catch _ { return true }
-  try_island_share(edit trial, share) catch _ { return false }
-  prove state.shift.supplies == trial.supplies
-  prove state.shift.minute == trial.minute
-  prove state.shift.rationed_demand(trial.minute) == trial.rationed_demand(trial.minute)
-  prove identical(state.shift.live_spans(), live)
-  state.shift.power().flows == power.solve(live, trial.rationed_demand(trial.minute)).flows
-}

@@ -1,16 +1,11 @@
+import ./day { Minute }
+import ./grids {
+  Ration, branching_grid, give_rations, is_near, live_in, peak_shares_of, percent_of, shares_of,
+}
 import ./helpers { give, join_as, pass, running_game }
-import ./island { Village }
+import ./island { Place, Span }
 import ./model
 import ./spans_table { SpanRow, number_in, percent_in, span_row, span_rows }
-import ./supply { Share }
-
-data Ration { village: Village, share: Share }
-
-fn give_rations(edit state: Game, rations: [Ration]) {
-  for each in rations {
-    _ = give(edit state, "di", :ration(each.village, each.share)) catch :already_at(_, _) {}
-  }
-}
 
 fn spans_except(off: [Span]) -> List<Span> { Span.all.filter(span => not off.has(span)) }
 
@@ -55,26 +50,6 @@ expect show(running_game(), :help)
 
 expect show(running_game(), :help).contains(each("ration all PERCENT", "whatif all=PERCENT"))
 
-test "whatif foretells what a switch then does" {
-  span = each(Span.all)
-  foretold = show(running_game(), :what_if([span, span], none, Map())).lines().map(row => "{row}")
-  overloaded = running_game(off: [span]).shift.alarms().overloaded
-  expect foretold[0].starts_with("With {span.code()} off, at")
-  expect foretold[1].contains("OVERLOADED") != overloaded.is_empty()
-  expect overloaded.all(hot => foretold[1].contains("{hot.code()} "))
-}
-
-expect show(running_game(off: [:kl]), :what_if([:kp], none, Map())).contains("DARK: Kelpie")
-expect not show(running_game(off: [:kl, :kp]), :what_if([:kp], none, Map())).contains("DARK")
-
-// At 15:30, with 47% demand. Each village has just one path, so the loads can be added up by hand.
-// For instance, BT feeds 141 + 197 + 112 kW now, and 300 + 420 + 240 kW at the peak.
-fn branching_grid() -> Game {
-  var state = running_game(off: [:ae, :cf, :de, :hi, :ij, :kl])
-  _ = pass(edit state, 90)
-  state
-}
-
 test "spans gives the numbers that are worked out by hand" {
   expect show(branching_grid(), :spans) == """
     span  lies on  wind  wear  salt   kW  limit  load  peak  heat  state
@@ -103,30 +78,6 @@ test "spans gives the numbers that are worked out by hand" {
 fn row_of(text: Str, word: Str) -> List<Text> {
   row = text.lines().first_where(each => each.starts_with(word)) else panic("a row is missing")
   row.words().map(cell => "{cell}")
-}
-
-fn percent_of(load_kw: Int, state: Line) -> Int {
-  (100 * load_kw).ceil_div(model.limit_kw(state.span, state.wear))
-}
-
-// The game's loads may be 3 kW from the model's, as in power.tests.
-fn is_near(percent: Int, model_kw: Int, state: Line) -> Bool {
-  percent_of(model_kw - 3, state) <= percent <= percent_of(model_kw + 3, state)
-}
-
-fn live_in(state: Game) -> List<Span> {
-  state.shift.lines.filter(each => each.is_on).map(each => each.span)
-}
-
-fn shares_of(rations: [Ration]) -> Map<Place, Int> {
-  var shares = Map<Place, Int>()
-  for each in rations { shares[each.village] = each.share }
-  shares
-}
-
-// A new ration counts at the peak if it's given after 18:00.
-fn peak_shares_of(rations: [Ration], given_at: Minute) -> Map<Place, Int> {
-  if given_at > 240 { shares_of(rations) } else { Map() }
 }
 
 test "spans agrees with the model all day" (
@@ -217,77 +168,6 @@ test "the forecast comes true, hour by hour" (seed: u8) {
     expect percent_in(demand) == model.hourly_demand[hour]
     expect show(state, :forecast) == foretold
   }
-}
-
-test "whatif gives the percentages that are worked out by hand" {
-  // KP takes Lantern over from IL, so at the peak it carries 920 kW, against a limit of 726.
-  expect show(branching_grid(), :what_if([:kl, :il], none, Map())) == """
-    With KL on, IL off, at the present wear:
-      15:30  no overload, busiest GH 72%
-      19:00  OVERLOADED GH 152%, KP 127%, GP 115%
-    """
-}
-
-// Checks one row of a whatif, which has to list every overloaded span, or else the busiest.
-fn expect_outlook(row: Str, state: Game, live: [Span], minute: Minute, shares: Map<Place, Int>) {
-  (outlook, dark) = row.cut_text("; DARK: ")
-  unlit = Place.all.filter(place => not model.lit(live).has(place))
-  expect (dark else "") == unlit.map(place => place.title).join(", ")
-
-  loads = model.loads_kw(live, minute, shares)
-  words = outlook.words().map(word => word.trim_suffix(","))
-  expect words[0] == day.clock(minute)
-  is_overloaded = words[1] == "OVERLOADED"
-  listed =
-    words[if is_overloaded { 2 } else { 4 }..].chunks(2).map(pair => (pair[0], percent_in(pair[1])))
-  expect listed.all(((_, percent)) => (percent > 100) == is_overloaded)
-  expect listed.map(((_, percent)) => -percent).is_sorted()
-
-  for at, each in state.shift.lines {
-    if listed.first_where(((code, _)) => code == each.span.code()) is some((_, percent)) {
-      expect is_near(percent, loads[at], each)
-    } else {
-      expect percent_of(loads[at] - 3, each) <= min(listed[0].1, 100)
-    }
-  }
-}
-
-fn island_rations(island_share: Share?) -> List<Ration> {
-  share = island_share else return []
-  Place.all.filter_map(place => Village.of(place)).map(village => Ration { village, share })
-}
-
-test "whatif agrees with the model all day" (
-  seed: u8,
-  minute: Minute,
-  off: List<Span>,
-  first: Span,
-  others: List<Span>,
-  rations: List<Ration>,
-  island_share: Share?,
-  planned: List<Ration>,
-) {
-  var state = running_game(seed: seed, off: off)
-  _ = pass(edit state, minute)
-  give_rations(edit state, rations)
-  tried = [first] + others
-  live = Span.all.filter(span => live_in(state).has(span) != tried.has(span))
-  text =
-    show(state, :what_if(tried, island_share, Map.of(planned, each => (each.village, each.share))))
-  rows = text.lines()
-  expect rows.size == if minute < 300 { 3 } else { 2 }
-  in_force = rations + island_rations(island_share) + planned
-  expect_outlook(rows[1], state, live, minute, shares_of(in_force))
-  if minute < 300 {
-    expect_outlook(rows[2], state, live, 300, peak_shares_of(in_force, minute))
-  }
-}
-
-test "whatif gives the very percentage that spans shows after the switch" {
-  span = each(Span.all)
-  foretold = row_of(show(running_game(), :what_if([span], none, Map())), "  14:00")
-  [.., code, percent] = foretold else panic("it names a span")
-  expect span_row(show(running_game(off: [span]), :spans), code).load == percent_in(percent)
 }
 
 test "a span that's locked out or snapped doesn't pass for one that's just off" {
@@ -401,53 +281,4 @@ test "the board wraps its list of rations" {
       Lantern 75% (60 min left).
     Most worn:
     """)
-}
-
-test "in whatif, a village can keep its present share while the island's changes" {
-  // KP carries just Kelpie's 180 kW.
-  var today = copy running_game(off: [:kl]).shift
-  for span in Span.all.filter(span => span is not :kl | :kp) { today.line(span) = Line(span, 0, 0) }
-  expect what_if(today, [], 50, Map.of_pairs([(:kelpie, 100)])).lines()[..2] == [
-    "With the island at 50%, Kelpie at 100%, at the present wear:",
-    "  14:00  no overload, busiest KP 24%",
-  ]
-}
-
-test "whatif leaves a village that has had enough out of the island's share" {
-  var state = running_game()
-  _ = give(edit state, "di", :ration(:kelpie, 50))
-  _ = pass(edit state, 60)
-
-  // IL would carry Kelpie's full 180 kW and Lantern's 117.
-  foretold = show(state, :what_if([:kp], 50, Map()))
-  expect foretold.contains("busiest IL {percent_of(297, state.shift.line(:il))}%\n")
-  expect show(state, :what_if([], 50, Map.of_pairs([(:kelpie, 50)])))
-    == "No: Kelpie has had enough for today."
-
-  _ = give(edit state, "di", :ration_island(50))
-  expect show(state, :what_if([:kp], 50, Map())) == foretold
-}
-
-test "whatif tries only full power on an island that has had enough" {
-  var state = running_game()
-  give_rations(edit state, island_rations(80))
-  _ = pass(edit state, 60)
-  expect show(state, :what_if([], 80, Map())) == "No: the island has had enough for today."
-  expect show(state, :what_if([], 100, Map())).starts_with("With the island at 100%, at the")
-}
-
-test "whatif gives the very percentage that spans shows once the island is rationed" (
-  minute: Minute,
-  off: List<Span>,
-  rations: List<Ration>,
-  share: Share,
-) {
-  var state = running_game(off: off)
-  give_rations(edit state, rations)
-  _ = pass(edit state, minute)
-  foretold = show(state, :what_if([], share, Map()))
-  _ = give(edit state, "di", :ration_island(share)) catch _ { return }
-  (loads, _) = foretold.lines()[1].cut(';')
-  [.., code, percent] = loads.words().list() else panic("it names a span")
-  expect span_row(show(state, :spans), code).load == percent_in(percent)
 }

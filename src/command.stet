@@ -4,6 +4,7 @@ import ./game { Order }
 import ./helicopter { Craft, Destination }
 import ./island { Span, Village }
 import ./supply { Share, full_share, least_share }
+import ./what_if { Plan }
 
 pub const max_name_size = 16
 
@@ -37,26 +38,26 @@ pub fn parse(line: [u8]) -> Command {
     ["spans"] => :look(:spans)
     ["forecast"] => :look(:forecast)
     ["report"] => :look(:report)
-    ["whatif", _, ..] => :look(parse_what_if(words[1..]))
+    ["whatif", _, ..] => :look(:what_if(parse_plan(words[1..])))
     ["quit"] => :quit
     else => :order(parse_order(words))
   }
 }
 
-fn parse_what_if(words: [Str]) -> View {
-  var spans = List<Span>(), island_share: Share? = none, shares = Map<Village, Share>()
+fn parse_plan(words: [Str]) -> Plan {
+  var plan = Plan {}
   for word in words {
     if word.strip_prefix("all=") is some(share) {
-      island_share = parse_share(share)
+      plan.island_share = parse_share(share)
     } else if word.cut('=') is (name, some(share)) {
       village = parse_village(name)
-      shares[village] = parse_share(share)
+      plan.shares[village] = parse_share(share)
     } else {
-      spans.push(parse_span(word))
+      plan.spans.push(parse_span(word))
     }
   }
 
-  :what_if(spans, island_share, shares)
+  plan
 }
 
 fn parse_order(words: [Str]) -> Order {

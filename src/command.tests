@@ -1,3 +1,5 @@
+import ./what_if { Plan }
+
 expect parse_name(" Ann2 ") == "ann2"
 expect parse_name(each("", "ann lee", "<bo>", "é", "abcdefghijklmnopq")) is none
 
@@ -35,7 +37,7 @@ test parse {
   "spans"              => :look(:spans)
   "forecast"           => :look(:forecast)
   "report"             => :look(:report)
-  "whatif KP lk"       => :look(:what_if([:kp, :kl], none, Map()))
+  "whatif KP lk"       => :look(:what_if(Plan { spans: [:kp, :kl], island_share: none, shares: Map() }))
   "quit"               => :quit
   "role watcher"       => :order(:take_post(:watcher))
   "role dispatcher"    => :order(:take_post(:dispatcher))
@@ -58,10 +60,13 @@ test parse {
 expect parse(each("whatif", "whatif kp az")) fails Misheard { .. }
 
 expect parse("whatif hi=60 hi H=70%")
-  == :look(:what_if([:hi], none, Map.of_pairs([(:highcairn, 70)])))
+  == :look(:what_if(Plan { spans: [:hi], shares: Map.of_pairs([(:highcairn, 70)]) }))
 
-expect parse("whatif all=90 KP ALL=80%") == :look(:what_if([:kp], 80, Map()))
-expect parse("whatif all=80 al=60") == :look(:what_if([], 80, Map.of_pairs([(:aldwick, 60)])))
+expect parse("whatif all=90 KP ALL=80%") == :look(:what_if(Plan { spans: [:kp], island_share: 80 }))
+
+expect parse("whatif all=80 al=60")
+  == :look(:what_if(Plan { island_share: 80, shares: Map.of_pairs([(:aldwick, 60)]) }))
+
 expect parse("whatif {each("=60", "zz=10", "kp=60")}") fails Misheard { advice: "No such village." }
 
 expect parse("whatif {each("k=60=70", "k=49 k=60", "all=", "all=49 all=60")}") fails Misheard {

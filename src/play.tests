@@ -11,6 +11,7 @@ import ./model
 import ./power
 import ./shift { News, Shift }
 import ./supply { Share }
+import ./what_if { Plan }
 
 const names: List<Text> = ["ann", "bo", "cy", "di"]
 
@@ -71,8 +72,11 @@ test "the rules hold whatever a crew does" {
     match rng.below(100) {
       _ if not state.crew.has(name) => state.join(edit news, name)
       0 => state.leave(edit news, name)
-      1 => _ =
-        board.show(state, pick(edit rng, [board.View.board, :spans, :what_if([:kp], none, Map())]))
+      1 => _ = board.show(state, pick(edit rng, [
+        board.View.board,
+        :spans,
+        :what_if(Plan { spans: [:kp] }),
+      ]))
       2..=20 => state.pass_minute(edit news)
       else => {
         before = copy state

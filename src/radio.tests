@@ -8,6 +8,7 @@ import ./helpers { give, lone_worker, pass, pick, running_game, waiting_game }
 import ./island { Place, Span }
 import ./shift { News }
 import ./spans_table { number_in, span_rows }
+import ./what_if { Plan }
 
 fn order_for_the_grid(edit rng: Rng) -> Order {
   span = pick(edit rng, Span.all)
@@ -91,7 +92,7 @@ test "each village either gets the island's share or is named as left out, never
   for count in 0..=12 {
     var state = tired_island(edit rng, count)
     for share in [50, 51 + rng.below(49), 100] {
-      foretold = board.show(state, :what_if([], share, Map()))
+      foretold = board.show(state, :what_if(Plan { island_share: share }))
       before = copy state.shift.supplies
       first = answer_to(edit state, :ration_island(share))
       is_new = state.shift.supplies != before
