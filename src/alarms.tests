@@ -1,6 +1,79 @@
 import server/scenarios
+import ./day { Level }
 import ./helpers { give, pass_until, running_game }
 import ./scene { receive, send, start_day, wait_until, with_server }
+import ./shift { sound_shift }
+
+fn has_no_alarm(shift: Shift) -> Bool {
+  alarms = Alarms(shift)
+  alarms.dark.is_empty()
+    and alarms.overloads.all(overload => overload is none)
+    and shift.lines.all(line => line.heat < glowing_heat)
+}
+
+expect has_no_alarm(sound_shift(day.peak_minute))
+
+test "every shift starts with no alarm" (seed: u32, level: Level) {
+  expect has_no_alarm(Shift(seed, level))
+}
+
+test "in the afternoon, a sound grid can spare any one span" {
+  var shift = sound_shift(0)
+  shift.line(each(Span.all)).switch_off()
+  expect has_no_alarm(shift)
+}
+
+test "in the evening, a job overheats a span two valleys away" {
+  var shift = sound_shift(day.peak_minute), warnings = Warnings(), news = News()
+  before = Alarms(shift)
+  shift.line(:kp).switch_off()
+  warnings.announce_and_record(edit news, before, shift)
+  expect news == [
+    "IL is OVERLOADED. At 154% load, it trips in 10 min.",
+    "IT is OVERLOADED. At 108% load, it trips in 50 min.",
+  ]
+
+  for _ in 0..10 { shift.pass_minute(edit news) }
+  expect news[2..] == ["IL has overheated and TRIPPED off."]
+  expect Alarms(shift).dark == [:kelpie, :lantern]
+}
+
+test "an overloaded span gets a second warning before it trips" {
+  var shift = sound_shift(day.peak_minute), warnings = Warnings(), news = News()
+  shift.line(:kp).switch_off()
+  for _ in 0..9 {
+    before = Alarms(shift)
+    shift.pass_minute(edit news)
+    warnings.announce_and_record(edit news, before, shift)
+  }
+
+  expect news == ["IL is GLOWING. At 154% load, it trips in 4 min."]
+}
+
+test "an overloaded span is said to be cooling only if it's still on" {
+  var shift = sound_shift(day.peak_minute), warnings = Warnings(), news = News()
+  shift.line(:kp).switch_off()
+  before = Alarms(shift)
+  shift.line(:il).switch_off()
+  warnings.announce_and_record(edit news, before, shift)
+  expect news == ["The lights go OUT in Kelpie, Lantern.", "IT is cooling."]
+}
+
+test "exactly half of what's left of a warning isn't enough for another" {
+  var shift = sound_shift(day.peak_minute), warnings = Warnings(), news = News()
+  shift.line(:kl).switch_off()  // IL then carries just Lantern's 520 kW.
+  for wear in [30, 40, 45] {
+    before = Alarms(shift)
+    shift.line(:il) = Line(:il, wear, 0)
+    warnings.announce_and_record(edit news, before, shift)
+  }
+
+  // At 40% of wear, it had 50 minutes.
+  expect news == [
+    "IL is OVERLOADED. At 102% load, it trips in 100 min.",
+    "IL is heating FASTER. At 112% load, it trips in 34 min.",
+  ]
+}
 
 test "the radio warns again when an overload gets much worse" {
   var game = running_game([("ann", :dispatcher)], seed: 68)

@@ -1,5 +1,6 @@
 // What players can look at. Everyone sees the same, and looking changes nothing.
 import unicode
+import ./alarms { Alarms }
 import ./chart
 import ./day
 import ./game { Game, Post }
@@ -35,7 +36,7 @@ pub fn show(state: Game, view: View) -> Text {
 fn overview(state: Game) -> Text {
   today = state.shift
   time = if state.is_running { day.clock(today.minute) } else { "waiting to start" }
-  dark = today.alarms().dark
+  dark = Alarms(today).dark
   rations = today.supplies
     .filter(each => each.is_rationed())
     .map(each => "{each.village.title} {each.share}% ({each.minutes_left()} min left)")

@@ -31,7 +31,7 @@ pub fn Game.pass_minute(edit self, edit news: News) {
   }
 
   // Nor does it leave a span due to trip in under half of what's left of its last warning.
-  claim if is_daytime { @shift.has_fair_warnings(@shift.power()) }
+  claim if is_daytime { @warnings.are_fair(@shift) }
 
   // The next day is scored afresh.
   claim if is_ticking and not is_daytime { @shift.minute == 0 and @shift.wanted_kw_minutes == 0 }
@@ -59,12 +59,12 @@ pub fn Game.pass_minute(edit self, edit news: News) {
   if not @is_running or @crew.size == 0 { return }
   if @shift.is_over() { return @end_day(edit news) }
 
-  before = @shift.alarms()
+  before = Alarms(@shift)
   @shift.pass_minute(edit news)
   @minutes_played += 1
   @move_fleet(edit news)
   @do_jobs(edit news)
-  @shift.report_changes(edit news, before)
+  @warnings.announce_and_record(edit news, before, @shift)
   @report_newly_away(edit news)
   if @shift.minute % 60 == 0 { news.push(@shift.bulletin()) }
 }
@@ -82,6 +82,7 @@ fn Game.end_day(edit self, edit news: News) {
   level = if is_won { min(@shift.level + 1, day.hardest_level) } else { @shift.level }
   @ended_shift = @shift
   @shift = Shift(@rng.below(Int.max_value()), level)
+  @warnings = Warnings()
   @fleet = parked_fleet()
   @day_number += 1
   @is_running = false

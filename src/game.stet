@@ -3,6 +3,7 @@
 part orders, seats, away, switches, rations, fleet, workers, clock
 
 import random { Rng }
+import ./alarms { Alarms, Warnings }
 import ./day
 import ./helicopter { Craft, Destination, Helicopter, keeps_course }
 import ./island { Place, Span, Village }
@@ -21,6 +22,7 @@ pub type Game {
   pub readonly fleet: List<Helicopter> = parked_fleet(),
   minutes_played: Int = 0,           // in all the days so far
   heard_at: Map<Text, Int> = Map(),  // what minutes_played was at each player's last line
+  warnings: Warnings = Warnings(),
   rng: Rng,
 } where fleet.size == Craft.all.size
   // There's only one dispatcher, and one pilot in each helicopter.

@@ -57,12 +57,12 @@ pub fn Game.obey(edit self, edit news: News, name: Str, order: Order) {
   claim order is :hoist | :take_post(_) or leaves_others_alone(old self, self, name)
 
   // No order leaves a span due to trip in under half of what's left of its last warning.
-  claim if succeeds { @shift.has_fair_warnings(@shift.power()) }
+  claim if succeeds { @warnings.are_fair(@shift) }
 
   // The day that ended is kept until the next is started.
   claim @is_running or identical(@ended_shift, old @ended_shift)
 
-  before = @shift.alarms()
+  before = Alarms(@shift)
   match order {
     :take_post(post) => @take_post(edit news, name, post)
     :start => @start(edit news, name)
@@ -76,8 +76,7 @@ pub fn Game.obey(edit self, edit news: News, name: Str, order: Order) {
     :detach => @detach(edit news, name)
   }
 
-  prove order is :ration(_, _) | :ration_island(_) or @shift.supplies == (old @shift).supplies
-  @shift.report_changes(edit news, before)
+  @warnings.announce_and_record(edit news, before, @shift)
 }
 
 fn Game.check_on_duty(self, name: Str) {

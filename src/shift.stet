@@ -1,7 +1,7 @@
 // One day on the grid, from early afternoon to night: its spans, rations, weather and score.
 import random { Rng }
 import ./day { Forecast, Level, Minute, Wind }
-import ./island { Place, Span, Village, titles, villages }
+import ./island { Place, Span, Village, villages }
 import ./line { Fault, Line }
 import ./power { Power, net_arriving }
 import ./refusal { Refusal }
@@ -10,7 +10,6 @@ import ./routes { is_route }
 import ./supply { Share, Supply }
 
 const damaging_knots = 35
-const glowing_heat = 60
 
 // Lines for the radio, which everyone hears.
 pub type News = List<Text>
@@ -23,8 +22,6 @@ pub type Shift {
   pub readonly supplies: List<Supply> = villages.map(village => Supply(village)),
   pub readonly wanted_kw_minutes: Int = 0,
   pub readonly lost_kw_minutes: Int = 0,
-  // The minute at which each span would trip, going by the radio's last warning for it.
-  foretold_trips: [Int; island.span_count] = [0; island.span_count],
   rng: Rng,
 } where lines.size == island.span_count and supplies.size == island.village_count
   // The views go by a line's `span`, and the rules go by its position, so the two have to agree.
@@ -264,83 +261,4 @@ fn report_fault(edit news: News, span: Span, fault: Fault?) {
     some(:snapped) => news.push("{span.code()} has SNAPPED.")
     none => {}
   }
-}
-
-// What the crew is told about as soon as it changes.
-pub data Alarms { dark: List<Place>, overloaded: List<Span>, glowing: List<Span> }
-
-pub fn Shift.alarms(self) -> Alarms {
-  // The board and the radio take their list of dark villages from here.
-  claim every place: Place { result.dark.has(place) == not @is_connected(place) }
-
-  flowing = @power()
-  Alarms {
-    dark: Place.all.filter(place => not flowing.lit.has(place)),
-    overloaded: Span.all.filter(span => flowing.load_kw(span) > @line(span).limit_kw()),
-    glowing: Span.all.filter(span => @line(span).heat >= glowing_heat),
-  }
-}
-
-// At this load, the span has at least half of the time that's left of its last warning.
-spec fn Shift.has_fair_warning(self, span: Span, load_kw: Int) -> Bool {
-  if @line(span).minutes_to_trip(load_kw) is some(minutes) {
-    2 * minutes >= @foretold_trips[Int(span)] - @minute
-  }
-}
-
-pub spec fn Shift.has_fair_warnings(self, flowing: Power) -> Bool {
-  every span: Span { @has_fair_warning(span, flowing.load_kw(span)) }
-}
-
-pub fn Shift.report_changes(edit self, edit news: News, before: Alarms) {
-  claim @has_fair_warnings(@power())
-  claim @supplies == old @supplies
-  claim identical(self, Shift { ..old self, foretold_trips: @foretold_trips })
-
-  now = @alarms()
-  darkened = now.dark.filter(place => not before.dark.has(place))
-  relit = before.dark.filter(place => not now.dark.has(place))
-  if not darkened.is_empty() { news.push("The lights go OUT in {titles(darkened)}.") }
-  if not relit.is_empty() { news.push("The lights are back in {titles(relit)}.") }
-
-  flowing = @power()
-  for at, span in Span.all {
-    invariant every done: Span {
-      if Int(done) < at { @has_fair_warning(done, flowing.load_kw(done)) }
-    }
-
-    @report_load(edit news, span, flowing.load_kw(span), before, now)
-  }
-}
-
-// The minutes that the radio's last warning gave a span, less those that have passed.
-fn Shift.warning_minutes_left(self, span: Span) -> Int { @foretold_trips[Int(span)] - @minute }
-
-fn Shift.report_load(
-  edit self,
-  edit news: News,
-  span: Span,
-  load_kw: Int,
-  before: Alarms,
-  now: Alarms,
-) {
-  state = @line(span)
-  minutes = state.minutes_to_trip(load_kw) else {
-    if state.is_on and before.overloaded.has(span) { news.push("{span.code()} is cooling.") }
-    return
-  }
-
-  alarm = if not before.overloaded.has(span) {
-    "OVERLOADED"
-  } else if now.glowing.has(span) and not before.glowing.has(span) {
-    "GLOWING"
-  } else if 2 * minutes < @warning_minutes_left(span) {
-    "heating FASTER"
-  } else {
-    return
-  }
-
-  percent = state.load_percent(load_kw)
-  news.push("{span.code()} is {alarm}. At {percent}% load, it trips in {minutes} min.")
-  @foretold_trips[Int(span)] = @minute + minutes
 }

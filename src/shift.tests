@@ -1,33 +1,10 @@
-fn sound_shift(minute: Minute) -> Shift {
+pub fn sound_shift(minute: Minute) -> Shift {
   Shift {
     ..Shift(0, 1),
     minute,
     forecast: Forecast { knots: [0; day.hours + 1], from: :west },
     lines: Span.all.map(span => Line(span, 0, 0)),
   }
-}
-
-expect sound_shift(day.peak_minute).alarms() == Alarms { dark: [], overloaded: [], glowing: [] }
-
-test "in the afternoon, a sound grid can spare any one span" {
-  var shift = sound_shift(0)
-  shift.line(each(Span.all)).switch_off()
-  expect shift.alarms() == Alarms { dark: [], overloaded: [], glowing: [] }
-}
-
-test "in the evening, a job overheats a span two valleys away" {
-  var shift = sound_shift(day.peak_minute), news = News()
-  before = shift.alarms()
-  shift.line(:kp).switch_off()
-  shift.report_changes(edit news, before)
-  expect news == [
-    "IL is OVERLOADED. At 154% load, it trips in 10 min.",
-    "IT is OVERLOADED. At 108% load, it trips in 50 min.",
-  ]
-
-  for _ in 0..10 { shift.pass_minute(edit news) }
-  expect news[2..] == ["IL has overheated and TRIPPED off."]
-  expect shift.alarms().dark == [:kelpie, :lantern]
 }
 
 test "the score is the share of demand that was met" {
@@ -43,38 +20,6 @@ test "a score is rounded down, so it reaches 95% only when it's earned" {
     each((0, "100.0%"), (1, "99.9%"), (5000, "95.0%"), (5001, "94.9%"), (100_000, "0.0%"))
   expect Shift { ..sound_shift(0), wanted_kw_minutes: 100_000, lost_kw_minutes }.score_text()
     == text
-}
-
-test "every shift starts with no alarm" (seed: u32, level: Level) {
-  expect Shift(seed, level).alarms() == Alarms { dark: [], overloaded: [], glowing: [] }
-}
-
-test "an overloaded span gets a second warning before it trips" {
-  var shift = sound_shift(day.peak_minute), news = News()
-  shift.line(:kp).switch_off()
-  for _ in 0..9 {
-    before = shift.alarms()
-    shift.pass_minute(edit news)
-    shift.report_changes(edit news, before)
-  }
-
-  expect news == ["IL is GLOWING. At 154% load, it trips in 4 min."]
-}
-
-test "exactly half of what's left of a warning isn't enough for another" {
-  var shift = sound_shift(day.peak_minute), news = News()
-  shift.line(:kl).switch_off()  // IL then carries just Lantern's 520 kW.
-  for wear in [30, 40, 45] {
-    before = shift.alarms()
-    shift.line(:il) = Line(:il, wear, 0)
-    shift.report_changes(edit news, before)
-  }
-
-  // At 40% of wear, it had 50 minutes.
-  expect news == [
-    "IL is OVERLOADED. At 102% load, it trips in 100 min.",
-    "IL is heating FASTER. At 112% load, it trips in 34 min.",
-  ]
 }
 
 data Hit { span: Span, wear: Int }
@@ -146,15 +91,6 @@ test "the radio tells of a span that salt snaps" {
   shift.line(:de) = Line(:de, 99, 90)
   for _ in 0..10 { shift.pass_minute(edit news) }
   expect news == ["DE has SNAPPED."]
-}
-
-test "an overloaded span is said to be cooling only if it's still on" {
-  var shift = sound_shift(day.peak_minute), news = News()
-  shift.line(:kp).switch_off()
-  before = shift.alarms()
-  shift.line(:il).switch_off()
-  shift.report_changes(edit news, before)
-  expect news == ["The lights go OUT in Kelpie, Lantern.", "IT is cooling."]
 }
 
 test "a ration is rounded down to a kW, and the rest is lost, or all of it in the dark" {

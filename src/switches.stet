@@ -45,12 +45,16 @@ fn Game.check_may_switch(self, name: Str) {
 }
 
 fn Game.switch_on(edit self, edit news: News, name: Str, span: Span) {
+  claim succeeds == may_switch_on(old self, name, span)
+
   @check_may_switch(name)
   @shift.line(span).switch_on()
   news.push("{name} switches {span.code()} ON.")
 }
 
 fn Game.switch_off(edit self, edit news: News, name: Str, span: Span) {
+  claim succeeds == may_switch_off(old self, name, span)
+
   @check_may_switch(name)
   @shift.line(span).switch_off()
   news.push("{name} switches {span.code()} OFF.")

@@ -1,4 +1,5 @@
 import server/scenarios
+import ./alarms { Alarms }
 import ./board { show }
 import ./grids {
   Ration, branching_grid, give_rations, is_near, live_in, peak_shares_of, percent_of, shares_of,
@@ -13,7 +14,8 @@ test "whatif foretells what a switch then does" {
   span = each(Span.all)
   foretold =
     show(running_game(), :what_if(Plan { spans: [span, span] })).lines().map(row => "{row}")
-  overloaded = running_game(off: [span]).shift.alarms().overloaded
+  alarms = Alarms(running_game(off: [span]).shift)
+  overloaded = Span.all.filter(other => alarms.overloads[Int(other)] is not none)
   expect foretold[0].starts_with("With {span.code()} off, at")
   expect foretold[1].contains("OVERLOADED") != overloaded.is_empty()
   expect overloaded.all(hot => foretold[1].contains("{hot.code()} "))
