@@ -9,7 +9,10 @@ import ./resistance { Demand }
 import ./routes { is_route }
 import ./supply { Share, Supply }
 
-const damaging_knots = 35
+const debris_knots = 35
+const debris_odds = 3000  // Each knot over debris_knots is one chance in this many, every minute.
+const least_debris_wear = 15
+const debris_wear_spread = 20
 
 // Lines for the radio, which everyone hears.
 pub type News = List<Text>
@@ -193,11 +196,13 @@ spec fn Shift.lost_kw(self, counted: [Village]) -> Int {
   counted.sum(village => @short_kw(village))
 }
 
-// The score counts all that the villages wanted in that minute, and all that they didn't get.
 pub spec fn Shift.is_a_minute_after(self, before: Shift) -> Bool {
-  @minute == before.minute + 1
-    and @level == before.level
-    and @wanted_kw_minutes == before.wanted_kw_minutes + before.wanted_kw(villages)
+  @minute == before.minute + 1 and @level == before.level and @has_counted_all(before)
+}
+
+// The score counts all that the villages wanted in that minute, and all that they didn't get.
+spec fn Shift.has_counted_all(self, before: Shift) -> Bool {
+  @wanted_kw_minutes == before.wanted_kw_minutes + before.wanted_kw(villages)
     and @lost_kw_minutes == before.lost_kw_minutes + before.lost_kw(villages)
     and every village: Village { @has_counted(before, village) }
 }
@@ -216,6 +221,16 @@ pub fn Shift.pass_minute(edit self, edit news: News) {
   claim @is_a_minute_after(old self)
 
   flowing = @power()
+  @keep_accounts(edit news, flowing.lit)
+  @wear_spans(edit news, flowing)
+  @minute += 1
+}
+
+// Counts this minute for the score, and for each village.
+fn Shift.keep_accounts(edit self, edit news: News, lit: Set<Place>) {
+  proved require every place: Place { lit.has(place) == @is_connected(place) }
+  claim @has_counted_all(old self)
+
   demand = day.demand(@minute)
   for at, village in villages {
     invariant @wanted_kw_minutes == old @wanted_kw_minutes + (old self).wanted_kw(villages[..at])
@@ -229,7 +244,7 @@ pub fn Shift.pass_minute(edit self, edit news: News) {
     }
 
     kw = demand[at]
-    is_lit = flowing.lit.has(village)
+    is_lit = lit.has(village)
     prove is_lit == (old self).is_connected(village)
     prove @supplies[at].short_kw(kw, is_lit) == (old self).short_kw(village)
     @wanted_kw_minutes += kw
@@ -239,20 +254,23 @@ pub fn Shift.pass_minute(edit self, edit news: News) {
       news.push("{village.title} has had enough, and is back on full power.")
     }
   }
+}
+
+// Each span carries its load and stands in the weather for this minute.
+fn Shift.wear_spans(edit self, edit news: News, flowing: Power) {
+  claim @keeps_lockouts_of(old self)
 
   minute = @minute
   for span in Span.all {
     knots = @wind().knots_at(span)
     report_fault(edit news, span, @line(span).carry(flowing.load_kw(span)))
     report_fault(edit news, span, @line(span).weather(minute, knots))
-    if @rng.below(3000) < knots - damaging_knots and not @line(span).is_snapped {
-      fault = @line(span).damage(15 + @rng.below(20))
+    if @rng.below(debris_odds) < knots - debris_knots and not @line(span).is_snapped {
+      fault = @line(span).damage(least_debris_wear + @rng.below(debris_wear_spread))
       news.push("Flying debris hits {span.code()}. It's now {@line(span).wear}% worn.")
       report_fault(edit news, span, fault)
     }
   }
-
-  @minute += 1
 }
 
 fn report_fault(edit news: News, span: Span, fault: Fault?) {
