@@ -40,7 +40,7 @@ pub fn Game.hear(edit self, edit news: News, name: Str) {
   @heard_at[name] = @minutes_played
 }
 
-fn Game.report_newly_away(self, edit news: News) {
+fn Game.announce_newly_away(self, edit news: News) {
   for name, post in @crew {
     if post.is_seat() and @quiet_minutes(name) == away_minutes {
       news.push("{name} is away, so the crew may cover.")

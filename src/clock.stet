@@ -65,7 +65,7 @@ pub fn Game.pass_minute(edit self, edit news: News) {
   @move_fleet(edit news)
   @do_jobs(edit news)
   @warnings.announce_and_record(edit news, before, @shift)
-  @report_newly_away(edit news)
+  @announce_newly_away(edit news)
   if @shift.minute % 60 == 0 { news.push(@shift.bulletin()) }
 }
 

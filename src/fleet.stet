@@ -83,10 +83,10 @@ fn Game.move_fleet(edit self, edit news: News) {
     }
 
     // The radio speaks once the minute is flown, which may have landed it or run it dry.
-    reports = @helicopter(craft).pass_minute(wind)
+    events = @helicopter(craft).pass_minute(wind)
     if is_leaving and @helicopter(craft).is_airborne() { news.push(@describe(craft)) }
-    for report in reports {
-      news.push(match report {
+    for event in events {
+      news.push(match event {
         :arrived | :refueled => @describe(craft)
         :low_fuel => "{craft.title} is LOW ON FUEL, with just enough to reach the Port."
         :too_little_fuel => "{craft.title} is LOW ON FUEL, with too little to reach the Port."

@@ -28,7 +28,7 @@ pub type Status =
   | awaiting_truck(minutes: Int)
   | in_field
 
-pub type Report = arrived | low_fuel | too_little_fuel | forced_down | refueled
+pub type Event = arrived | low_fuel | too_little_fuel | forced_down | refueled
 
 // In meters, east and south.
 data Point { x: Int, y: Int }
@@ -99,13 +99,13 @@ pub spec fn keeps_course(before: Status, after: Status) -> Bool {
   }
 }
 
-pub fn Helicopter.pass_minute(edit self, wind: Wind) -> List<Report> {
+pub fn Helicopter.pass_minute(edit self, wind: Wind) -> List<Event> {
   claim keeps_course(old @status, @status)
 
   // Every minute in the air costs fuel.
   claim if (old self).is_airborne() { @fuel < old @fuel }
 
-  report = match @status {
+  event = match @status {
     :flying(destination, minutes) =>
       @burn(cruise_liters_per_minute) else @advance(destination, minutes)
     :hovering(span) => @burn(5 + wind.knots_at(span) / 4)
@@ -114,10 +114,10 @@ pub fn Helicopter.pass_minute(edit self, wind: Wind) -> List<Report> {
     :landed(_) | :in_field => none
   }
 
-  [report, @check_gauge(wind)].filter_map(each => each)
+  [event, @check_gauge(wind)].filter_map(each => each)
 }
 
-fn Helicopter.burn(edit self, liters: Size) -> Report? {
+fn Helicopter.burn(edit self, liters: Size) -> Event? {
   require @is_airborne()
 
   if liters < @fuel {
@@ -130,7 +130,7 @@ fn Helicopter.burn(edit self, liters: Size) -> Report? {
   :forced_down
 }
 
-fn Helicopter.advance(edit self, destination: Destination, minutes: Int) -> Report? {
+fn Helicopter.advance(edit self, destination: Destination, minutes: Int) -> Event? {
   require @is_airborne()
 
   goal = destination.point()
@@ -149,7 +149,7 @@ fn Helicopter.advance(edit self, destination: Destination, minutes: Int) -> Repo
   :arrived
 }
 
-fn Helicopter.pump(edit self) -> Report? {
+fn Helicopter.pump(edit self) -> Event? {
   require @status is :landed(:port)
 
   if @fuel == tank_liters { return none }
@@ -157,7 +157,7 @@ fn Helicopter.pump(edit self) -> Report? {
   if @fuel == tank_liters { :refueled } else { none }
 }
 
-fn Helicopter.await_truck(edit self, minutes: Int) -> Report? {
+fn Helicopter.await_truck(edit self, minutes: Int) -> Event? {
   require @fuel == 0
 
   if minutes > 1 {
@@ -180,7 +180,7 @@ fn Helicopter.minutes_home(self, wind: Wind) -> Int {
 
 // Warns once in each flight, when there's little more than it takes to get back to the pump. One
 // that took off from a village may have less than that from the start.
-fn Helicopter.check_gauge(edit self, wind: Wind) -> Report? {
+fn Helicopter.check_gauge(edit self, wind: Wind) -> Event? {
   if not @is_airborne() {
     @has_warned = false
     return none

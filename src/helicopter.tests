@@ -1,11 +1,11 @@
 const calm = Wind { knots: 0, from: :west }
 
-fn Helicopter.pass_until(edit self, wanted: Report, wind: Wind) -> Int {
+fn Helicopter.pass_until(edit self, wanted: Event, wind: Wind) -> Int {
   for minutes in 1..200 {
     if @pass_minute(wind).has(wanted) { return minutes }
   }
 
-  panic("it never reported {wanted}")
+  panic("{wanted} never happened")
 }
 
 // Lantern is 12 km east of the Port.
@@ -47,15 +47,15 @@ test "the warning says whether the fuel will last to the Port, to the liter" {
 }
 
 // Flies until it's on the ground, in each of these winds by turns. At a warning it makes for the
-// Port, unless it's already on its way. Returns all that it reported.
-fn Helicopter.heed_warnings(edit self, winds: [Wind]) -> List<Report> {
-  var heard = List<Report>(), minute = 0
+// Port, unless it's already on its way. Returns all that happened.
+fn Helicopter.heed_warnings(edit self, winds: [Wind]) -> List<Event> {
+  var heard = List<Event>(), minute = 0
   while @is_airborne() {
     wind = winds[minute % winds.size]
-    reports = @pass_minute(wind)
-    is_warned = reports.has(:low_fuel) or reports.has(:too_little_fuel)
+    events = @pass_minute(wind)
+    is_warned = events.has(:low_fuel) or events.has(:too_little_fuel)
     if is_warned and @status is not :flying(:place(:port), _) { @fly(:place(:port), wind) }
-    heard += reports
+    heard += events
     minute += 1
   }
 

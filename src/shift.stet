@@ -263,17 +263,17 @@ fn Shift.wear_spans(edit self, edit news: News, flowing: Power) {
   minute = @minute
   for span in Span.all {
     knots = @wind().knots_at(span)
-    report_fault(edit news, span, @line(span).carry(flowing.load_kw(span)))
-    report_fault(edit news, span, @line(span).weather(minute, knots))
+    announce_fault(edit news, span, @line(span).carry(flowing.load_kw(span)))
+    announce_fault(edit news, span, @line(span).weather(minute, knots))
     if @rng.below(debris_odds) < knots - debris_knots and not @line(span).is_snapped {
       fault = @line(span).damage(least_debris_wear + @rng.below(debris_wear_spread))
       news.push("Flying debris hits {span.code()}. It's now {@line(span).wear}% worn.")
-      report_fault(edit news, span, fault)
+      announce_fault(edit news, span, fault)
     }
   }
 }
 
-fn report_fault(edit news: News, span: Span, fault: Fault?) {
+fn announce_fault(edit news: News, span: Span, fault: Fault?) {
   match fault {
     some(:tripped) => news.push("{span.code()} has overheated and TRIPPED off.")
     some(:snapped) => news.push("{span.code()} has SNAPPED.")
