@@ -18,31 +18,31 @@ pub const no_name = "nobody"  // It's shown for an empty post, so no player may 
 const max_columns = 80
 const help_text: [u8] = embed "help.txt"
 
-pub fn show(state: Game, view: View) -> Text {
+pub fn show(game: Game, view: View) -> Text {
   match view {
     :help => help_text.trim_end().utf8_lossy()
-    :board => "{overview(state)}\n{roster(state)}"
-    :crew => roster(state)
-    :spans => span_table(state.shift)
-    :forecast => forecast(state.shift)
-    :report => match state.ended_shift {
-      some(yesterday) => report(yesterday, state.day_number - 1)
-      none => report(state.shift, state.day_number)
+    :board => "{overview(game)}\n{roster(game)}"
+    :crew => roster(game)
+    :spans => span_table(game.shift)
+    :forecast => forecast(game.shift)
+    :report => match game.ended_shift {
+      some(yesterday) => report(yesterday, game.day_number - 1)
+      none => report(game.shift, game.day_number)
     }
-    :what_if(plan) => what_if.answer(state.shift, plan)
+    :what_if(plan) => what_if.answer(game.shift, plan)
   }
 }
 
-fn overview(state: Game) -> Text {
-  today = state.shift
-  time = if state.is_running { day.clock(today.minute) } else { "waiting to start" }
+fn overview(game: Game) -> Text {
+  today = game.shift
+  time = if game.is_running { day.clock(today.minute) } else { "waiting to start" }
   dark = Alarms(today).dark
   rations = today.supplies
     .filter(each => each.is_rationed())
     .map(each => "{each.village.title} {each.share}% ({each.minutes_left()} min left)")
   worst = today.lines.sorted_by(each => -each.wear).first_items(6)
   var rows: List<Text> = [
-    "SKERROW, day {state.day_number}, level {today.level}, {time}",
+    "SKERROW, day {game.day_number}, level {today.level}, {time}",
     today.bulletin(),
     chart.draw(today),
     chart.legend,
@@ -69,17 +69,17 @@ fn wrapped_list(label: Str, entries: [Text]) -> List<Text> {
   rows + [row]
 }
 
-fn roster(state: Game) -> Text {
+fn roster(game: Game) -> Text {
   var rows: List<Text> = [
-    "Dispatcher: {names_at(state, :dispatcher)}. Watching: {names_at(state, :watcher)}.",
+    "Dispatcher: {names_at(game, :dispatcher)}. Watching: {names_at(game, :watcher)}.",
   ]
   for craft in Craft.all {
-    rows.push("{state.describe(craft)} Pilot: {names_at(state, :pilot(craft))}.")
-    aboard = state.holders(:worker(craft)).filter(name => state.span_of(name) is none)
+    rows.push("{game.describe(craft)} Pilot: {names_at(game, :pilot(craft))}.")
+    aboard = game.holders(:worker(craft)).filter(name => game.span_of(name) is none)
     if not aboard.is_empty() { rows.push("  Workers aboard: {aboard.join(", ")}.") }
   }
 
-  for each in state.shift.lines {
+  for each in game.shift.lines {
     if each.workers.size == 0 { continue }
     jobs = each.workers.map((name, job) => "{name} is {job.name}").join(", ")
     rows.push("On {each.span.code()}, with wear {each.wear}% and salt {each.salt}%: {jobs}.")
@@ -88,8 +88,8 @@ fn roster(state: Game) -> Text {
   rows.join("\n")
 }
 
-fn names_at(state: Game, post: Post) -> Text {
-  names = state.holders(post).map(name => if state.is_away(name) { "{name} (away)" } else { name })
+fn names_at(game: Game, post: Post) -> Text {
+  names = game.holders(post).map(name => if game.is_away(name) { "{name} (away)" } else { name })
   if names.is_empty() { no_name } else { names.join(", ") }
 }
 
@@ -120,11 +120,11 @@ fn span_table(today: Shift) -> Text {
     .trim_end()
 }
 
-fn span_state(state: Line, load_kw: Int) -> Text {
-  if state.workers.size > 0 { return "locked out" }
-  if state.is_snapped { return "SNAPPED" }
-  if not state.is_on { return "off" }
-  if state.minutes_to_trip(load_kw) is some(minutes) { "TRIPS in {minutes}" } else { "on" }
+fn span_state(line: Line, load_kw: Int) -> Text {
+  if line.workers.size > 0 { return "locked out" }
+  if line.is_snapped { return "SNAPPED" }
+  if not line.is_on { return "off" }
+  if line.minutes_to_trip(load_kw) is some(minutes) { "TRIPS in {minutes}" } else { "on" }
 }
 
 fn forecast(today: Shift) -> Text {

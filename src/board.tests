@@ -86,14 +86,14 @@ test "spans agrees with the model all day" (
   off: List<Span>,
   rations: List<Ration>,
 ) {
-  var state = running_game(seed: seed, off: off)
-  _ = pass(edit state, minute)
-  give_rations(edit state, rations)
-  rows = span_rows(show(state, :spans))
-  now = model.loads_kw(live_in(state), minute, shares_of(rations))
-  at_peak = model.loads_kw(live_in(state), 300, peak_shares_of(rations, minute))
-  knots = model.at_minute(state.shift.forecast.knots, minute)
-  for at, each in state.shift.lines {
+  var game = running_game(seed: seed, off: off)
+  _ = pass(edit game, minute)
+  give_rations(edit game, rations)
+  rows = span_rows(show(game, :spans))
+  now = model.loads_kw(live_in(game), minute, shares_of(rations))
+  at_peak = model.loads_kw(live_in(game), 300, peak_shares_of(rations, minute))
+  knots = model.at_minute(game.shift.forecast.knots, minute)
+  for at, each in game.shift.lines {
     SpanRow { wind, wear, salt, kw, limit, load, peak, heat, .. } = rows[at]
     exposure = match each.span.terrain {
       :valley => 60
@@ -110,16 +110,16 @@ test "spans agrees with the model all day" (
 }
 
 test "spans counts an overload down to its trip, and the map marks it" {
-  var state = branching_grid()
-  _ = give(edit state, "di", :switch_on(:kl))
-  _ = give(edit state, "di", :switch_off(:kp))
+  var game = branching_grid()
+  _ = give(edit game, "di", :switch_on(:kl))
+  _ = give(edit game, "di", :switch_off(:kp))
 
   // IL now feeds Lantern's 244 kW and Kelpie's 188. At 110%, it heats by 2% a minute.
-  expect span_row(show(state, :spans), "IL")
+  expect span_row(show(game, :spans), "IL")
     is SpanRow { kw: 432, limit: 396, load: 110, peak: 233, heat: 0, status: "TRIPS in 50", .. }
-  expect show(state, :board).contains("!110%!")
-  _ = pass(edit state, 3)
-  expect span_row(show(state, :spans), "IL") is SpanRow { heat: 6, status: "TRIPS in 47", .. }
+  expect show(game, :board).contains("!110%!")
+  _ = pass(edit game, 3)
+  expect span_row(show(game, :spans), "IL") is SpanRow { heat: 6, status: "TRIPS in 47", .. }
 }
 
 test "the map shows the loads that spans does" {
@@ -151,22 +151,22 @@ test "forecast gives each hour's wind and demand" {
 }
 
 test "the forecast comes true, hour by hour" (seed: u8) {
-  var state = running_game(seed: seed)
-  foretold = show(state, :forecast)
+  var game = running_game(seed: seed)
+  foretold = show(game, :forecast)
   for hour in 0..=8 {
-    if hour > 0 { _ = pass(edit state, 60) }
+    if hour > 0 { _ = pass(edit game, 60) }
     time = row_of(foretold, "time")[hour + 1]
     knots = row_of(foretold, "wind")[hour + 2]
     demand = row_of(foretold, "demand")[hour + 1]
     [heading, bulletin, ..] =
-      show(state, :board).lines().map(row => "{row}") else panic("it has rows")
+      show(game, :board).lines().map(row => "{row}") else panic("it has rows")
     expect heading.ends_with(time)
     expect bulletin.starts_with("Wind {knots} kt from the ")
       and bulletin.contains("Demand {demand} of")
     expect foretold.contains("from the {row_of(bulletin, "Wind")[5]}")
-    expect span_row(show(state, :spans), "KP").wind == number_in(knots)
+    expect span_row(show(game, :spans), "KP").wind == number_in(knots)
     expect percent_in(demand) == model.hourly_demand[hour]
-    expect show(state, :forecast) == foretold
+    expect show(game, :forecast) == foretold
   }
 }
 
@@ -181,9 +181,9 @@ test "a span that's locked out or snapped doesn't pass for one that's just off" 
 
 test "a span that's right at its limit isn't shown as overloaded" {
   // IL carries just Lantern's 520 kW at the peak, and 26% of wear leaves it a limit of 522.
-  var state = running_game()
-  _ = pass(edit state, day.peak_minute)
-  var today = copy state.shift
+  var game = running_game()
+  _ = pass(edit game, day.peak_minute)
+  var today = copy game.shift
   for span in Span.all {
     today.line(span) = Line(span, if span is :il { 26 } else { 0 }, 0)
   }
@@ -198,26 +198,26 @@ expect show(branching_grid(), :board)
   .contains("Most worn: IT 72%, FJ 71%, IL 68%, KP 68%, KL 20%, DG 18%.")
 
 test "crew says who's in each seat, who's aboard and who's on a span" {
-  var state = running_game(off: [:kp])
+  var game = running_game(off: [:kp])
   for (name, post) in [
     ("pia", Post.pilot(:osprey)),
     ("wen", :worker(:osprey)),
     ("will", :worker(:osprey)),
     ("val", :watcher),
   ] {
-    join_as(edit state, name, post)
+    join_as(edit game, name, post)
   }
 
-  _ = give(edit state, "pia", :fly(:span(:kp)))
-  _ = pass(edit state, 2)
-  _ = give(edit state, "wen", :work(:mending))
-  expect show(state, :crew) == """
+  _ = give(edit game, "pia", :fly(:span(:kp)))
+  _ = pass(edit game, 2)
+  _ = give(edit game, "wen", :work(:mending))
+  expect show(game, :crew) == """
     Dispatcher: di. Watching: val.
     Kestrel is on the ground at Port, with 500 L. Pilot: nobody.
     Osprey is hovering at KP in 14 kt, with 490 L. Pilot: pia.
       Workers aboard: will.
     Petrel is on the ground at Port, with 500 L. Pilot: nobody.
-    On KP, with wear 60% and salt {state.shift.line(:kp).salt}%: wen is mending.
+    On KP, with wear 60% and salt {game.shift.line(:kp).salt}%: wen is mending.
     """
 }
 
@@ -226,16 +226,16 @@ expect chart.legend.contains("~Rationed~")
 
 test "a ration that's partly spent counts at the peak only if it'll last past 19:00" {
   (minute, is_counted) = each((289, false), (290, false), (291, true), (300, true), (400, true))
-  var state = running_game(off: [:ae])
-  _ = give(edit state, "di", :ration(:aldwick, 50))
-  _ = pass(edit state, 50)
-  _ = give(edit state, "di", :ration(:aldwick, 100))
-  _ = pass(edit state, minute - 50)
-  _ = give(edit state, "di", :ration(:aldwick, 50))
+  var game = running_game(off: [:ae])
+  _ = give(edit game, "di", :ration(:aldwick, 50))
+  _ = pass(edit game, 50)
+  _ = give(edit game, "di", :ration(:aldwick, 100))
+  _ = pass(edit game, minute - 50)
+  _ = give(edit game, "di", :ration(:aldwick, 50))
 
   // AB carries just Aldwick's load, which is 300 kW at the peak.
-  peak = span_row(show(state, :spans), "AB").peak
-  expect peak == percent_of(if is_counted { 150 } else { 300 }, state.shift.line(:ab))
+  peak = span_row(show(game, :spans), "AB").peak
+  expect peak == percent_of(if is_counted { 150 } else { 300 }, game.shift.line(:ab))
 }
 
 test "the report goes by the figure shown and then by name, and lists less than a kWh" {
@@ -246,11 +246,11 @@ test "the report goes by the figure shown and then by name, and lists less than 
     Ration { village: :brindle, share: 84 },
     Ration { village: :aldwick, share: 99 },
   ]
-  var state = running_game()
-  give_rations(edit state, rations)
-  expect show(state, :report).ends_with("No village has gone short.")
-  _ = pass(edit state, 2)
-  expect show(state, :report).lines()[1..] == [
+  var game = running_game()
+  give_rations(edit game, rations)
+  expect show(game, :report).ends_with("No village has gone short.")
+  _ = pass(edit game, 2)
+  expect show(game, :report).lines()[1..] == [
     "Ironwell: dark 0 min, rationed 2 min, 4 kWh short.",
     "Brindle: dark 0 min, rationed 2 min, 1 kWh short.",
     "Corrie: dark 0 min, rationed 2 min, 1 kWh short.",
@@ -273,9 +273,9 @@ test "the board wraps its list of rations" {
     Ration { village: :kelpie, share: 50 },
     Ration { village: :eskby, share: 99 },
   ]
-  var state = running_game()
-  give_rations(edit state, rations)
-  expect show(state, :board).contains("""
+  var game = running_game()
+  give_rations(edit game, rations)
+  expect show(game, :board).contains("""
     Every village has light.
     Rationed: Eskby 99% (60 min left), Kelpie 50% (60 min left),
       Lantern 75% (60 min left).

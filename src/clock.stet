@@ -52,7 +52,7 @@ pub fn Game.pass_minute(edit self, edit news: News) {
 
   // The next day's spans are on, but by then everyone is back at the Port.
   claim if is_ticking and not is_daytime {
-    (every state in @shift.lines { state.workers.size == 0 })
+    (every line in @shift.lines { line.workers.size == 0 })
       and every each in @fleet { each.status is :landed(:port) }
   }
 

@@ -71,7 +71,7 @@ test "each win brings a more battered grid, up to level 5, where a win or a loss
     expect play_day(edit game)
       .ends_with("100.0% of the demand met. The island thanks you: you WIN.")
     expect game.shift.level == level
-    expect game.shift.lines.count(state => state.wear >= 55) == 2 + 2 * level
+    expect game.shift.lines.count(line => line.wear >= 55) == 2 + 2 * level
   }
 
   expect play_day(edit game, juniper_dark: day.last_minute).ends_with("you LOSE.")

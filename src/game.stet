@@ -36,12 +36,12 @@ pub type Game {
     @heard_at.get(name) is some(minute) and minute <= @minutes_played
   }
   // Whoever locks a span out is a worker who's still in the game, and is on no other span.
-  claim every state in @shift.lines {
-    every name, _ in state.workers { @crew.get(name) is some(:worker(_)) }
+  claim every line in @shift.lines {
+    every name, _ in line.workers { @crew.get(name) is some(:worker(_)) }
   }
-  claim every at, state in @shift.lines {
+  claim every at, line in @shift.lines {
     every other_at, other in @shift.lines {
-      every name, _ in state.workers { other_at == at or not other.workers.has(name) }
+      every name, _ in line.workers { other_at == at or not other.workers.has(name) }
     }
   }
   // Joining, leaving and whatever is added later touch no switch and no helicopter, and neither
@@ -74,8 +74,8 @@ pub fn Game.new(seed: Int) -> Game { Game { shift: Shift(seed, 1), rng: random.s
 spec fn leaves_others_alone(before: Game, after: Game, name: Str) -> Bool {
   every other: Text {
     if other != name {
-      after.crew.get(other) == before.crew.get(other) and every at, state in after.shift.lines {
-        state.workers.has(other) == before.shift.lines[at].workers.has(other)
+      after.crew.get(other) == before.crew.get(other) and every at, line in after.shift.lines {
+        line.workers.has(other) == before.shift.lines[at].workers.has(other)
       }
     }
   }

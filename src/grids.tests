@@ -9,9 +9,9 @@ import ./supply { Share }
 
 pub data Ration { village: Village, share: Share }
 
-pub fn give_rations(edit state: Game, rations: [Ration]) {
+pub fn give_rations(edit game: Game, rations: [Ration]) {
   for each in rations {
-    _ = give(edit state, "di", :ration(each.village, each.share)) catch :already_at(_, _) {}
+    _ = give(edit game, "di", :ration(each.village, each.share)) catch :already_at(_, _) {}
   }
 }
 
@@ -26,23 +26,23 @@ pub fn peak_shares_of(rations: [Ration], given_at: Minute) -> Map<Place, Int> {
   if given_at > 240 { shares_of(rations) } else { Map() }
 }
 
-pub fn live_in(state: Game) -> List<Span> {
-  state.shift.lines.filter(each => each.is_on).map(each => each.span)
+pub fn live_in(game: Game) -> List<Span> {
+  game.shift.lines.filter(each => each.is_on).map(each => each.span)
 }
 
-pub fn percent_of(load_kw: Int, state: Line) -> Int {
-  (100 * load_kw).ceil_div(model.limit_kw(state.span, state.wear))
+pub fn percent_of(load_kw: Int, line: Line) -> Int {
+  (100 * load_kw).ceil_div(model.limit_kw(line.span, line.wear))
 }
 
 // The game's loads may be 3 kW from the model's, as in power.tests.
-pub fn is_near(percent: Int, model_kw: Int, state: Line) -> Bool {
-  percent_of(model_kw - 3, state) <= percent <= percent_of(model_kw + 3, state)
+pub fn is_near(percent: Int, model_kw: Int, line: Line) -> Bool {
+  percent_of(model_kw - 3, line) <= percent <= percent_of(model_kw + 3, line)
 }
 
 // At 15:30, with 47% demand. Each village has just one path, so the loads can be added up by hand.
 // For instance, BT feeds 141 + 197 + 112 kW now, and 300 + 420 + 240 kW at the peak.
 pub fn branching_grid() -> Game {
-  var state = running_game(off: [:ae, :cf, :de, :hi, :ij, :kl])
-  _ = pass(edit state, 90)
-  state
+  var game = running_game(off: [:ae, :cf, :de, :hi, :ij, :kl])
+  _ = pass(edit game, 90)
+  game
 }

@@ -35,6 +35,6 @@ fn main() {
 
 fn run_clock(minute: Duration) {
   while tasks.sleep(minute) is :woke {
-    shared_state.change(Shared, (state, tx) => state.pass_minute(edit tx))
+    shared_state.change(Shared, (room, tx) => room.pass_minute(edit tx))
   }
 }

@@ -21,11 +21,11 @@ fn order_for_the_grid(edit rng: Rng) -> Order {
 
 // Checks what one minute or order said of overloads. `due` has the minute at which each span would
 // trip, going by the last warning that was heard.
-fn expect_fair_warnings(state: Game, news: News, edit due: Map<Text, Int>) {
-  now = state.shift.minute
+fn expect_fair_warnings(game: Game, news: News, edit due: Map<Text, Int>) {
+  now = game.shift.minute
   warnings = news.filter(line => line.contains("it trips in"))
   var matched = News()
-  for row in span_rows(board.show(state, :spans)) {
+  for row in span_rows(board.show(game, :spans)) {
     minutes = number_in(row.status.strip_prefix("TRIPS in ") else continue)
     if warnings.first_where(line => line.starts_with(row.code)) is some(warning) {
       expect warning.ends_with(". At {row.load}% load, it trips in {minutes} min.")
@@ -43,18 +43,18 @@ fn expect_fair_warnings(state: Game, news: News, edit due: Map<Text, Int>) {
 
 test "no span is ever due to trip in under half of what's left of its last warning" {
   seed = each(0..6)
-  var rng = random.new(seed), state = waiting_game(lone_worker, seed), repeats = 0
+  var rng = random.new(seed), game = waiting_game(lone_worker, seed), repeats = 0
   for _ in 0..2 {
     var due = Map<Text, Int>()
-    _ = give(edit state, "ann", :start)
-    while state.is_running {
+    _ = give(edit game, "ann", :start)
+    while game.is_running {
       news = if rng.below(2) == 0 {
-        pass(edit state, 1)
+        pass(edit game, 1)
       } else {
-        give(edit state, "ann", order_for_the_grid(edit rng)) catch _ { [] }
+        give(edit game, "ann", order_for_the_grid(edit rng)) catch _ { [] }
       }
 
-      expect_fair_warnings(state, news, edit due)
+      expect_fair_warnings(game, news, edit due)
       repeats += news.count(line => line.contains("FASTER"))
     }
   }
@@ -66,39 +66,39 @@ const villages = Place.all.filter(place => not place.is_generator)
 
 // At 15:00, that many villages have had enough. Some of the others are rationed, and one is dark.
 fn tired_island(edit rng: Rng, count: Int) -> Game {
-  var state = running_game(lone_worker)
-  for village in rng.sample(villages, count) { _ = give(edit state, "ann", :ration(village, 99)) }
-  _ = pass(edit state, 60)
+  var game = running_game(lone_worker)
+  for village in rng.sample(villages, count) { _ = give(edit game, "ann", :ration(village, 99)) }
+  _ = pass(edit game, 60)
   for village in villages {
-    _ = give(edit state, "ann", :ration(village, pick(edit rng, [50, 99, 100]))) catch _ {}
+    _ = give(edit game, "ann", :ration(village, pick(edit rng, [50, 99, 100]))) catch _ {}
   }
 
   dark = pick(edit rng, villages)
   for span in Span.all.filter(span => span.touches(dark)) {
-    _ = give(edit state, "ann", :switch_off(span))
+    _ = give(edit game, "ann", :switch_off(span))
   }
 
-  state
+  game
 }
 
 // The radio's line for an order, or else its refusal.
-fn answer_to(edit state: Game, order: Order) -> Text {
-  news = give(edit state, "ann", order) catch refusal { return refusal.reply() }
+fn answer_to(edit game: Game, order: Order) -> Text {
+  news = give(edit game, "ann", order) catch refusal { return refusal.reply() }
   news[0]
 }
 
 test "each village either gets the island's share or is named as left out, never both" (seed: u8) {
   var rng = random.new(seed)
   for count in 0..=12 {
-    var state = tired_island(edit rng, count)
+    var game = tired_island(edit rng, count)
     for share in [50, 51 + rng.below(49), 100] {
-      foretold = board.show(state, :what_if(Plan { island_share: share }))
-      before = copy state.shift.supplies
-      first = answer_to(edit state, :ration_island(share))
-      is_new = state.shift.supplies != before
-      second = answer_to(edit state, :ration_island(share))
+      foretold = board.show(game, :what_if(Plan { island_share: share }))
+      before = copy game.shift.supplies
+      first = answer_to(edit game, :ration_island(share))
+      is_new = game.shift.supplies != before
+      second = answer_to(edit game, :ration_island(share))
       missed = villages
-        .filter(village => state.shift.supply(village).share != share)
+        .filter(village => game.shift.supply(village).share != share)
         .map(village => village.title)
         .sorted()
       expect missed.size == if share == 100 { 0 } else { count }
@@ -130,17 +130,17 @@ test "each village either gets the island's share or is named as left out, never
 }
 
 // Checks what one minute or order said of the helicopters, against the board straight afterwards.
-fn expect_true_flight_news(before: Game, state: Game, news: News) {
+fn expect_true_flight_news(before: Game, game: Game, news: News) {
   for at, craft in Craft.all {
     said = news.filter(line => line.starts_with(craft.title) and not line.contains("LOW ON FUEL"))
     was = before.fleet[at].status
     if said.is_empty() {
       // Until everyone goes home at nightfall, nothing leaves a span unannounced.
-      if state.is_running and was is :hovering(_) { expect state.fleet[at].status == was }
+      if game.is_running and was is :hovering(_) { expect game.fleet[at].status == was }
       continue
     }
 
-    shown = board.show(state, :board)
+    shown = board.show(game, :board)
       .lines()
       .filter(row => row.starts_with(craft.title))
       .map(row => in_radio_words(row))
@@ -166,22 +166,22 @@ fn order_for_the_fleet(edit rng: Rng) -> Order {
   ])
 }
 
-fn pass_checked_minute(edit state: Game) -> News {
-  before = copy state
-  news = pass(edit state, 1)
-  expect_true_flight_news(before, state, news)
+fn pass_checked_minute(edit game: Game) -> News {
+  before = copy game
+  news = pass(edit game, 1)
+  expect_true_flight_news(before, game, news)
   news
 }
 
 test "the radio agrees with the board on a helicopter's time and fuel, however it's flown" {
   seed = each(0..6)
-  var rng = random.new(seed), state = running_game(lone_worker, seed)
-  while state.is_running {
-    before = copy state
-    news = give(edit state, "ann", order_for_the_fleet(edit rng)) catch _ { [] }
-    expect_true_flight_news(before, state, news)
+  var rng = random.new(seed), game = running_game(lone_worker, seed)
+  while game.is_running {
+    before = copy game
+    news = give(edit game, "ann", order_for_the_fleet(edit rng)) catch _ { [] }
+    expect_true_flight_news(before, game, news)
     for _ in 0..pick(edit rng, [0, 0, 1, 1, 2, 5, 10, 10, 60]) {
-      _ = pass_checked_minute(edit state)
+      _ = pass_checked_minute(edit game)
     }
   }
 }
@@ -190,16 +190,16 @@ test "the radio agrees with the board wherever a helicopter is left, and with wh
   var first_words = News()
   for span in Span.all {
     // This seed's north wind puts GP just a minute from the Port.
-    var state = running_game([("ann", :pilot(:kestrel))], seed: 16)
-    _ = give(edit state, "ann", :fly(:span(span)))
-    while state.fleet[0].is_airborne() {
-      if state.fleet[0].status is :hovering(_) {
-        var left = copy state
+    var game = running_game([("ann", :pilot(:kestrel))], seed: 16)
+    _ = give(edit game, "ann", :fly(:span(span)))
+    while game.fleet[0].is_airborne() {
+      if game.fleet[0].status is :hovering(_) {
+        var left = copy game
         _ = give(edit left, "ann", :take_post(:watcher))
         first_words += pass_checked_minute(edit left)
       }
 
-      _ = pass_checked_minute(edit state)
+      _ = pass_checked_minute(edit game)
     }
   }
 

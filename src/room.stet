@@ -75,14 +75,14 @@ fn Room.play<E>(edit self, edit tx: Tx, change: fn(edit Game, edit News) fails E
 }
 
 pub fn Room.pass_minute(edit self, edit tx: Tx) {
-  @play(edit tx, (state, news) => state.pass_minute(edit news))
+  @play(edit tx, (game, news) => game.pass_minute(edit news))
 }
 
 // Returns false if the name is taken.
 pub fn Room.join(edit self, edit tx: Tx, name: Str) -> Bool {
   if @outboxes.has(name) or name == board.no_name { return false }
   @outboxes.put(name, Outbox {})
-  @play(edit tx, (state, news) => state.join(edit news, name))
+  @play(edit tx, (game, news) => game.join(edit news, name))
   @tell(edit tx, name, board.show(@game, :board))
   @tell(edit tx, name, "You're watching for now. Type help to see how to take a role and play.")
   true
@@ -92,7 +92,7 @@ pub fn Room.leave(edit self, edit tx: Tx, name: Str) {
   claim @keeps_others_on_air(old self, name)
 
   @outboxes.remove(name)
-  @play(edit tx, (state, news) => state.leave(edit news, name))
+  @play(edit tx, (game, news) => game.leave(edit news, name))
 }
 
 // Handles a line that a player typed. The reply goes in their outbox, so it follows any news.
@@ -118,7 +118,7 @@ pub fn Room.run(edit self, edit tx: Tx, name: Str, line: [u8]) {
 }
 
 fn Room.give_order(edit self, edit tx: Tx, name: Str, order: Order) {
-  @play(edit tx, (state, news) => state.obey(edit news, name, order)) catch refusal {
+  @play(edit tx, (game, news) => game.obey(edit news, name, order)) catch refusal {
     @tell(edit tx, name, refusal.reply())
   }
 }
@@ -133,5 +133,5 @@ pub fn Room.refuse_long_line(edit self, edit tx: Tx, name: Str) {
 fn Room.hear(edit self, edit tx: Tx, name: Str) {
   claim @game.has_just_heard(old @game, name)
 
-  @play(edit tx, (state, news) => state.hear(edit news, name))
+  @play(edit tx, (game, news) => game.hear(edit news, name))
 }

@@ -28,7 +28,7 @@ pub type Shift {
   rng: Rng,
 } where lines.size == island.span_count and supplies.size == island.village_count
   // The views go by a line's `span`, and the rules go by its position, so the two have to agree.
-  claim every at, state in @lines { Int(state.span) == at }
+  claim every at, line in @lines { Int(line.span) == at }
   claim every at, each in @supplies { Int(each.village) == at }
   claim 0 <= @lost_kw_minutes <= @wanted_kw_minutes
   // The report accounts for just what the score has lost.
@@ -177,10 +177,9 @@ pub fn Shift.bulletin(self) -> Text {
 
 // Whether each span that was off still is, and has the same workers on it.
 pub spec fn Shift.keeps_lockouts_of(self, before: Shift) -> Bool {
-  every at, state in @lines {
-    (before.lines[at].is_on or not state.is_on) and every name: Text {
-      state.workers.has(name) == before.lines[at].workers.has(name)
-    }
+  every at, line in @lines {
+    (before.lines[at].is_on or not line.is_on)
+      and every name: Text { line.workers.has(name) == before.lines[at].workers.has(name) }
   }
 }
 

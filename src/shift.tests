@@ -33,14 +33,14 @@ fn hits_in_a_day(seed: Int, knots: Int, wear: Int = 0) -> List<Hit> {
     var news = News(), expected = News()
     shift.lines = Span.all.map(span => Line(span, wear, 0))
     shift.pass_minute(edit news)
-    for state in shift.lines {
-      var unhit = Line(state.span, wear, 0)
-      _ = unhit.weather(minute, knots * state.span.terrain.wind_percent / 100)
-      expect state.is_on == (state.wear < 100)
-      if state.wear == unhit.wear { continue }
-      hits.push(Hit { span: state.span, wear: state.wear - unhit.wear })
-      expected.push("Flying debris hits {state.span.code()}. It's now {state.wear}% worn.")
-      if state.wear == 100 { expected.push("{state.span.code()} has SNAPPED.") }
+    for line in shift.lines {
+      var unhit = Line(line.span, wear, 0)
+      _ = unhit.weather(minute, knots * line.span.terrain.wind_percent / 100)
+      expect line.is_on == (line.wear < 100)
+      if line.wear == unhit.wear { continue }
+      hits.push(Hit { span: line.span, wear: line.wear - unhit.wear })
+      expected.push("Flying debris hits {line.span.code()}. It's now {line.wear}% worn.")
+      if line.wear == 100 { expected.push("{line.span.code()} has SNAPPED.") }
     }
 
     expect news == expected
@@ -80,7 +80,7 @@ test "debris isn't reported on a span that has already snapped" {
     forecast: Forecast { knots: [50; day.hours + 1], from: :west },
   }
 
-  for edit state in shift.lines { _ = state.damage(100) }
+  for edit line in shift.lines { _ = line.damage(100) }
   var news = News()
   while not shift.is_over() { shift.pass_minute(edit news) }
   expect news.is_empty()

@@ -2,7 +2,7 @@
 part of game
 
 spec fn has_same_switches(before: Shift, after: Shift) -> Bool {
-  every at, state in after.lines { state.is_on == before.lines[at].is_on }
+  every at, line in after.lines { line.is_on == before.lines[at].is_on }
 }
 
 spec fn may_switch(game: Game, name: Str) -> Bool {

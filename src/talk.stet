@@ -28,7 +28,7 @@ pub const options: listener.Options = listener.Options {
 unique type Member { name: Text } cleanup leave(name)
 
 fn leave(name: Str) {
-  shared_state.change(Shared, (state, tx) => state.leave(edit tx, name))
+  shared_state.change(Shared, (room, tx) => room.leave(edit tx, name))
 }
 
 pub fn handle_connection(edit connection: Connection) {
@@ -38,14 +38,14 @@ pub fn handle_connection(edit connection: Connection) {
   name = member.name
   var bucket = Bucket.full(typing_pace, Clock.monotonic())
   loop {
-    outbox = shared_state.change(Shared, (state, _) => state.take_outbox(name))
+    outbox = shared_state.change(Shared, (room, _) => room.take_outbox(name))
     if outbox.is_last { return connection.send(outbox.text) }
     :sent(size) = Net.write_some(connection.socket, outbox.text) else fail EndReason.aborted
     if size < outbox.text.size {
       catch_up(edit connection, edit bucket, name, outbox.text.bytes[size..])
     } else {
       run_next_line(edit connection, edit bucket, name, room.output_added_for(name), () => {
-        shared_state.read(Shared, state => state.has_output(name))
+        shared_state.read(Shared, room => room.has_output(name))
       })
     }
   }
@@ -59,8 +59,7 @@ fn catch_up(edit connection: Connection, edit bucket: Bucket, name: Str, unsent:
   sent.watch(watch => {
     _ = tasks.all(
       () => {
-        while not watch.was_woken()
-            and not shared_state.read(Shared, state => state.has_quit(name)) {
+        while not watch.was_woken() and not shared_state.read(Shared, room => room.has_quit(name)) {
           // A client that has stopped typing still gets its output. The next read fails again.
           run_next_line(edit connection, edit bucket, name, sent, () => watch.was_woken()) catch _ {
             break
@@ -86,7 +85,7 @@ fn sign_on(edit connection: Connection) -> Member? {
       return none
     }
 
-    if shared_state.change(Shared, (state, tx) => state.join(edit tx, name)) {
+    if shared_state.change(Shared, (room, tx) => room.join(edit tx, name)) {
       return Member { name }
     }
 
@@ -109,7 +108,7 @@ fn run_next_line(
   connection.mark_idle()
   next = connection.read_line_or(max_line_size, key, is_interrupted) catch :too_long {
     connection.skip_line()
-    return shared_state.change(Shared, (state, tx) => state.refuse_long_line(edit tx, name))
+    return shared_state.change(Shared, (room, tx) => room.refuse_long_line(edit tx, name))
   }
 
   line = next else return
@@ -117,7 +116,7 @@ fn run_next_line(
     if tasks.sleep(delay) is not :woke { fail EndReason.draining }
   }
 
-  shared_state.change(Shared, (state, tx) => state.run(edit tx, name, line))
+  shared_state.change(Shared, (room, tx) => room.run(edit tx, name, line))
 }
 
 // The listener calls this whenever a connection ends, unless handle_connection returned normally.

@@ -79,16 +79,16 @@ fn Trial.outlook(self, minute: Minute) -> Text {
 
 // Where `ration all` is accepted, it gives just the loads that `whatif all=` worked out. This is
 // here for its claim, since a lemma can't give an order.
-pub fn foretells_island_ration(take state: Game, name: Str, share: Share) -> Bool {
+pub fn foretells_island_ration(take game: Game, name: Str, share: Share) -> Bool {
   claim result
 
-  var trial = copy state.shift, news = News()
+  var trial = copy game.shift, news = News()
   live = live_after_switching(trial, [])
-  state.obey(edit news, name, :ration_island(share)) catch _ { return true }
+  game.obey(edit news, name, :ration_island(share)) catch _ { return true }
   try_island_share(edit trial, share) catch _ { return false }
-  prove state.shift.supplies == trial.supplies
-  prove state.shift.minute == trial.minute
-  prove state.shift.rationed_demand(trial.minute) == trial.rationed_demand(trial.minute)
-  prove identical(state.shift.live_spans(), live)
-  state.shift.power().flows == power.solve(live, trial.rationed_demand(trial.minute)).flows
+  prove game.shift.supplies == trial.supplies
+  prove game.shift.minute == trial.minute
+  prove game.shift.rationed_demand(trial.minute) == trial.rationed_demand(trial.minute)
+  prove identical(game.shift.live_spans(), live)
+  game.shift.power().flows == power.solve(live, trial.rationed_demand(trial.minute)).flows
 }

@@ -34,7 +34,7 @@ test "whatif gives the percentages that are worked out by hand" {
 }
 
 // Checks one row of a whatif, which has to list every overloaded span, or else the busiest.
-fn expect_outlook(row: Str, state: Game, live: [Span], minute: Minute, shares: Map<Place, Int>) {
+fn expect_outlook(row: Str, game: Game, live: [Span], minute: Minute, shares: Map<Place, Int>) {
   (outlook, dark) = row.cut_text("; DARK: ")
   unlit = Place.all.filter(place => not model.lit(live).has(place))
   expect (dark else "") == unlit.map(place => place.title).join(", ")
@@ -48,7 +48,7 @@ fn expect_outlook(row: Str, state: Game, live: [Span], minute: Minute, shares: M
   expect listed.all(((_, percent)) => (percent > 100) == is_overloaded)
   expect listed.map(((_, percent)) => -percent).is_sorted()
 
-  for at, each in state.shift.lines {
+  for at, each in game.shift.lines {
     if listed.first_where(((code, _)) => code == each.span.code()) is some((_, percent)) {
       expect is_near(percent, loads[at], each)
     } else {
@@ -72,12 +72,12 @@ test "whatif agrees with the model all day" (
   island_share: Share?,
   planned: List<Ration>,
 ) {
-  var state = running_game(seed: seed, off: off)
-  _ = pass(edit state, minute)
-  give_rations(edit state, rations)
+  var game = running_game(seed: seed, off: off)
+  _ = pass(edit game, minute)
+  give_rations(edit game, rations)
   tried = [first] + others
-  live = Span.all.filter(span => live_in(state).has(span) != tried.has(span))
-  text = show(state, :what_if(Plan {
+  live = Span.all.filter(span => live_in(game).has(span) != tried.has(span))
+  text = show(game, :what_if(Plan {
     spans: tried,
     island_share,
     shares: Map.of(planned, each => (each.village, each.share)),
@@ -86,9 +86,9 @@ test "whatif agrees with the model all day" (
   rows = text.lines()
   expect rows.size == if minute < 300 { 3 } else { 2 }
   in_force = rations + island_rations(island_share) + planned
-  expect_outlook(rows[1], state, live, minute, shares_of(in_force))
+  expect_outlook(rows[1], game, live, minute, shares_of(in_force))
   if minute < 300 {
-    expect_outlook(rows[2], state, live, 300, peak_shares_of(in_force, minute))
+    expect_outlook(rows[2], game, live, 300, peak_shares_of(in_force, minute))
   }
 }
 
@@ -105,14 +105,14 @@ test "whatif gives the very percentage that spans shows once the island is ratio
   rations: List<Ration>,
   share: Share,
 ) {
-  var state = running_game(off: off)
-  give_rations(edit state, rations)
-  _ = pass(edit state, minute)
-  foretold = show(state, :what_if(Plan { island_share: share }))
-  _ = give(edit state, "di", :ration_island(share)) catch _ { return }
+  var game = running_game(off: off)
+  give_rations(edit game, rations)
+  _ = pass(edit game, minute)
+  foretold = show(game, :what_if(Plan { island_share: share }))
+  _ = give(edit game, "di", :ration_island(share)) catch _ { return }
   (loads, _) = foretold.lines()[1].cut(';')
   [.., code, percent] = loads.words().list() else panic("it names a span")
-  expect span_row(show(state, :spans), code).load == percent_in(percent)
+  expect span_row(show(game, :spans), code).load == percent_in(percent)
 }
 
 test "in whatif, a village can keep its present share while the island's changes" {
@@ -128,27 +128,27 @@ test "in whatif, a village can keep its present share while the island's changes
 }
 
 test "whatif leaves a village that has had enough out of the island's share" {
-  var state = running_game()
-  _ = give(edit state, "di", :ration(:kelpie, 50))
-  _ = pass(edit state, 60)
+  var game = running_game()
+  _ = give(edit game, "di", :ration(:kelpie, 50))
+  _ = pass(edit game, 60)
 
   // IL would carry Kelpie's full 180 kW and Lantern's 117.
-  foretold = show(state, :what_if(Plan { spans: [:kp], island_share: 50 }))
-  expect foretold.contains("busiest IL {percent_of(297, state.shift.line(:il))}%\n")
-  expect show(state, :what_if(Plan { island_share: 50, shares: Map.of_pairs([(:kelpie, 50)]) }))
+  foretold = show(game, :what_if(Plan { spans: [:kp], island_share: 50 }))
+  expect foretold.contains("busiest IL {percent_of(297, game.shift.line(:il))}%\n")
+  expect show(game, :what_if(Plan { island_share: 50, shares: Map.of_pairs([(:kelpie, 50)]) }))
     == "No: Kelpie has had enough for today."
 
-  _ = give(edit state, "di", :ration_island(50))
-  expect show(state, :what_if(Plan { spans: [:kp], island_share: 50 })) == foretold
+  _ = give(edit game, "di", :ration_island(50))
+  expect show(game, :what_if(Plan { spans: [:kp], island_share: 50 })) == foretold
 }
 
 test "whatif tries only full power on an island that has had enough" {
-  var state = running_game()
-  give_rations(edit state, island_rations(80))
-  _ = pass(edit state, 60)
-  expect show(state, :what_if(Plan { island_share: 80 }))
+  var game = running_game()
+  give_rations(edit game, island_rations(80))
+  _ = pass(edit game, 60)
+  expect show(game, :what_if(Plan { island_share: 80 }))
     == "No: the island has had enough for today."
-  expect show(state, :what_if(Plan { island_share: 100 }))
+  expect show(game, :what_if(Plan { island_share: 100 }))
     .starts_with("With the island at 100%, at the")
 }
 

@@ -17,8 +17,8 @@ spec fn has_same_workers(before: Shift, after: Shift) -> Bool {
 }
 
 pub fn Game.span_of(self, name: Str) -> Span? {
-  claim every at, state in @shift.lines {
-    state.workers.has(name) == (result is some(span) and Int(span) == at)
+  claim every at, line in @shift.lines {
+    line.workers.has(name) == (result is some(span) and Int(span) == at)
   }
 
   Span.all.first_where(span => @shift.line(span).workers.has(name))
@@ -71,9 +71,9 @@ fn Game.begin_job(edit self, edit news: News, name: Str, job: Job) {
   span = @span_of(name) else @span_under_winch(craft)
   @shift.line(span).attach(name, job)
 
-  state = @shift.line(span)
+  line = @shift.line(span)
   news.push(
-    "{name} is attached to {span.code()} and {job.name}. Wear {state.wear}%, salt {state.salt}%."
+    "{name} is attached to {span.code()} and {job.name}. Wear {line.wear}%, salt {line.salt}%."
   )
 }
 
