@@ -27,7 +27,7 @@ fn between_hours(values: Hourly, minute: Minute) -> Int {
 
 pub fn demand_percent(minute: Minute) -> Int { between_hours(demand_percents, minute) }
 
-// What a place uses in this minute, if it has light.
+// What a place wants in this minute. It gets less if it's rationed, and none if it's dark.
 pub spec fn wanted_kw(place: Place, minute: Minute) -> Int {
   place.peak_kw * demand_percent(minute) / 100
 }

@@ -9,7 +9,7 @@
 //  (P)--- K --- L
 
 // Every name has its own initial. Columns run east and rows run south. `peak_kw` is what a village
-// uses at the height of the evening. The views and the radio rely on the alphabetical order.
+// wants at the height of the evening. The views and the radio rely on the alphabetical order.
 pub table Place | title: Str  | column: Int | row: Int | peak_kw: Int | is_generator: Bool {
   aldwick       | "Aldwick"   | 1           | 0        | 300          | false
   brindle       | "Brindle"   | 2           | 0        | 420          | false

@@ -89,10 +89,10 @@ fn sign_on(edit connection: Connection) -> Member? {
       return Member { name }
     }
 
-    if tries < max_name_tries { connection.send("That name is taken. Try another.\n") }
+    advice = if tries < max_name_tries { "Try another." } else { "Call again." }
+    connection.send("That name is taken. {advice}\n")
   }
 
-  connection.send("That name is taken. Call again.\n")
   none
 }
 
