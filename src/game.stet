@@ -100,6 +100,11 @@ pub fn Game.leave(edit self, edit news: News, name: Str) {
     @release(edit news, name, span)
   }
 
+  // With this step, it's quick to prove that everyone on a span is still in the game.
+  prove every line in @shift.lines {
+    every worker, _ in line.workers { worker != name and @crew.get(worker) is some(:worker(_)) }
+  }
+
   @crew.retain((other, _) => other != name)
   @heard_at.swap_remove(name)
   news.push("{name} leaves the crew.")

@@ -14,6 +14,11 @@ pub type Order =
   | detach
 
 // The terms of these claims are defined in each subject's part.
+//
+// This is the program's slowest proof, and a small edit to any order can lose it. It leans on the
+// claims of take_post, check_may_take, check_may_act_as, check_may_switch, switch_on, switch_off,
+// Shift.ration, Shift.ration_island, begin_job, detach, hoist and Warnings.announce_and_record. If
+// it fails or slows down, first have that order's own method claim the missing fact.
 pub fn Game.obey(edit self, edit news: News, name: Str, order: Order) {
   // An order that's refused changes nothing.
   claim if fails { identical(self, old self) }
