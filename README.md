@@ -19,11 +19,41 @@ A cooperative repair game on an island's power lines, played over TCP with any l
 ## Running it
 
     stet build
-    tmp/main --listen 127.0.0.1:9000
+    tmp/main --listen 127.0.0.1:9000 --seed 1
 
-Each player connects, as with `nc 127.0.0.1 9000`, and gives a name. A shift runs from 14:00 to 22:00, which takes 16 real minutes. `--minute 4s` halves the pace, and `--seed 1` repeats the same days. There are no passwords, so anyone who can reach the port can play. Nothing is saved.
+Each player connects from a terminal of their own, as with `nc 127.0.0.1 9000`, and gives a name. A shift runs from 14:00 to 22:00, which takes 16 real minutes, and `--minute 4s` halves the pace. A seed repeats the same days, so leave it out to get new ones. There are no passwords, so anyone who can reach the port can play. Nothing is saved.
 
 The game is for people who trust each other. There's no limit on typing for each address, so a caller who redials can flood the radio. A caller gets three tries at a name, and the third taken one ends the connection. But someone who redials, or joins under many names, can still fill the server's 100 connections.
+
+## A first job
+
+A worker may fly and switch while those seats are empty, so you can learn alone. This job mends KP, the span between Kelpie and the Port. Start a fresh server with `--seed 1`, connect, and give the name `ann`. Then type what follows each `>`, and wait for its last answer before you go on. The flight takes 4 real seconds, and the mending about 30.
+
+    > role worker
+    [--:--] ann is now a worker aboard Kestrel.
+    > start
+    [14:00] ann starts day 1. Meet 95% of the demand until 22:00.
+    > fly KP
+    [14:00] Kestrel is flying to KP, 2 min away, with 500 L.
+    [14:02] Kestrel is hovering at KP in 14 kt, with 490 L.
+    > whatif KP
+    With KP off, at the present wear:
+      14:02  no overload, busiest IL 100%
+      19:00  OVERLOADED IL 223%, IT 163%
+    > off KP
+    [14:02] ann switches KP OFF.
+    > mend
+    [14:02] ann is attached to KP and mending. Wear 60%, salt 75%.
+    [14:15] IL is OVERLOADED. At 101% load, it trips in 100 min.
+    [14:18] ann has finished mending KP.
+    > detach
+    [14:18] ann is winched aboard Kestrel.
+    [14:18] KP is clear of workers, and still off.
+    > on KP
+    [14:18] ann switches KP ON.
+    [14:18] IL is cooling.
+
+IL is overloaded because it has taken on KP's load, but you finish long before it would trip. The clock runs while you type, so your times and figures may differ a little. Kestrel can hover for about two real minutes, so type `fly Port` afterwards to refuel.
 
 ## Playing
 
@@ -31,18 +61,13 @@ The game is for people who trust each other. There's no limit on typing for each
 - A **pilot** can `fly` one of three helicopters, and `hoist` workers. Hovering doubles the pace of work, but burns fuel, and only the Port has more.
 - A **worker** is winched onto a dead span to `mend` it and `wash` its salt off, and has to `detach` before it can come back on. The winch stops in winds over 30 knots, so a storm can strand a worker, with the span locked out.
 
-Everyone has `board`, `spans`, `forecast`, `crew`, `report`, `say` and `help`. Meet 95% of the day's demand to win, and the next day is harder. Empty seats are covered, so you can learn alone. Type these in turn, and wait for the radio after `fly` and `mend`:
+Everyone has `board`, `spans`, `forecast`, `crew`, `report`, `say` and `help`. Meet 95% of the day's demand to win, and the next day is harder.
 
-    role worker
-    start
-    fly KP
-    whatif KP
-    off KP
-    mend
-    detach
-    on KP
+### Empty seats, and being away
 
-A dispatcher or a pilot who types nothing for 30 island minutes is **away**. That's one real minute at the usual pace, and only a running day counts. The radio says so, and the board and `crew` show "(away)". The seat is then covered like an empty one: any pilot or worker may switch and ration, and a helicopter's own workers may `fly` and `hoist`. Another player may also take the seat with `role`, which makes its holder a watcher. Any line, even a blank one, keeps you from being away, or brings you back. What the others did meanwhile stands, and a helicopter doesn't fly home by itself while its pilot is away.
+An empty seat is covered. With no dispatcher, any pilot or worker may switch and ration. With no pilot, a helicopter's own workers may `fly` and `hoist`.
+
+A dispatcher or a pilot who types nothing for 30 island minutes is **away**. That's one real minute at the usual pace, and only a running day counts. The radio says so, and the board and `crew` show "(away)". The seat is then covered like an empty one. Another player may also take the seat with `role`, which makes its holder a watcher. Any line, even a blank one, keeps you from being away, or brings you back. What the others did meanwhile stands, and a helicopter doesn't fly home by itself while its pilot is away.
 
 ### Overloads
 
@@ -64,47 +89,47 @@ When there's no time to pick villages, `ration all 80` gives them all that share
 
 `report` gives the day's score, and then each village that has gone short, worst first, with its dark minutes, its rationed minutes and the kWh that it missed. From the end of a day until the next is started, it shows the day that ended.
 
-## What's proved, and what's tested
+## What's proved, and what's only tested
 
-These rules are proved, within the limits that follow the list:
+The brief's three rules are proved:
 
-- **Lockout.** No span is ever on with a worker attached, and no order switches on a span that had one. Whoever locks a span out is a worker who's still in the game, and is on no other span. A worker who's told to `attach`, `mend` or `wash`, and isn't refused, is on a span.
-- **The winch.** Nobody gets onto a span unless a helicopter is hovering there, in a wind of at most 30 kt. In those conditions, and no others, `detach` takes a worker off, and `hoist` takes everyone off the span below that helicopter. Until the day ends, nothing else takes a worker off a span, except their leaving the game.
-- **Balance.** At every village, the power arriving equals the power leaving and what it uses in that minute, to the kW. With light, that's its share of what it wants, rounded down. The generators together put out just what the villages use.
-- **Light.** A village has light exactly when the spans that are on at that moment connect it to a generator, and the list of dark villages has just the others. A span that's off carries nothing.
-- **Seats.** There's at most one dispatcher, and one pilot to a helicopter. Unless they're away, nobody else can put them out of the seat, switch or ration in the dispatcher's place, or fly the pilot's helicopter. A watcher, a dispatcher or a pilot can take any seat that's empty or whose holder is away. That holder is then a watcher.
-- **Being away.** A dispatcher or a pilot is away exactly when their count of quiet minutes has reached 30, and nobody else ever is. Each minute of a running day adds one to everyone's count, and no other time does. Joining, and any line of theirs that the game receives, set that player's count to 0. Nothing else changes it, not even a new day. Coming back changes nothing else in the game.
-- **The clock, joining and leaving.** Joining and leaving touch no switch, ration or helicopter, and neither start nor end a day. During a day, the clock switches no span on, and a helicopter with a pilot, even one who's away, keeps its course unless it runs dry. When the day ends, the grid is replaced, with nobody on a span and every helicopter at the Port.
-- **Orders.** Once the day has started, the dispatcher can switch off any span that's on, and switch on any that's off, clear and not snapped. So can any pilot or worker, exactly when there's no dispatcher or the dispatcher is away. That moves the one switch, and no other order moves any. During the day, a pilot with fuel can always set off for somewhere else, and so can a helicopter's workers, exactly when it has no pilot or the pilot is away. An order that's refused changes nothing.
-- **Rations.** No village is rationed below half, or for more than 60 lit minutes in a day. Each minute that it begins rationed and lit counts, no other does, and the 60th ends the ration. A ration is obeyed exactly when its giver may switch, the share is a new one and the village has patience left, and it sets that one share. `ration all` is obeyed exactly when that holds for at least one village, and it sets the share of every village with patience left. Neither moves a switch, or changes who has light. Until the day ends, nothing else changes a share, and nothing gives patience back. The next day has no rations, and full patience.
-- **Who's left out.** When the island is rationed, each village either has that share or is on the list of those left out, never both. For a share under 100, the list has just the villages that have had enough. That the radio, the refusal and `whatif` read that list out is only tested.
-- **Trying it first.** When `ration all` is obeyed, each span carries just the load that `whatif all=` works out for that share in that minute. This is proved of a copy of `whatif`'s calculation, with no span or village named. That `whatif` itself matches the copy is only tested, and so is its 19:00 line.
-- **Warnings.** After each minute of a day and each order that's obeyed, no overloaded span's minutes to its trip are under half of what's left of the last warning that the game has on record for it. That the record is what the radio said, that no FASTER comes sooner than that, and that the minutes themselves are right, are only tested.
-- **Fuel.** A helicopter is never in the air with an empty tank, and every minute in the air costs fuel.
-- **Winning.** The score counts every minute's demand. What's lost is all that dark villages wanted, and what rations kept from the others. The level rises, as far as 5, exactly when a day ends with at most 5% lost.
-- **Going short.** Each minute adds to a village's account just what it wanted and didn't get, and a dark minute if it had no light. The accounts always add up to what the score has lost. A day's accounts are kept as it ended, until the next is started.
-- **Staying connected.** The game never decides to hang up on a player because of the clock, or of what somebody else says or does. The connection's time limits aren't covered: if a player's client stops reading for a minute, somebody else's flood can get them disconnected, which frees their seat and lifts their lockout.
+1. At every village, the power arriving matches the power used and leaving, to the kW. The generators put out just what the villages use.
+2. A village is dark exactly when no path of live spans connects it to a generator.
+3. A span can't be switched on while a worker is attached, and is never on with one.
 
-The limits of those proofs:
+So are these:
 
-- They're about orders that the game has already understood, and the state that it keeps. They don't cover the network, how a typed line becomes an order, or any text that comes back, such as the board or `report`.
-- They take the map, the demand curve, the length of a day and the wind at each span as given.
-- They don't say that the program never crashes or hangs.
-- What attaching, detaching and hoisting do is proved of each by itself. That `attach`, `mend`, `wash`, `detach` and `hoist` each set off the right one is only tested.
+- During a day, workers get on and off a span only under a hovering helicopter in at most 30 knots, unless they leave the game.
+- Nobody takes a seat, or switches, rations or flies in its holder's place, until the holder has been quiet for 30 minutes. From then on, the crew can.
+- A fair order to switch, ration or fly is obeyed, and a refused order changes nothing.
+- During a day, the clock, joining and leaving never switch a span on, or redirect a helicopter that has a pilot. No helicopter flies on an empty tank.
+- No village is rationed below half, or for more than 60 lit minutes a day. `ration all` gives each village the share or lists it as left out, never both.
+- An overloaded span always has at least half the time that's left of its last recorded warning.
+- Every kW that a village misses counts once in the score, and once in its own account. The level rises, as far as 5, exactly when a day meets at least 95% of its demand.
+- The game never decides to hang up on you for what somebody else does. But if your client stops reading for a minute, their flood can time your connection out, which frees your seat and lifts your lockout.
 
-Only tested:
+The proofs are about orders that the game has already understood, and the state that it keeps. They take the map, the demand, the length of a day and the wind as given, and don't say that the program never crashes or hangs. Some indexes, arithmetic and assumptions, such as that a new player's name is free, are checked as it runs.
 
-- That load divides by resistance, to within 3 kW. It's checked for all 262,144 ways to set the switches at the evening peak, and against a slow model at other demands.
-- That the board, `spans`, `forecast`, `whatif` and `report` tell the truth, including which rations count at 19:00. Their lights and numbers are compared with that model, and with figures worked out by hand.
-- The radio's words, including the score that it reads out, WIN or LOSE, the fuel warning, which village has had enough, and who's away or back. So is "(away)" on the board and in `crew`.
-- That what the radio says of a helicopter's time and fuel agrees with the board straight afterwards.
-- That a command is read as the right order and given in the right player's name, and that fair orders are accepted for starting, the winch (a stand-in's `hoist` too) and the changes of role that "Seats" leaves out, such as a worker's.
-- That nobody else may `hoist` for a helicopter's pilot who isn't away.
-- Heat, wear, wind, debris, flight times, the demand curve, and that the game can be won: the first day by one careful player, and all five levels by three. That's shown for chosen seeds, and not for every day.
-- Connections: players acting at once, floods, stalled readers, silent players, callers who never join and a full server. That includes that a line reaches the game even when its player is behind with the radio.
+The rest is only tested:
 
-Checked at run time: that a player who joins has a new name, that one who's winched aboard is in the game, and any index or arithmetic that the compiler doesn't prove safe.
+- Tests cover the network, how a line becomes an order, and all the text that comes back. That includes whether the radio really gives the recorded warnings, and names those left out.
+- Load divides by resistance to within 3 kW, in all 262,144 ways to set the switches at the peak, and against a slow model at other demands.
+- `whatif` foretells the right loads. For `whatif all=` alone, in the present minute, a copy of its calculation is proved to.
+- Attaching, detaching and hoisting are each proved by themselves. That each command sets off the right one is tested, and so is who may hoist, start the day or change roles, apart from the rule for seats above.
+- Tests cover heat, wear, wind, debris, the minutes to a trip and flight times. On chosen seeds, one careful player wins the first day, and three win all five levels.
+
+`stet prove --thorough` checks the proofs, and `stet test --thorough --scripts` runs the tests.
 
 ## Where things are
 
-In src/, `island` is the map, and `routes`, `resistance` and `power` work out the flows. `line` is one span with its lockout, `supply` is one village's ration and account, `day` and `shift` are a day on the grid, and `helicopter`, `game`, `workers` and `away` are the crew. `board` and `chart` draw the views. `command`, `room`, `talk` and `main` are the server. Tests are beside their modules, with the slow model in `model.tests`, whole days in `play.tests`, and the radio compared with the views in `radio.tests`. The scripts in test/ try every grid, and fill the built server with players.
+SPEC.md is the brief, and NOTES.md has the rules that this page leaves out. The code is in src/:
+
+| Subject | Files |
+|-|-|
+| The map and its flows | `island`, `routes`, `resistance`, `power` |
+| A day on the grid | `day`, `shift`, `alarms`, with `line` for one span and `supply` for one village |
+| The crew's rules | `game`, and its parts `orders`, `seats`, `away`, `switches`, `rations`, `fleet`, `workers` and `clock` |
+| What players read | `board`, `chart`, `what_if`, `refusal`, `left_out`, help.txt |
+| The server | `command`, `room`, `talk`, `main` |
+
+Each subject's tests are beside its code, and `main.tests` has connections and races. `play.tests` plays whole days, and `radio.tests` compares the radio with the views. AGENTS.md lists the helpers that tests share. The scripts in test/ try every grid, and fill the built server with players.

@@ -1,4 +1,32 @@
+import server/scenarios { wait }
 import ./helpers { give, join_as, pass, running_game }
+import ./scene { receive, send, with_server }
+
+test "README.md's first job works, even with 10 seconds before each line" with scenarios {
+  with_server(() => {
+    pause = each(0s, 5s, 10s)
+    for (line, answer) in [
+      ("ann", "ann joins the crew."),
+      ("role worker", "ann is now a worker aboard Kestrel."),
+      ("start", "ann starts day 1."),
+      ("fly KP", "Kestrel is hovering at KP"),
+      ("whatif KP", "With KP off, at the present wear:"),
+      ("off KP", "ann switches KP OFF."),
+      ("mend", "ann has finished mending KP."),
+      ("detach", "KP is clear of workers, and still off."),
+      ("on KP", "ann switches KP ON."),
+      ("fly Port", "Kestrel is on the ground at Port"),
+    ] {
+      wait(pause)
+      var heard = send("ann", "{line}\n")
+      for _ in 0..40 {
+        if not heard.contains(answer) { heard += receive("ann") }
+      }
+
+      expect heard.contains(answer) and not heard.contains("TRIPPED")
+    }
+  })
+}
 
 test "a span is mended, and comes back on only when the worker is off it" {
   var game = job_under_way()
