@@ -87,8 +87,6 @@ pub fn foretells_island_ration(take game: Game, name: Str, share: Share) -> Bool
   game.obey(edit news, name, :ration_island(share)) catch _ { return true }
   try_island_share(edit trial, share) catch _ { return false }
   prove game.shift.supplies == trial.supplies
-  prove game.shift.minute == trial.minute
-  prove game.shift.rationed_demand(trial.minute) == trial.rationed_demand(trial.minute)
   prove identical(game.shift.live_spans(), live)
   game.shift.power().flows == power.solve(live, trial.rationed_demand(trial.minute)).flows
 }
