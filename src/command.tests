@@ -29,7 +29,7 @@ expect parse(
   "ration kelpie {each("49", "101", "60.5", "-60", "+60", "60%%", "%", "half")}"
 ) fails Misheard { advice: "A ration is 50 to 100 percent." }
 
-// Every command in the help.
+// Every command in the help but whatif, which follows.
 test parse {
   "help"               => :look(:help)
   "board"              => :look(:board)
@@ -37,7 +37,6 @@ test parse {
   "spans"              => :look(:spans)
   "forecast"           => :look(:forecast)
   "report"             => :look(:report)
-  "whatif KP lk"       => :look(:what_if(Plan { spans: [:kp, :kl], island_share: none, shares: Map() }))
   "quit"               => :quit
   "role watcher"       => :order(:take_post(:watcher))
   "role dispatcher"    => :order(:take_post(:dispatcher))
@@ -57,6 +56,7 @@ test parse {
   "detach"             => :order(:detach)
 }
 
+expect parse("whatif KP lk") == :look(:what_if(Plan { spans: [:kp, :kl] }))
 expect parse(each("whatif", "whatif kp az")) fails Misheard { .. }
 
 expect parse("whatif hi=60 hi H=70%")
